@@ -1,0 +1,57 @@
+// What a caller decides when it makes an allocator.
+
+pub type Positive = Int where it >= 1
+
+// The size of a page or a slot, in bytes. A message's size is stored in 32 bits.
+pub type BlockSize = Int where 1 <= it < 1 << 32
+
+// Slots are numbered in 31 bits. Each page uses a power of two of those numbers.
+pub const max_slot_numbers = 1 << 31
+
+pub data SizeClass { slot_size: BlockSize, guaranteed_pages: Size = 0 }
+
+pub data Config {
+  page_size: BlockSize = 1 << 20,
+  page_count: Size,
+  // These go from the smallest slots to the largest. A class is known by its position here.
+  classes: List<SizeClass>,
+}
+
+pub type ConfigError =
+  | no_classes
+  | out_of_order(Size)
+  | slot_exceeds_page(Size)
+  | too_few_pages
+  | too_many_slots
+
+ConfigError is Shown {
+  fn text(self) -> Text {
+    match self {
+      :no_classes => "there has to be at least one size class"
+      :out_of_order(class) => "class {class} needs larger slots than the class before it"
+      :slot_exceeds_page(class) => "the slots of class {class} are larger than a page"
+      :too_few_pages => "the classes are guaranteed more pages than page_count"
+      :too_many_slots => "the pages would hold too many of the smallest slots to number in 31 bits"
+    }
+  }
+}
+
+// Tests the rules that involve more than one setting.
+pub fn Config.validate(self) fails ConfigError {
+  if @classes.is_empty() { fail :no_classes }
+
+  var pages_left: Int = @page_count
+  for at, class in @classes {
+    if at > 0 and class.slot_size <= @classes[at - 1].slot_size { fail :out_of_order(at) }
+    if class.slot_size > @page_size { fail :slot_exceeds_page(at) }
+    if class.guaranteed_pages > pages_left { fail :too_few_pages }
+    pages_left -= class.guaranteed_pages
+  }
+
+  if @page_count > max_slot_numbers >> slot_bits(self) { fail :too_many_slots }
+}
+
+// How many bits it takes to number the slots of one page, whichever class it's cut for.
+pub fn slot_bits(config: Config) -> Int {
+  u64(config.page_size / config.classes[0].slot_size - 1).bit_width()
+}

@@ -15,6 +15,10 @@ pub data Config {
   page_count: Size,
   // These go from the smallest slots to the largest. A class is known by its position here.
   classes: List<SizeClass>,
+  // A window ends at the first step that comes at least this long after it began.
+  window: Duration = 1s,
+  // Classes are judged by the current window and this many before it.
+  history_windows: Positive = 10,
 }
 
 pub type ConfigError =
@@ -23,6 +27,7 @@ pub type ConfigError =
   | slot_exceeds_page(Size)
   | too_few_pages
   | too_many_slots
+  | empty_window
 
 ConfigError is Shown {
   fn text(self) -> Text {
@@ -32,6 +37,7 @@ ConfigError is Shown {
       :slot_exceeds_page(class) => "the slots of class {class} are larger than a page"
       :too_few_pages => "the classes are guaranteed more pages than page_count"
       :too_many_slots => "the pages would hold too many of the smallest slots to number in 31 bits"
+      :empty_window => "a window has to last for some time"
     }
   }
 }
@@ -39,6 +45,7 @@ ConfigError is Shown {
 // Tests the rules that involve more than one setting.
 pub fn Config.validate(self) fails ConfigError {
   if @classes.is_empty() { fail :no_classes }
+  if @window <= 0s { fail :empty_window }
 
   var pages_left: Int = @page_count
   for at, class in @classes {

@@ -32,6 +32,10 @@ test "every slot needs a number" {
   expect config_of((1 << 28) + 1, [(slot_size, 0)]).validate() fails :too_many_slots
 }
 
+test "a window has to last" {
+  expect Config { ..config_of(1, [(8, 0)]), window: 0s }.validate() fails :empty_window
+}
+
 test "any settings are accepted or rejected without a panic" (config: Config) {
   config.validate() catch e { expect not "{e}".is_empty() }
 }

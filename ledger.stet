@@ -1,6 +1,6 @@
 // Decides which class has how many pages, from counts alone.
 
-import ./account { Account }
+import ./account { Account, Figures }
 import ./config { Config }
 
 pub type Ledger {
@@ -16,13 +16,7 @@ pub type Admission = admitted | admitted_to_uncut_page(Size) | refused
 
 // Each class starts with its guaranteed pages. The config has to be valid.
 pub fn Ledger.new(config: Config) -> Ledger {
-  accounts = config.classes.map(
-    class => Account.new(
-      class.slot_size,
-      config.page_size / class.slot_size,
-      class.guaranteed_pages,
-    )
-  )
+  accounts = config.classes.map(class => Account.new(class, config))
   uncut_pages = config.page_count - accounts.sum(account => account.pages)
   Ledger { accounts, page_count: config.page_count, uncut_pages }
 }
@@ -51,3 +45,9 @@ pub fn Ledger.admit(edit self, class: Size) -> Admission {
 }
 
 pub fn Ledger.release(edit self, class: Size) { @accounts[class].release() }
+
+pub fn Ledger.close_window(edit self) {
+  for edit account in @accounts { account.close_window() }
+}
+
+pub fn Ledger.figures(self, class: Size) -> Figures { @accounts[class].figures(class) }

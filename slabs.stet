@@ -2,14 +2,18 @@
 
 pub module
 
+import ./account
 import ./config
 import ./ledger { Ledger }
 import ./store { Store }
+
+pub type Positive = config.Positive
 
 pub type BlockSize = config.BlockSize
 pub type Config = config.Config
 pub type SizeClass = config.SizeClass
 pub type ConfigError = config.ConfigError
+pub type Figures = account.Figures
 pub type Handle = store.Handle
 
 // Why a message wasn't stored. `full` may pass, but `too_large` never will.
@@ -25,7 +29,13 @@ Refusal is Shown {
 }
 
 // It's unique so that the whole arena can't be copied by accident.
-pub unique type Allocator { ledger: Ledger, store: Store }
+pub unique type Allocator {
+  ledger: Ledger,
+  store: Store,
+  window: Duration,
+  // The first step starts the clock.
+  window_start: MonotonicTime? = none,
+}
 
 // Reserves all the memory that the allocator will ever use.
 pub fn Allocator.new(settings: Config) -> Allocator fails ConfigError {
@@ -39,7 +49,7 @@ pub fn Allocator.new(settings: Config) -> Allocator fails ConfigError {
     }
   }
 
-  Allocator { ledger: Ledger.new(settings), store: messages }
+  Allocator { ledger: Ledger.new(settings), store: messages, window: settings.window }
 }
 
 // Copies a message into a slot of the smallest class that it fits.
@@ -71,3 +81,30 @@ pub fn Allocator.remove(edit self, handle: Handle) -> Bool {
   @ledger.release(class)
   true
 }
+
+// Does a little maintenance. Call it often.
+pub fn Allocator.step(edit self, now: MonotonicTime) {
+  claim never allocates
+
+  @keep_time(now)
+}
+
+// A long gap between steps is one long window. If it counted as many, all but the first would look
+// quiet, whatever had really happened in them.
+fn Allocator.keep_time(edit self, now: MonotonicTime) {
+  if @window_start is some(start) {
+    if now - start < @window { return }
+    @ledger.close_window()
+  }
+
+  @window_start = now
+}
+
+// Says how a class is doing. `class` is a position in the config's list of classes.
+pub fn Allocator.figures(self, class: Size) -> Figures {
+  require class < @class_count()
+
+  @ledger.figures(class)
+}
+
+pub fn Allocator.class_count(self) -> Size { @ledger.accounts.size }

@@ -49,3 +49,23 @@ test "removing a message frees one slot, however often it's removed" {
 test "an allocator needs a valid config" {
   expect Allocator.new(relay_config(1, text_pages: 1, photo_pages: 1)) fails :too_few_pages
 }
+
+test "a window lasts its full length, and a long gap is a single window" {
+  var relay = Allocator.new(Config { ..relay_config(0), window: 10s, history_windows: 2 })
+  start = Clock.monotonic()
+  relay.step(start)
+
+  // The windows close at 10s, 1h and 2h, with two, one and three refusals. An earlier time closes
+  // none.
+  for (elapsed, refusals) in [(9999ms, 1), (10s, 2), (1h, 2), (1h + 9s, 2), (5s, 2), (2h, 3)] {
+    expect relay.put(photo) fails :full
+    relay.step(start + elapsed)
+    expect relay.figures(photos).refusals == refusals
+  }
+}
+
+test "a message that's too large for any class isn't a class's refusal" {
+  var relay = Allocator.new(relay_config(0))
+  expect relay.put(photo + "!") fails :too_large
+  expect relay.figures(photos).refusals == 0
+}

@@ -17,6 +17,8 @@ pub data Figures {
   peak_messages: Size,
   // The slots that it didn't need even then.
   spare_slots: Int,
+  // How many windows have to end before it may donate.
+  cooling_windows: Int,
 }
 
 pub data Window { refusals: Size = 0, peak_messages: Size = 0 }
@@ -27,6 +29,7 @@ pub type Account {
   pub readonly guaranteed_pages: Size,
   pub readonly pages: Size,
   pub readonly messages: Size = 0,
+  pub readonly cooling_windows: Int = 0,
   pub readonly current: Window = Window {},
   // The windows before the current one, oldest first.
   pub readonly history: List<Window>,
@@ -39,6 +42,12 @@ pub type Account {
   claim @messages <= @pages * @slots_per_page
   claim @messages <= @current.peak_messages
   claim @history.size >= 1 and @worst == worst_of(@history)
+  claim @cooling_windows >= 0
+  // A class that's cooling never loses a page, and only the end of a window shortens its cooling.
+  claim every method {
+    if old @cooling_windows > 0 { @pages >= old @pages }
+  }
+  claim every method except [close_window] { @cooling_windows >= old @cooling_windows }
 
 pub fn Account.new(class: SizeClass, config: Config) -> Account {
   history = List.filled(config.history_windows, Window {})
@@ -77,12 +86,67 @@ pub fn Account.release(edit self) {
   @messages -= 1
 }
 
-pub fn Account.receive_page(edit self) { @pages += 1 }
+pub fn Account.receive_page(edit self, cooling_windows: Size) {
+  claim @pages == old @pages + 1 and @cooling_windows > cooling_windows
+
+  @pages += 1
+
+  // Part of the current window has already gone, so it doesn't count.
+  @cooling_windows = max(@cooling_windows, cooling_windows + 1)
+}
+
+// Whether the class is comfortable enough to lose a page.
+pub fn Account.can_donate(self, headroom_percent: u16) -> Bool {
+  spec slots_left = (@pages - 1) * @slots_per_page
+
+  // Whatever the policy is, it mustn't break a promise.
+  claim if result {
+    @pages > @guaranteed_pages and @messages <= slots_left and @cooling_windows == 0
+  }
+
+  // Nor may it take a page that the class needed in any recent window.
+  claim if result {
+    every window in @history + [@current] {
+      window.refusals == 0 and window.peak_messages <= slots_left
+    }
+  }
+
+  claim result == @is_comfortable(headroom_percent)
+
+  peak = @recent_peak()
+  @pages > @guaranteed_pages
+    and @cooling_windows == 0
+    and @recent_refusals() == 0
+    and (@pages - 1) * @slots_per_page >= peak + (peak * headroom_percent).ceil_div(100)
+}
+
+// The page stops counting at once, so new messages can't take the slots that its messages need.
+pub fn Account.donate_page(edit self) {
+  // Any headroom would be at least this strict.
+  proved require @is_comfortable(0)
+  claim @pages == old @pages - 1
+
+  @pages -= 1
+}
+
+// A class is starving if this is positive: another window like its worst would see more refusals.
+pub fn Account.shortfall(self) -> Int {
+  claim (result > 0) == @is_starving()
+
+  @recent_refusals() - @free_slots()
+}
+
+pub fn Account.spare_slots(self) -> Int { @pages * @slots_per_page - @recent_peak() }
+
+fn Account.recent_refusals(self) -> Size { max(@worst.refusals, @current.refusals) }
+fn Account.recent_peak(self) -> Size { max(@worst.peak_messages, @current.peak_messages) }
 
 pub fn Account.close_window(edit self) {
   claim @history == (old @history)[1..] + [old @current]
   claim @current == Window { refusals: 0, peak_messages: @messages }
+  claim @cooling_windows == max(old @cooling_windows - 1, 0)
 
+  if @cooling_windows > 0 { @cooling_windows -= 1 }
   last = @history.size - 1
   @history.copy_items(1, 0, last)
   @history[last] = @current
@@ -95,6 +159,10 @@ fn worst_of(windows: [Window]) -> Window {
     window.refusals <= result.refusals and window.peak_messages <= result.peak_messages
   }
 
+  claim result.refusals == 0 or any window in windows { window.refusals == result.refusals }
+  claim result.peak_messages == 0
+    or any window in windows { window.peak_messages == result.peak_messages }
+
   var worst = Window {}
   for window in windows {
     worst.refusals = max(worst.refusals, window.refusals)
@@ -105,7 +173,6 @@ fn worst_of(windows: [Window]) -> Window {
 }
 
 pub fn Account.figures(self, class: Size) -> Figures {
-  peak_messages = max(@worst.peak_messages, @current.peak_messages)
   Figures {
     class,
     slot_size: @slot_size,
@@ -114,8 +181,22 @@ pub fn Account.figures(self, class: Size) -> Figures {
     guaranteed_pages: @guaranteed_pages,
     messages: @messages,
     free_slots: @free_slots(),
-    refusals: max(@worst.refusals, @current.refusals),
-    peak_messages,
-    spare_slots: @pages * @slots_per_page - peak_messages,
+    refusals: @recent_refusals(),
+    peak_messages: @recent_peak(),
+    spare_slots: @spare_slots(),
+    cooling_windows: @cooling_windows,
+  }
+}
+
+// The policy as the claims state it, window by window. These two are never compiled.
+
+pub spec fn Account.is_starving(self) -> Bool {
+  any window in @history + [@current] { window.refusals > @pages * @slots_per_page - @messages }
+}
+
+pub spec fn Account.is_comfortable(self, headroom_percent: Int) -> Bool {
+  @pages > @guaranteed_pages and @cooling_windows == 0 and every window in @history + [@current] {
+    window.refusals == 0
+      and window.peak_messages * (100 + headroom_percent) <= (@pages - 1) * @slots_per_page * 100
   }
 }

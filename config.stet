@@ -19,6 +19,10 @@ pub data Config {
   window: Duration = 1s,
   // Classes are judged by the current window and this many before it.
   history_windows: Positive = 10,
+  // A class that receives a page can't donate for the rest of that window, and this many more.
+  cooling_windows: Size = 30,
+  // A donor keeps room for its recent peak, and for this much more.
+  headroom_percent: u16 = 10,
 }
 
 pub type ConfigError =

@@ -8,9 +8,17 @@ pub type Ledger {
   pub readonly page_count: Size,
   // Pages that no class has had yet. These are always the last ones.
   pub readonly uncut_pages: Size,
+  // One page at a time is on its way between classes, and meanwhile it counts for neither.
+  pub readonly plan: Plan? = none,
+  pub readonly cooling_windows: Size,
+  pub readonly headroom_percent: u16,
 }
   // No page is lost or counted twice.
-  claim @accounts.sum(account => account.pages) + @uncut_pages == @page_count
+  claim @accounts.sum(account => account.pages) + @uncut_pages + Int(@plan is not none)
+    == @page_count
+
+// The two classes' figures at the moment when a transfer was decided.
+pub data Plan { donor: Figures, recipient: Figures }
 
 pub type Admission = admitted | admitted_to_uncut_page(Size) | refused
 
@@ -18,7 +26,13 @@ pub type Admission = admitted | admitted_to_uncut_page(Size) | refused
 pub fn Ledger.new(config: Config) -> Ledger {
   accounts = config.classes.map(class => Account.new(class, config))
   uncut_pages = config.page_count - accounts.sum(account => account.pages)
-  Ledger { accounts, page_count: config.page_count, uncut_pages }
+  Ledger {
+    accounts,
+    page_count: config.page_count,
+    uncut_pages,
+    cooling_windows: config.cooling_windows,
+    headroom_percent: config.headroom_percent,
+  }
 }
 
 // Returns the class with the smallest slots that can hold a message of this size.
@@ -38,7 +52,7 @@ pub fn Ledger.admit(edit self, class: Size) -> Admission {
   if account.free_slots() == 0 and @uncut_pages > 0 {
     admission = :admitted_to_uncut_page(@page_count - @uncut_pages)
     @uncut_pages -= 1
-    account.receive_page()
+    account.receive_page(@cooling_windows)
   }
 
   if account.admit() { admission } else { :refused }
@@ -51,3 +65,71 @@ pub fn Ledger.close_window(edit self) {
 }
 
 pub fn Ledger.figures(self, class: Size) -> Figures { @accounts[class].figures(class) }
+
+// Takes a page from the most comfortable class for the most starving one, if there are both.
+pub fn Ledger.begin_transfer(edit self) -> Plan? {
+  require @plan is none
+
+  spec before = old @accounts
+  claim @plan == result
+  claim (result is not none)
+    == (before.any(account => account.is_starving())
+      and before.any(account => account.is_comfortable(@headroom_percent)))
+
+  claim if result is some(plan) {
+    plan.donor == (old self).figures(plan.donor.class)
+      and plan.recipient == (old self).figures(plan.recipient.class)
+      and before[plan.donor.class].is_comfortable(@headroom_percent)
+      and plan.recipient.refusals > plan.recipient.free_slots
+      and plan.donor.class != plan.recipient.class
+  }
+
+  recipient = try @most_starving()
+  donor = try @most_comfortable()
+  @plan = Plan { donor: @figures(donor), recipient: @figures(recipient) }
+  @accounts[donor].donate_page()
+  @plan
+}
+
+// Gives the page to its recipient, whose cooling period starts now.
+pub fn Ledger.finish_transfer(edit self) {
+  require @plan is not none
+  claim if old @plan is some(plan) {
+    @accounts[plan.recipient.class].pages == (old @accounts)[plan.recipient.class].pages + 1
+  }
+
+  plan = @plan.take() else panic("a transfer is under way")
+  @accounts[plan.recipient.class].receive_page(@cooling_windows)
+}
+
+// Picks the class that's short of the most slots. A tie goes to the smaller class.
+fn Ledger.most_starving(self) -> Size? {
+  claim (result is not none) == @accounts.any(account => account.is_starving())
+  claim if result is some(class) { class < @accounts.size and @accounts[class].is_starving() }
+
+  var chosen: Size? = none, largest = 0
+  for class, account in @accounts {
+    invariant largest >= 0 and (chosen is none) == (largest == 0)
+
+    if account.shortfall() > largest { (chosen, largest) = (class, account.shortfall()) }
+  }
+
+  chosen
+}
+
+// Picks the donor with the most whole pages to spare. A tie goes to the smaller class.
+fn Ledger.most_comfortable(self) -> Size? {
+  claim (result is not none) == @accounts.any(account => account.is_comfortable(@headroom_percent))
+  claim if result is some(class) {
+    class < @accounts.size and @accounts[class].is_comfortable(@headroom_percent)
+  }
+
+  var chosen: Size? = none, largest = 0
+  for class, account in @accounts {
+    if not account.can_donate(@headroom_percent) { continue }
+    spare_pages = account.spare_slots() / account.slots_per_page
+    if chosen is none or spare_pages > largest { (chosen, largest) = (class, spare_pages) }
+  }
+
+  chosen
+}

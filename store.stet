@@ -12,6 +12,19 @@ pub type Handle { entry: u32, serial: u64 }
 // A vacant entry has serial 0, and its `slot` is the number of the next vacant entry.
 type Entry { serial: u64 = 0, slot: Slot = 0, size: u32 = 0 }
 
+// How far the emptying of a page has got. Messages never change, so one can be copied in pieces
+// while readers still use the original.
+type Evacuation {
+  page: u32,
+  // Every slot before this one is empty.
+  source: Slot,
+  // Where the message in `source` is going, once its copy has begun.
+  destination: Slot? = none,
+  bytes_copied: Size = 0,
+}
+
+pub data Work { bytes_copied: Size = 0, messages_moved: Size = 0 }
+
 pub type Store {
   bytes: List<u8>,
   pages: Pages,
@@ -20,6 +33,7 @@ pub type Store {
   untouched: u32 = 0,
   first_vacant: u32 = 0,
   last_serial: u64 = 0,
+  evacuation: Evacuation? = none,
 }
 
 // Every page starts out uncut. The config has to be valid.
@@ -66,10 +80,68 @@ pub fn Store.remove(edit self, handle: Handle) -> Size? {
   @entries[handle.entry] = Entry { slot: @first_vacant }
   @first_vacant = handle.entry
   @pages.release(slot)
+
+  // A half-made copy has to go now, since the ledger may hand out its slot before the next step.
+  if edit @evacuation is some(job) and job.source == slot {
+    if job.destination.take() is some(destination) { @pages.release(destination) }
+    job.bytes_copied = 0
+  }
+
   @pages.class_of(slot)
 }
 
 fn Store.find(self, handle: Handle) -> Entry? {
   entry = try @entries.get(handle.entry)
   if entry.serial == handle.serial { entry } else { none }
+}
+
+// Closes one of a class's emptiest pages to new messages, and returns its number. The class's other
+// pages have to keep room for all of its messages until the evacuation ends.
+pub fn Store.begin_evacuation(edit self, class: Size) -> Size {
+  require @evacuation is none
+
+  page = @pages.withdraw(class)
+  @evacuation = Evacuation { page, source: @pages.first_slot(page) }
+  page
+}
+
+pub fn Store.messages_on(self, page: Size) -> Size { @pages.taken_on(u32(page)) }
+
+// Moves messages off the page, until it's empty or either limit is reached.
+pub fn Store.evacuate(edit self, max_bytes: Size, max_slots: Size) -> Work {
+  claim result.bytes_copied <= max_bytes and result.messages_moved <= max_slots
+
+  edit job = @evacuation else panic("an evacuation has begun")
+  var work = Work {}
+  for _ in 0..max_slots {
+    if @pages.taken_on(job.page) == 0 { break }
+    if @pages.owner_of(job.source) is some(owner) {
+      edit entry = @entries[owner]
+      destination = job.destination else @pages.acquire(@pages.class_of(job.source), owner)
+      count = min(entry.size - job.bytes_copied, max_bytes - work.bytes_copied)
+      from = @pages.offset_of(job.source) + job.bytes_copied
+      @bytes.copy_items(from, @pages.offset_of(destination) + job.bytes_copied, count)
+      work.bytes_copied += count
+      job.bytes_copied += count
+      if job.bytes_copied < entry.size {
+        job.destination = destination
+        break
+      }
+
+      // The copy is whole, so readers can switch to it.
+      entry.slot = destination
+      @pages.release(job.source)
+      work.messages_moved += 1
+    }
+
+    job = Evacuation { page: job.page, source: job.source + 1 }
+  }
+
+  work
+}
+
+// Recuts the page for another class. It has to be empty by now.
+pub fn Store.finish_evacuation(edit self, class: Size) {
+  job = @evacuation.take() else panic("an evacuation has begun")
+  @pages.cut(job.page, class)
 }

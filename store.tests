@@ -40,3 +40,41 @@ test "there are enough entries to fill every page with the smallest slots, again
     for handle in handles { expect store.remove(handle) == 0 }
   }
 }
+
+// Fills both pages of class 0, and then leaves "last" alone on one and three messages on the other.
+fn store_with_straggler() -> (Store, Handle, List<Handle>) {
+  var store = small_store()
+  handles = ["one", "two", "six", "x", "x", "x", "last", "x"].map(text => store.put(0, text))
+  for at in [3, 4, 5, 7] { _ = store.remove(handles[at]) }
+  (store, handles[6], copy handles[..3])
+}
+
+test "a message that's larger than a step stays readable while it's copied in pieces" {
+  var (store, straggler, others) = store_with_straggler()
+  page = store.begin_evacuation(0)
+  expect store.evacuate(3, 9) == Work { bytes_copied: 3, messages_moved: 0 }
+  expect store.text(straggler) == "last" and store.messages_on(page) == 1
+  expect store.evacuate(3, 9) == Work { bytes_copied: 1, messages_moved: 1 }
+
+  store.finish_evacuation(1)
+  for _ in 0..4 { _ = store.put(1, "########") }
+  expect store.text(straggler) == "last"
+  expect others.filter_map(handle => store.text(handle)) == ["one", "two", "six"]
+}
+
+test "a step looks at only so many slots, even if they're empty" {
+  var (store, _, _) = store_with_straggler()
+  _ = store.begin_evacuation(0)
+  expect store.evacuate(9, 2) == Work {}
+  expect store.evacuate(9, 1) == Work { bytes_copied: 4, messages_moved: 1 }
+}
+
+test "removing a half-copied message frees its destination at once" {
+  var (store, straggler, _) = store_with_straggler()
+  page = store.begin_evacuation(0)
+  _ = store.evacuate(2, 9)
+  expect store.remove(straggler) == 0
+  newcomer = store.put(0, "new")
+  expect store.evacuate(2, 9) == Work {} and store.messages_on(page) == 0
+  expect store.text(newcomer) == "new"
+}

@@ -1,6 +1,6 @@
 // What a caller decides when it makes an allocator.
 
-pub type Positive = Int where it >= 1
+pub type Positive = Size where it >= 1
 
 // The size of a page or a slot, in bytes. A message's size is stored in 32 bits.
 pub type BlockSize = Int where 1 <= it < 1 << 32
@@ -23,6 +23,9 @@ pub data Config {
   cooling_windows: Size = 30,
   // A donor keeps room for its recent peak, and for this much more.
   headroom_percent: u16 = 10,
+  // One step copies at most this many bytes, and looks at no more than this many slots.
+  step_bytes: Positive = 16 << 10,
+  step_slots: Positive = 256,
 }
 
 pub type ConfigError =

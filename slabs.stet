@@ -6,6 +6,7 @@ import ./account
 import ./config
 import ./ledger { Ledger }
 import ./store { Store }
+import ./transfer
 
 pub type Positive = config.Positive
 
@@ -15,6 +16,7 @@ pub type SizeClass = config.SizeClass
 pub type ConfigError = config.ConfigError
 pub type Figures = account.Figures
 pub type Handle = store.Handle
+pub type Transfer = transfer.Transfer
 
 // Why a message wasn't stored. `full` may pass, but `too_large` never will.
 pub type Refusal = full | too_large
@@ -28,13 +30,21 @@ Refusal is Shown {
   }
 }
 
+// What a step did. Each transfer is reported as `finished` exactly once.
+pub type Progress = idle | moving(Transfer) | finished(Transfer)
+
+pub data Step { progress: Progress, bytes_copied: Size }
+
 // It's unique so that the whole arena can't be copied by accident.
 pub unique type Allocator {
   ledger: Ledger,
   store: Store,
+  pub readonly step_bytes: Positive,
+  step_slots: Positive,
   window: Duration,
   // The first step starts the clock.
   window_start: MonotonicTime? = none,
+  in_progress: Transfer? = none,
 }
 
 // Reserves all the memory that the allocator will ever use.
@@ -49,7 +59,13 @@ pub fn Allocator.new(settings: Config) -> Allocator fails ConfigError {
     }
   }
 
-  Allocator { ledger: Ledger.new(settings), store: messages, window: settings.window }
+  Allocator {
+    ledger: Ledger.new(settings),
+    store: messages,
+    step_bytes: settings.step_bytes,
+    step_slots: settings.step_slots,
+    window: settings.window,
+  }
 }
 
 // Copies a message into a slot of the smallest class that it fits.
@@ -82,11 +98,38 @@ pub fn Allocator.remove(edit self, handle: Handle) -> Bool {
   true
 }
 
-// Does a little maintenance. Call it often.
-pub fn Allocator.step(edit self, now: MonotonicTime) {
+// Does a little maintenance: ends the window if it's due, and starts or continues a transfer.
+// Call it often. Pages only move between classes here.
+pub fn Allocator.step(edit self, now: MonotonicTime) -> Step {
   claim never allocates
+  claim result.bytes_copied <= @step_bytes
 
   @keep_time(now)
+  if @in_progress is none { @begin_transfer() }
+  edit current = @in_progress else return Step { progress: :idle, bytes_copied: 0 }
+  work = @store.evacuate(@step_bytes, @step_slots)
+  current.bytes_copied += work.bytes_copied
+  current.messages_moved += work.messages_moved
+  if @store.messages_on(current.page) > 0 {
+    return Step { progress: :moving(current), bytes_copied: work.bytes_copied }
+  }
+
+  @store.finish_evacuation(current.recipient.class)
+  @ledger.finish_transfer()
+  progress = Progress.finished(current)
+  @in_progress = none
+  Step { progress, bytes_copied: work.bytes_copied }
+}
+
+fn Allocator.begin_transfer(edit self) {
+  plan = @ledger.begin_transfer() else return
+  page = @store.begin_evacuation(plan.donor.class)
+  @in_progress = Transfer {
+    page,
+    donor: plan.donor,
+    recipient: plan.recipient,
+    messages_on_page: @store.messages_on(page),
+  }
 }
 
 // A long gap between steps is one long window. If it counted as many, all but the first would look

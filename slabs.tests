@@ -53,13 +53,13 @@ test "an allocator needs a valid config" {
 test "a window lasts its full length, and a long gap is a single window" {
   var relay = Allocator.new(Config { ..relay_config(0), window: 10s, history_windows: 2 })
   start = Clock.monotonic()
-  relay.step(start)
+  _ = relay.step(start)
 
   // The windows close at 10s, 1h and 2h, with two, one and three refusals. An earlier time closes
   // none.
   for (elapsed, refusals) in [(9999ms, 1), (10s, 2), (1h, 2), (1h + 9s, 2), (5s, 2), (2h, 3)] {
     expect relay.put(photo) fails :full
-    relay.step(start + elapsed)
+    _ = relay.step(start + elapsed)
     expect relay.figures(photos).refusals == refusals
   }
 }
@@ -68,4 +68,69 @@ test "a message that's too large for any class isn't a class's refusal" {
   var relay = Allocator.new(relay_config(0))
   expect relay.put(photo + "!") fails :too_large
   expect relay.figures(photos).refusals == 0
+}
+
+// Fills three pages with texts, and keeps two from each. Then it waits for the rush to be
+// forgotten.
+fn relay_after_morning() -> (Allocator, List<Handle>, MonotonicTime) {
+  var relay = Allocator.new(Config {
+    ..relay_config(3, text_pages: 1),
+    history_windows: 1,
+    cooling_windows: 2,
+    step_bytes: 5,
+  })
+
+  var kept = List<Handle>(), now = Clock.monotonic()
+  for n, handle in relay.put_texts(12) {
+    if n % 2 == 0 { kept.push(handle) } else { _ = relay.remove(handle) }
+  }
+
+  for _ in 0..4 {
+    now += 1s
+    expect relay.step(now) == Step { progress: :idle, bytes_copied: 0 }
+  }
+
+  (relay, kept, now)
+}
+
+test "a refused photo gets a page, in small steps and with the reasons" {
+  var (relay, kept, now) = relay_after_morning()
+  expect relay.put(photo) fails :full
+  (donor, recipient) = (relay.figures(texts), relay.figures(photos))
+  for _ in 0..2 {
+    expect relay.step(now) is Step { progress: :moving(_), bytes_copied: 5 }
+  }
+
+  last = relay.step(now)
+  expect last.bytes_copied == 3
+  :finished(report) = last.progress else panic("thirteen bytes take three steps")
+  expect report.donor == donor and report.recipient == recipient
+  expect "{report}"
+    == "page 2 from 8 B to 32 B slots: recipient refused 1 with 0 free; "
+      + "donor had 6 spare at 4 a page, 3 pages with 1 guaranteed; moved 2 of 2 messages, 13 B"
+
+  expect relay.text(relay.put(photo)) == photo
+  for n, handle in kept { expect relay.text(handle) == "text {2 * n}" }
+
+  // The texts can't spare another page.
+  expect relay.put(photo) fails :full
+  expect relay.step(now).progress == :idle
+}
+
+test "a rush of texts during a transfer leaves room for the displaced ones" {
+  var (relay, kept, now) = relay_after_morning()
+  expect relay.put(photo) fails :full
+  expect relay.step(now).progress is :moving(_)
+  _ = relay.put_texts(2)
+  expect relay.put("one more") fails :full
+  expect relay.step(now).progress is :moving(_)
+  expect relay.step(now).progress is :finished(_)
+  for n, handle in kept { expect relay.text(handle) == "text {2 * n}" }
+}
+
+test "cooling is counted from when the page arrives, however long its transfer took" {
+  var (relay, _, now) = relay_after_morning()
+  expect relay.put(photo) fails :full
+  for elapsed in [0s, 1m, 2m] { _ = relay.step(now + elapsed) }
+  expect relay.figures(photos).pages == 1 and relay.figures(photos).cooling_windows == 3
 }

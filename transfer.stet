@@ -1,0 +1,24 @@
+// The record of one page's move between classes.
+
+import ./account { Figures }
+
+pub data Transfer {
+  page: Size,
+  // Both classes' figures, and the messages on the page, are from when the transfer was decided.
+  donor: Figures,
+  recipient: Figures,
+  messages_on_page: Size,
+  // The work so far. A message that's removed before its turn doesn't have to be moved.
+  messages_moved: Size = 0,
+  bytes_copied: Size = 0,
+}
+
+Transfer is Shown {
+  fn text(self) -> Text {
+    "page {@page} from {@donor.slot_size} B to {@recipient.slot_size} B slots: "
+      + "recipient refused {@recipient.refusals} with {@recipient.free_slots} free; "
+      + "donor had {@donor.spare_slots} spare at {@donor.slots_per_page} a page, "
+      + "{@donor.pages} pages with {@donor.guaranteed_pages} guaranteed; "
+      + "moved {@messages_moved} of {@messages_on_page} messages, {@bytes_copied} B"
+  }
+}

@@ -1,3 +1,4 @@
+import random
 import ./config { SizeClass }
 
 // Makes three pages of 16 bytes. Two are cut into slots of 4 bytes, and one into slots of 8.
@@ -77,4 +78,30 @@ test "removing a half-copied message frees its destination at once" {
   newcomer = store.put(0, "new")
   expect store.evacuate(2, 9) == Work {} and store.messages_on(page) == 0
   expect store.text(newcomer) == "new"
+}
+
+test "an evacuation changes no more bytes than it reports, and none of a live message" (seed: u32) {
+  var rng = random.new(seed), store = small_store()
+  var held = List.filled_by(8, _ => {
+    bytes = rng.bytes(rng.below(5))
+    (store.put(0, bytes), bytes)
+  })
+
+  for _ in 0..4 { _ = store.remove(held.swap_remove(rng.below(held.size)).0) }
+  page = store.begin_evacuation(0)
+  while store.messages_on(page) > 0 {
+    before = copy store.bytes
+    work = store.evacuate(rng.between(1, 5), rng.between(1, 4))
+    expect List.filled_by(before.size, at => Int(before[at] != store.bytes[at])).sum()
+      <= work.bytes_copied
+
+    // Replacing a message keeps the class's one remaining page fully booked.
+    if rng.chance(0.5) {
+      _ = store.remove(held.swap_remove(rng.below(held.size)).0)
+      bytes = rng.bytes(4)
+      held.push((store.put(0, bytes), bytes))
+    }
+
+    for (handle, bytes) in held { expect store.get(handle) == bytes[..] }
+  }
 }

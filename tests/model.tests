@@ -1,0 +1,230 @@
+// Runs the allocator beside a slow, plain model of the README's rules. The model uses none of the
+// allocator's code. It knows nothing of slots, so it has to be told when a transfer has finished.
+
+import random
+import slabs { Allocator, Config, Figures, Handle, SizeClass, Transfer }
+
+// A class's whole past is kept, with one item for each window.
+data ModelClass {
+  slot_size: Int,
+  per_page: Int,
+  guaranteed: Int,
+  pages: Int,
+  refusals: List<Int> = [0],
+  peaks: List<Int> = [0],
+  received_in_window: Int? = none,
+}
+
+data Message { handle: Handle, class: Int, bytes: List<u8> }
+
+data Model {
+  config: Config,
+  classes: List<ModelClass>,
+  uncut_pages: Int,
+  messages: List<Message> = [],
+  removed: List<Handle> = [],
+  window: Int = 0,
+  window_start: MonotonicTime? = none,
+  // The donor's and the recipient's figures, while a transfer is under way.
+  reasons: (Figures, Figures)? = none,
+  bytes_copied: Int = 0,
+  transfers: Int = 0,
+  messages_moved: Int = 0,
+}
+
+fn Model.new(config: Config) -> Model {
+  classes = config.classes.map(class => ModelClass {
+    slot_size: class.slot_size,
+    per_page: config.page_size / class.slot_size,
+    guaranteed: class.guaranteed_pages,
+    pages: class.guaranteed_pages,
+  })
+
+  Model { config, uncut_pages: config.page_count - classes.sum(class => class.pages), classes }
+}
+
+fn Model.held(self, class: Int) -> Int { @messages.count(message => message.class == class) }
+
+fn Model.figures(self, at: Int) -> Figures {
+  class = @classes[at]
+  slots = class.pages * class.per_page
+  peak = class.peaks.last_items(@config.history_windows + 1).max() else 0
+  cool_in_window = class.received_in_window.map(window => window + 1 + @config.cooling_windows)
+  Figures {
+    class: at,
+    slot_size: class.slot_size,
+    slots_per_page: class.per_page,
+    pages: class.pages,
+    guaranteed_pages: class.guaranteed,
+    messages: @held(at),
+    free_slots: slots - @held(at),
+    refusals: class.refusals.last_items(@config.history_windows + 1).max() else 0,
+    peak_messages: peak,
+    spare_slots: slots - peak,
+    cooling_windows: max((cool_in_window else 0) - @window, 0),
+  }
+}
+
+fn Model.receive_page(edit self, class: Int) {
+  @classes[class].pages += 1
+  @classes[class].received_in_window = @window
+}
+
+// Returns whether the message was stored.
+fn Model.put(edit self, edit relay: Allocator, bytes: [u8]) -> Bool {
+  class = @classes.find_where(each => bytes.size <= each.slot_size) else {
+    expect relay.put(bytes) fails :too_large
+    return false
+  }
+
+  if @figures(class).free_slots == 0 {
+    if @uncut_pages == 0 {
+      expect relay.put(bytes) fails :full
+      @classes[class].refusals[@window] += 1
+      return false
+    }
+
+    @uncut_pages -= 1
+    @receive_page(class)
+  }
+
+  @messages.push(Message { handle: relay.put(bytes), class, bytes })
+  @classes[class].peaks[@window] = max(@classes[class].peaks[@window], @held(class))
+  true
+}
+
+fn Model.remove(edit self, edit relay: Allocator, at: Int) {
+  handle = @messages.swap_remove(at).handle
+  expect relay.remove(handle)
+  expect not relay.remove(handle)
+  @removed.push(handle)
+}
+
+fn Model.step(edit self, edit relay: Allocator, now: MonotonicTime) {
+  if @window_start is none { @window_start = now }
+  if @window_start is some(start) and now >= start + @config.window {
+    @window += 1
+    @window_start = now
+    for at in 0..@classes.size {
+      @classes[at].refusals.push(0)
+      @classes[at].peaks.push(@held(at))
+    }
+  }
+
+  if @reasons is none { @decide() }
+  step = relay.step(now)
+  expect step.bytes_copied <= @config.step_bytes
+  @bytes_copied += step.bytes_copied
+  match step.progress {
+    :idle => expect @reasons is none and step.bytes_copied == 0
+    :moving(transfer) => @check_report(transfer)
+    :finished(transfer) => {
+      @check_report(transfer)
+      @receive_page(transfer.recipient.class)
+      @reasons = none
+      @bytes_copied = 0
+      @transfers += 1
+      @messages_moved += transfer.messages_moved
+    }
+  }
+}
+
+fn Model.decide(edit self) {
+  all = List.filled_by(@classes.size, at => @figures(at))
+  starving = all.filter(class => class.refusals > class.free_slots)
+  comfortable = all.filter(
+    class => class.pages > class.guaranteed_pages
+      and class.cooling_windows == 0
+      and class.refusals == 0
+      and (class.spare_slots - class.slots_per_page) * 100
+        >= class.peak_messages * @config.headroom_percent
+  )
+
+  recipient = starving.min_by(class => (class.free_slots - class.refusals, class.class)) else return
+  donor = comfortable.min_by(class => (-(class.spare_slots / class.slots_per_page), class.class))
+    else return
+  @reasons = (donor, recipient)
+  @classes[donor.class].pages -= 1
+}
+
+fn Model.check_report(self, transfer: Transfer) {
+  expect @reasons == (transfer.donor, transfer.recipient)
+  expect transfer.bytes_copied == @bytes_copied
+  expect transfer.messages_moved <= transfer.messages_on_page < transfer.donor.slots_per_page
+}
+
+fn Model.compare(self, relay: Allocator) {
+  for message in @messages { expect relay.get(message.handle) == message.bytes[..] }
+  for handle in @removed.last_items(20) { expect relay.get(handle) is none }
+  for at in 0..@classes.size { expect relay.figures(at) == @figures(at) }
+}
+
+fn random_config(edit rng: random.Rng) -> Config {
+  slot_sizes = [rng.between(1, 4), rng.between(5, 12), rng.between(13, 40)]
+  classes = slot_sizes.map(slot_size => SizeClass { slot_size, guaranteed_pages: rng.below(3) / 2 })
+  Config {
+    page_size: rng.between(40, 48),
+    page_count: rng.between(3, 8),
+    classes: classes[..],
+    history_windows: rng.between(1, 2),
+    cooling_windows: rng.below(5),
+    headroom_percent: u16(rng.below(3) * 15),
+    step_bytes: rng.between(1, 12),
+    step_slots: rng.between(1, 12),
+  }
+}
+
+// Traffic comes in phases that each favor one class and begin with a clear-out, since evenly random
+// traffic would seldom leave any class comfortable.
+fn run_shifting_traffic(seed: Int) -> Model {
+  var rng = random.new(seed), now = Clock.monotonic()
+  config = random_config(edit rng)
+  var relay = Allocator.new(config), model = Model.new(config)
+  for _ in 0..6 {
+    for _ in 0..model.messages.size * rng.between(4, 9) / 10 {
+      model.remove(edit relay, rng.below(model.messages.size))
+    }
+
+    favorite = config.classes[rng.below(3)].slot_size
+    for _ in 0..60 {
+      match rng.below(20) {
+        0..=4 => for _ in 0..rng.between(1, 6) {
+          _ = model.put(edit relay, rng.bytes(favorite - rng.below(2)))
+        }
+        5 => _ = model.put(edit relay, rng.bytes(rng.below(42)))
+        6..=8 => if not model.messages.is_empty() {
+          model.remove(edit relay, rng.below(model.messages.size))
+        }
+        else => {
+          now += 250ms * rng.below(4)
+          model.step(edit relay, now)
+        }
+      }
+
+      model.compare(relay)
+    }
+  }
+
+  // A transfer always ends, and every slot that the figures promise really exists.
+  for _ in 0..2 * config.page_size {
+    if model.reasons is not none { model.step(edit relay, now) }
+  }
+
+  expect model.reasons is none
+  for class in config.classes {
+    while model.put(edit relay, rng.bytes(class.slot_size)) {}
+  }
+
+  model.compare(relay)
+  model
+}
+
+test "the allocator agrees with the model as traffic shifts" (seed: u32) {
+  set_time_limit(120s)
+  _ = run_shifting_traffic(seed)
+}
+
+test "that traffic really does move pages and messages" {
+  runs = List.filled_by(20, seed => run_shifting_traffic(seed))
+  expect runs.sum(run => run.transfers) >= 40 and runs.sum(run => run.messages_moved) >= 40
+}

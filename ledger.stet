@@ -35,12 +35,6 @@ pub fn Ledger.new(config: Config) -> Ledger {
   }
 }
 
-// Returns the class with the smallest slots that can hold a message of this size.
-pub fn Ledger.class_for(self, size: Size) -> Size? {
-  class = @accounts.partition_point(account => account.slot_size < size)
-  if class < @accounts.size { class } else { none }
-}
-
 pub fn Ledger.admit(edit self, class: Size) -> Admission {
   // A message is refused only if its class is full and there's no uncut page left.
   spec before = old @accounts[class]

@@ -3,6 +3,7 @@
 pub module
 
 import ./account
+import ./class_index { ClassIndex }
 import ./config
 import ./ledger { Ledger }
 import ./store { Store }
@@ -37,6 +38,7 @@ pub data Step { progress: Progress, bytes_copied: Size }
 
 // It's unique so that the whole arena can't be copied by accident.
 pub unique type Allocator {
+  classes: ClassIndex,
   ledger: Ledger,
   store: Store,
   pub readonly step_bytes: Positive,
@@ -60,6 +62,7 @@ pub fn Allocator.new(settings: Config) -> Allocator fails ConfigError {
   }
 
   Allocator {
+    classes: ClassIndex.new(settings.classes),
     ledger: Ledger.new(settings),
     store: messages,
     step_bytes: settings.step_bytes,
@@ -72,7 +75,7 @@ pub fn Allocator.new(settings: Config) -> Allocator fails ConfigError {
 pub fn Allocator.put(edit self, message: [u8]) -> Handle fails Refusal {
   claim never allocates
 
-  class = @ledger.class_for(message.size) else fail :too_large
+  class = @classes.class_for(message.size) else fail :too_large
   match @ledger.admit(class) {
     :admitted => {}
     :admitted_to_uncut_page(page) => @store.cut(page, class)

@@ -78,6 +78,15 @@ pub fn Ledger.begin_transfer(edit self) -> Plan? {
       and plan.donor.class != plan.recipient.class
   }
 
+  // The donor loses one page, and no other class is touched.
+  claim @accounts.size == before.size and every class, account in @accounts {
+    if result is some(plan) and class == plan.donor.class {
+      account.pages == before[class].pages - 1
+    } else {
+      identical(account, before[class])
+    }
+  }
+
   recipient = try @most_starving()
   donor = try @most_comfortable()
   @plan = Plan { donor: @figures(donor), recipient: @figures(recipient) }

@@ -161,6 +161,7 @@ fn Pages.move_to_shelf(edit self, number: u32, shelf: u8) {
   }
 }
 
+pub fn Pages.slot_size(self, class: Size) -> Size { @racks[class].slot_size }
 pub fn Pages.page_of(self, slot: Slot) -> u32 { slot >> @slot_bits }
 pub fn Pages.first_slot(self, page: u32) -> Slot { page << @slot_bits }
 pub fn Pages.class_of(self, slot: Slot) -> Size { @pages[@page_of(slot)].class }

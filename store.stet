@@ -50,8 +50,11 @@ pub fn Store.new(config: Config) -> Store {
 
 pub fn Store.cut(edit self, page: Size, class: Size) { @pages.cut(u32(page), class) }
 
-// The class has to have a free slot, and the message has to fit in it.
+// The class has to have a free slot.
 pub fn Store.put(edit self, class: Size, message: [u8]) -> Handle {
+  // A larger message would overwrite its neighbor.
+  require message.size <= @pages.slot_size(class)
+
   entry = @first_vacant
   if entry == @untouched {
     @untouched += 1

@@ -13,3 +13,12 @@
 5. A class that just received a page doesn't give one up until its cooling period ends.
 6. A maintenance step never copies more than I allowed.
 7. A starving class gets a page if another can spare one, and each transfer comes with the true figures that justified it.
+
+## Other rules that a user would notice
+- A message never spills into a larger class, even if its own is full. It may be empty, and it can't be edited in place.
+- Every `put` that fails with `:full` is a refusal, so retrying one message many times asks for many slots. `:too_large` counts against no class.
+- The first step starts the first window. A long gap between steps is one long window, so history and cooling only advance while steps are being made. A time that's earlier than the last one ends no window.
+- Cooling starts when the page arrives, and starts again with each further page.
+- A transfer that has begun always finishes, even if the traffic changes. Meanwhile its page counts for neither class.
+- Ties between recipients, or between donors, go to the class with smaller slots.
+- Slots are numbered in 31 bits, so `new` rejects a config whose page count, times a page's smallest slots rounded up to a power of two, is over 2^31. Asking for more memory than the system will reserve ends the program, like any other allocation.

@@ -2,7 +2,7 @@
 // allocator's code. It knows nothing of slots, so it has to be told when a transfer has finished.
 
 import random
-import slabs { Allocator, Config, Figures, Handle, SizeClass, Transfer }
+import slabs { Allocator, BlockSize, Config, Figures, Handle, SizeClass, Transfer }
 
 // A class's whole past is kept, with one item for each window.
 data ModelClass {
@@ -10,6 +10,7 @@ data ModelClass {
   per_page: Int,
   guaranteed: Int,
   pages: Int,
+  held: Int = 0,
   refusals: List<Int> = [0],
   peaks: List<Int> = [0],
   received_in_window: Int? = none,
@@ -43,7 +44,7 @@ fn Model.new(config: Config) -> Model {
   Model { config, uncut_pages: config.page_count - classes.sum(class => class.pages), classes }
 }
 
-fn Model.held(self, class: Int) -> Int { @messages.count(message => message.class == class) }
+fn Model.held(self, class: Int) -> Int { @classes[class].held }
 
 fn Model.figures(self, at: Int) -> Figures {
   class = @classes[at]
@@ -89,12 +90,14 @@ fn Model.put(edit self, edit relay: Allocator, bytes: [u8]) -> Bool {
   }
 
   @messages.push(Message { handle: relay.put(bytes), class, bytes })
+  @classes[class].held += 1
   @classes[class].peaks[@window] = max(@classes[class].peaks[@window], @held(class))
   true
 }
 
 fn Model.remove(edit self, edit relay: Allocator, at: Int) {
-  handle = @messages.swap_remove(at).handle
+  Message { handle, class, .. } = @messages.swap_remove(at)
+  @classes[class].held -= 1
   expect relay.remove(handle)
   expect not relay.remove(handle)
   @removed.push(handle)
@@ -156,7 +159,10 @@ fn Model.check_report(self, transfer: Transfer) {
 fn Model.compare(self, relay: Allocator) {
   for message in @messages { expect relay.get(message.handle) == message.bytes[..] }
   for handle in @removed.last_items(20) { expect relay.get(handle) is none }
-  for at in 0..@classes.size { expect relay.figures(at) == @figures(at) }
+  for at in 0..@classes.size {
+    expect relay.figures(at) == @figures(at)
+    expect @held(at) == @messages.count(message => message.class == at)
+  }
 }
 
 fn random_config(edit rng: random.Rng) -> Config {
@@ -174,25 +180,59 @@ fn random_config(edit rng: random.Rng) -> Config {
   }
 }
 
+// Makes from one to twelve classes, some of which have as many slots on a page as their neighbors.
+fn config_with_any_classes(edit rng: random.Rng) -> Config {
+  var classes = List<SizeClass>(), slot_size = 0
+  for _ in 0..rng.between(1, 12) {
+    slot_size += rng.between(1, 5)
+    classes.push(SizeClass { slot_size, guaranteed_pages: rng.below(5) / 2 })
+  }
+
+  Config {
+    ..random_config(edit rng),
+    page_size: slot_size + rng.below(20),
+    page_count: classes.sum(class => class.guaranteed_pages) + rng.below(8),
+    classes,
+  }
+}
+
+// A page has up to 4,097 of the smallest slots. That's within one of a power of two, where the
+// widths of a slot's number and of a shelf change.
+fn config_with_crowded_pages(edit rng: random.Rng) -> Config {
+  page_size = 4 * ((1 << rng.between(6, 12)) + rng.between(-1, 1)) + rng.below(4)
+  slot_sizes = [4, rng.between(5, 40), rng.between(41, page_size)]
+  Config {
+    ..random_config(edit rng),
+    page_size,
+    classes: slot_sizes.map(slot_size => SizeClass { slot_size }),
+    step_bytes: rng.between(1, page_size / 8),
+    step_slots: rng.between(1, page_size / 8),
+  }
+}
+
 // Traffic comes in phases that each favor one class and begin with a clear-out, since evenly random
 // traffic would seldom leave any class comfortable.
-fn run_shifting_traffic(seed: Int) -> Model {
+fn run_shifting_traffic(seed: Int, make_config: fn(edit random.Rng) -> Config) -> Model {
   var rng = random.new(seed), now = Clock.monotonic()
-  config = random_config(edit rng)
+  config = make_config(edit rng)
   var relay = Allocator.new(config), model = Model.new(config)
+  largest = config.classes[config.classes.size - 1].slot_size
   for _ in 0..6 {
     for _ in 0..model.messages.size * rng.between(4, 9) / 10 {
       model.remove(edit relay, rng.below(model.messages.size))
     }
 
-    favorite = config.classes[rng.below(3)].slot_size
+    favorite = config.classes[rng.below(config.classes.size)].slot_size
+
+    // It takes more traffic to fill a page that has more slots.
+    burst = (config.page_size / favorite).ceil_div(48)
     for _ in 0..60 {
       match rng.below(20) {
-        0..=4 => for _ in 0..rng.between(1, 6) {
+        0..=4 => for _ in 0..burst * rng.between(1, if burst == 1 { 6 } else { 24 }) {
           _ = model.put(edit relay, rng.bytes(favorite - rng.below(2)))
         }
-        5 => _ = model.put(edit relay, rng.bytes(rng.below(42)))
-        6..=8 => if not model.messages.is_empty() {
+        5 => _ = model.put(edit relay, rng.bytes(rng.below(max(largest, 40) + 2)))
+        6..=8 => for _ in 0..min(burst, model.messages.size) {
           model.remove(edit relay, rng.below(model.messages.size))
         }
         else => {
@@ -221,10 +261,55 @@ fn run_shifting_traffic(seed: Int) -> Model {
 
 test "the allocator agrees with the model as traffic shifts" (seed: u32) {
   set_time_limit(120s)
-  _ = run_shifting_traffic(seed)
+  _ = run_shifting_traffic(seed, random_config)
+}
+
+test "it agrees with any number of classes" (seed: u32) {
+  set_time_limit(120s)
+  _ = run_shifting_traffic(seed, config_with_any_classes)
 }
 
 test "that traffic really does move pages and messages" {
-  runs = List.filled_by(20, seed => run_shifting_traffic(seed))
+  runs = List.filled_by(20, seed => run_shifting_traffic(seed, random_config))
   expect runs.sum(run => run.transfers) >= 40 and runs.sum(run => run.messages_moved) >= 40
+
+  others = List.filled_by(20, seed => run_shifting_traffic(seed, config_with_any_classes))
+  expect others.sum(run => run.transfers) >= 20 and others.sum(run => run.messages_moved) >= 10
+}
+
+test "it agrees with thousands of slots on a page" {
+  set_time_limit(120s)
+  runs = List.filled_by(30, seed => run_shifting_traffic(seed, config_with_crowded_pages))
+  crowded = runs.filter(run => run.classes[0].per_page > 1000)
+  expect crowded.sum(run => run.transfers) >= 20 and crowded.sum(run => run.messages_moved) >= 2000
+}
+
+test "it agrees on the default settings, as texts give way to photos" {
+  set_time_limit(120s)
+
+  // A page has 4,096 of the first size, and more of the second than 16 bits could count.
+  text_size: BlockSize = each(256, 12)
+  config = Config {
+    page_count: 3,
+    classes: [SizeClass { slot_size: text_size }, SizeClass { slot_size: 256 << 10 }],
+  }
+
+  var relay = Allocator.new(config), model = Model.new(config)
+  var rng = random.new(1), now = Clock.monotonic()
+  while model.put(edit relay, rng.bytes(rng.below(text_size + 1))) {}
+  for _ in 0..model.messages.size * 3 / 4 {
+    model.remove(edit relay, rng.below(model.messages.size))
+  }
+
+  photo = rng.bytes(250_000)
+  for turn in 0..1000 {
+    _ = model.put(edit relay, photo[turn..])
+    model.remove(edit relay, rng.below(model.messages.size))
+    _ = model.put(edit relay, rng.bytes(text_size))
+    now += 500ms
+    model.step(edit relay, now)
+    if turn % 50 == 49 { model.compare(relay) }
+  }
+
+  expect model.transfers == 2 and model.messages_moved > model.classes[0].per_page / 3
 }

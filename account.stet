@@ -131,7 +131,7 @@ pub fn Account.donate_page(edit self) {
 
 // A class is starving if this is positive: another window like its worst would see more refusals.
 pub fn Account.shortfall(self) -> Int {
-  claim (result > 0) == @is_starving()
+  claim result == @slots_short() and (result > 0) == @is_starving()
 
   @recent_refusals() - @free_slots()
 }
@@ -173,6 +173,8 @@ fn worst_of(windows: [Window]) -> Window {
 }
 
 pub fn Account.figures(self, class: Size) -> Figures {
+  claim result.class == class and @is_described_by(result)
+
   Figures {
     class,
     slot_size: @slot_size,
@@ -188,7 +190,24 @@ pub fn Account.figures(self, class: Size) -> Figures {
   }
 }
 
-// The policy as the claims state it, window by window. These two are never compiled.
+// The figures and the policy as the claims state them, window by window. These are never compiled.
+
+// Only one value of each figure passes this test.
+pub spec fn Account.is_described_by(self, figures: Figures) -> Bool {
+  recent = @history + [@current]
+  figures.slot_size == @slot_size
+    and figures.slots_per_page == @slots_per_page
+    and figures.pages == @pages
+    and figures.guaranteed_pages == @guaranteed_pages
+    and figures.messages == @messages
+    and figures.cooling_windows == @cooling_windows
+    and figures.messages + figures.free_slots == @pages * @slots_per_page
+    and figures.peak_messages + figures.spare_slots == @pages * @slots_per_page
+    and recent.all(window => window.refusals <= figures.refusals)
+    and recent.any(window => window.refusals == figures.refusals)
+    and recent.all(window => window.peak_messages <= figures.peak_messages)
+    and recent.any(window => window.peak_messages == figures.peak_messages)
+}
 
 pub spec fn Account.is_starving(self) -> Bool {
   any window in @history + [@current] { window.refusals > @pages * @slots_per_page - @messages }
@@ -199,4 +218,13 @@ pub spec fn Account.is_comfortable(self, headroom_percent: Int) -> Bool {
     window.refusals == 0
       and window.peak_messages * (100 + headroom_percent) <= (@pages - 1) * @slots_per_page * 100
   }
+}
+
+// What the ledger ranks recipients and donors by.
+pub spec fn Account.slots_short(self) -> Int {
+  @recent_refusals() + @messages - @pages * @slots_per_page
+}
+
+pub spec fn Account.spare_pages(self) -> Int {
+  (@pages * @slots_per_page - @recent_peak()) / @slots_per_page
 }

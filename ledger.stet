@@ -78,6 +78,8 @@ pub fn Ledger.begin_transfer(edit self) -> Plan? {
       and plan.donor.class != plan.recipient.class
   }
 
+  claim if result is some(plan) { plan.is_justified(before, @headroom_percent) }
+
   // The donor loses one page, and no other class is touched.
   claim @accounts.size == before.size and every class, account in @accounts {
     if result is some(plan) and class == plan.donor.class {
@@ -109,10 +111,17 @@ pub fn Ledger.finish_transfer(edit self) {
 fn Ledger.most_starving(self) -> Size? {
   claim (result is not none) == @accounts.any(account => account.is_starving())
   claim if result is some(class) { class < @accounts.size and @accounts[class].is_starving() }
+  claim if result is some(class) { is_neediest(@accounts, class) }
 
   var chosen: Size? = none, largest = 0
   for class, account in @accounts {
     invariant largest >= 0 and (chosen is none) == (largest == 0)
+    invariant every other in 0..class { @accounts[other].slots_short() <= largest }
+    invariant if chosen is some(best) {
+      best < class
+        and largest == @accounts[best].slots_short()
+        and every other in 0..best { @accounts[other].slots_short() < largest }
+    }
 
     if account.shortfall() > largest { (chosen, largest) = (class, account.shortfall()) }
   }
@@ -127,12 +136,56 @@ fn Ledger.most_comfortable(self) -> Size? {
     class < @accounts.size and @accounts[class].is_comfortable(@headroom_percent)
   }
 
+  claim if result is some(class) { is_best_donor(@accounts, class, @headroom_percent) }
+
   var chosen: Size? = none, largest = 0
   for class, account in @accounts {
+    invariant every other in 0..class {
+      if @accounts[other].is_comfortable(@headroom_percent) {
+        chosen is some(best) and outranks(largest, best, @accounts[other].spare_pages(), other)
+      }
+    }
+
+    invariant if chosen is some(best) {
+      best < class
+        and largest == @accounts[best].spare_pages()
+        and @accounts[best].is_comfortable(@headroom_percent)
+    }
+
     if not account.can_donate(@headroom_percent) { continue }
     spare_pages = account.spare_slots() / account.slots_per_page
     if chosen is none or spare_pages > largest { (chosen, largest) = (class, spare_pages) }
   }
 
   chosen
+}
+
+// What the claims ask of a plan. These are never compiled.
+
+// The plan is between the two classes that the policy picks, and it has their true figures.
+pub spec fn Plan.is_justified(self, accounts: [Account], headroom_percent: Int) -> Bool {
+  is_neediest(accounts, @recipient.class)
+    and is_best_donor(accounts, @donor.class, headroom_percent)
+    and accounts[@recipient.class].is_described_by(@recipient)
+    and accounts[@donor.class].is_described_by(@donor)
+}
+
+spec fn is_neediest(accounts: [Account], class: Size) -> Bool {
+  class < accounts.size and accounts[class].is_starving() and every other, account in accounts {
+    outranks(accounts[class].slots_short(), class, account.slots_short(), other)
+  }
+}
+
+spec fn is_best_donor(accounts: [Account], class: Size, headroom_percent: Int) -> Bool {
+  class < accounts.size
+    and accounts[class].is_comfortable(headroom_percent)
+    and every other, account in accounts {
+      if account.is_comfortable(headroom_percent) {
+        outranks(accounts[class].spare_pages(), class, account.spare_pages(), other)
+      }
+    }
+}
+
+spec fn outranks(score: Int, class: Int, other_score: Int, other: Int) -> Bool {
+  score > other_score or (score == other_score and class <= other)
 }

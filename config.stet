@@ -51,11 +51,16 @@ ConfigError is Shown {
 
 // Tests the rules that involve more than one setting.
 pub fn Config.validate(self) fails ConfigError {
+  claim succeeds == @is_valid()
+
   if @classes.is_empty() { fail :no_classes }
   if @window <= 0s { fail :empty_window }
 
   var pages_left: Int = @page_count
   for at, class in @classes {
+    invariant pages_left >= 0
+      and pages_left == @page_count - @classes[..at].sum(each => each.guaranteed_pages)
+
     if at > 0 and class.slot_size <= @classes[at - 1].slot_size { fail :out_of_order(at) }
     if class.slot_size > @page_size { fail :slot_exceeds_page(at) }
     if class.guaranteed_pages > pages_left { fail :too_few_pages }
@@ -68,4 +73,20 @@ pub fn Config.validate(self) fails ConfigError {
 // How many bits it takes to number the slots of one page, whichever class it's cut for.
 pub fn slot_bits(config: Config) -> Int {
   u64(config.page_size / config.classes[0].slot_size - 1).bit_width()
+}
+
+// What `validate` accepts, as the claims state it. This is never compiled.
+pub spec fn Config.is_valid(self) -> Bool {
+  @classes.size > 0
+    and @window > 0s
+    and are_in_order(@classes)
+    and @classes.all(class => class.slot_size <= @page_size)
+    and @classes.sum(class => class.guaranteed_pages) <= @page_count
+    and @page_count << slot_bits(self) <= max_slot_numbers
+}
+
+pub spec fn are_in_order(classes: [SizeClass]) -> Bool {
+  every later in 0..classes.size {
+    every earlier in 0..later { classes[earlier].slot_size < classes[later].slot_size }
+  }
 }

@@ -4,6 +4,8 @@
 // page that has room, which lets the emptiest ones drain, so that they're cheap to give away.
 // Everything here takes constant time, apart from `new`.
 
+part proofs/shelves
+
 import ./config { Config, max_slot_numbers, slot_bits }
 
 // A page's number in the high bits, and the slot's position on that page in the low ones.
@@ -47,10 +49,15 @@ type Rack {
   stocked: u64 = 0,
   first_pages: [u32; shelf_count] = [end_of_list; shelf_count],
 }
+  claim @slot_size >= 1 and 1 <= @slots_per_page <= (shelf_count - 1) << @shelf_shift
+  claim (1 << @shelf_shift) - 1 <= @slots_per_page / 16
+  claim marks_stocked_shelves(@stocked, @first_pages)
 
 type ShiftCount = Int where 0 <= it < 32
 
 fn Rack.new(slot_size: u32, slots_per_page: u32) -> Rack {
+  proved require slot_size >= 1 and slots_per_page >= 1
+
   Rack {
     slot_size,
     slots_per_page,
@@ -59,6 +66,8 @@ fn Rack.new(slot_size: u32, slots_per_page: u32) -> Rack {
 }
 
 fn Rack.shelf_for(self, taken: u32) -> u8 {
+  claim result == shelf_of(taken, @slots_per_page, @shelf_shift)
+
   if taken == @slots_per_page { return no_shelf }
   u8((Int(taken) + (1 << @shelf_shift) - 1) >> @shelf_shift)
 }
@@ -70,10 +79,20 @@ pub type Pages {
   racks: List<Rack>,
   // For each slot, its owner, or else `released_bit` and the page's next released slot.
   owners: List<u32>,
+  arrivals: ProofOnly<Arrivals>,
 }
+  claim @owners.size == @pages.size << @slot_bits and @owners.size <= max_slot_numbers
+  claim @pages.size <= max_slot_numbers
+  claim every rack in @racks {
+    rack.slots_per_page <= 1 << @slot_bits and rack.slots_per_page * rack.slot_size <= @page_size
+  }
+  claim every page in @pages { page.class < @racks.size and page.fits(@racks[page.class]) }
+  claim are_linked(@pages, @racks, @arrivals)
 
-// Every page starts out uncut. The config has to be valid.
+// Every page starts out uncut.
 pub fn Pages.new(config: Config) -> Pages {
+  proved require config.is_valid()
+
   bits = slot_bits(config)
   Pages {
     page_size: u32(config.page_size),
@@ -83,6 +102,9 @@ pub fn Pages.new(config: Config) -> Pages {
       class => Rack.new(u32(class.slot_size), u32(config.page_size / class.slot_size))
     ),
     owners: List.filled(config.page_count << bits, u32(0)),
+    arrivals: proof_only(
+      Arrivals { turns: range_list(0, config.page_count).map(_ => 0), latest: 0 }
+    ),
   }
 }
 
@@ -91,7 +113,7 @@ pub fn Pages.cut(edit self, page: u32, class: Size) {
   require @pages[page].taken == 0 and @pages[page].shelf == no_shelf
 
   @pages[page] = Page { class: u32(class), slot_size: @racks[class].slot_size }
-  @move_to_shelf(page, 0)
+  move_to_shelf(edit @pages, edit @racks, edit @arrivals, page, 0)
 }
 
 // Takes a free slot for an owner, whose number has to be below `max_slot_numbers`. The class has
@@ -112,7 +134,10 @@ pub fn Pages.acquire(edit self, class: Size, owner: u32) -> Slot {
   @owners[slot] = owner
   page.taken += 1
   shelf = @racks[class].shelf_for(page.taken)
-  if shelf != page.shelf { @move_to_shelf(number, shelf) }
+  if shelf != page.shelf {
+    move_to_shelf(edit @pages, edit @racks, edit @arrivals, number, shelf)
+  }
+
   slot
 }
 
@@ -124,40 +149,68 @@ pub fn Pages.release(edit self, slot: Slot) {
   page.first_released = slot
   page.taken -= 1
   shelf = @racks[page.class].shelf_for(page.taken)
-  if shelf != page.shelf and not page.is_withdrawn { @move_to_shelf(number, shelf) }
+  if shelf != page.shelf and not page.is_withdrawn {
+    move_to_shelf(edit @pages, edit @racks, edit @arrivals, number, shelf)
+  }
 }
 
 // Picks a page from a class's emptiest shelf, and hands out no more of its slots. The class has to
 // have a free slot.
 pub fn Pages.withdraw(edit self, class: Size) -> u32 {
   require @racks[class].stocked != 0
+  claim result < @page_count() and (old self).state_of(result) == :open(class)
+  claim every other in 0..@page_count() {
+    if (old self).state_of(other) == :open(class) {
+      @taken_on(result) <= @taken_on(u32(other)) + @slots_per_page(class) / 16
+    }
+  }
+
+  prove every number, each in @pages {
+    if each.class == class { each.shelf >= @racks[class].stocked.trailing_zeros() }
+  } by {
+    if each.shelf != no_shelf { shelf_is_stocked(@pages, @racks, @arrivals, number) }
+  }
 
   page = @racks[class].first_pages[@racks[class].stocked.trailing_zeros()]
-  @move_to_shelf(page, no_shelf)
+  move_to_shelf(edit @pages, edit @racks, edit @arrivals, page, no_shelf)
   @pages[page].is_withdrawn = true
   page
 }
 
-fn Pages.move_to_shelf(edit self, number: u32, shelf: u8) {
-  page = @pages[number]
-  edit rack = @racks[page.class]
+// This isn't a method, since it's called while a page is on the wrong shelf.
+fn move_to_shelf(
+  edit pages: [Page],
+  edit racks: [Rack],
+  edit arrivals: ProofOnly<Arrivals>,
+  number: u32,
+  shelf: u8,
+) {
+  proved require are_linked(pages, racks, arrivals) and number < pages.size and shelf <= no_shelf
+  claim are_linked(pages, racks, arrivals)
+  claim only_reshelved(old pages, pages, number, shelf) and same_sizes(old racks, racks)
+
+  page = pages[number]
+  edit rack = racks[page.class]
   if page.shelf != no_shelf {
-    if page.next != end_of_list { @pages[page.next].previous = page.previous }
+    if page.next != end_of_list { pages[page.next].previous = page.previous }
     if page.previous != end_of_list {
-      @pages[page.previous].next = page.next
+      pages[page.previous].next = page.next
     } else {
       rack.first_pages[page.shelf] = page.next
       if page.next == end_of_list { rack.stocked &= ~(u64(1) << page.shelf) }
     }
   }
 
-  @pages[number].shelf = shelf
+  pages[number].shelf = no_shelf
+  prove are_linked(pages, racks, arrivals)
   if shelf != no_shelf {
     next = replace(edit rack.first_pages[shelf], number)
-    if next != end_of_list { @pages[next].previous = number }
-    @pages[number].previous = end_of_list
-    @pages[number].next = next
+    if next != end_of_list { pages[next].previous = number }
+    pages[number].shelf = shelf
+    pages[number].previous = end_of_list
+    pages[number].next = next
     rack.stocked |= u64(1) << shelf
+    arrivals = proof_only(arrivals.with_latest(number))
   }
 }
 
@@ -178,4 +231,27 @@ pub fn Pages.owner_of(self, slot: Slot) -> u32? {
 pub fn Pages.offset_of(self, slot: Slot) -> Int {
   page = @page_of(slot)
   Int(page) * @page_size + Int(slot - @first_slot(page)) * @pages[page].slot_size
+}
+
+// The claims are written in terms of these, which are never compiled.
+
+pub spec type PageState = uncut | open(Int) | withdrawn(Int)
+
+pub spec fn Pages.page_count(self) -> Int { @pages.size }
+pub spec fn Pages.class_count(self) -> Int { @racks.size }
+
+pub spec fn Pages.slots_per_page(self, class: Int) -> Int {
+  require 0 <= class < @class_count()
+
+  @racks[class].slots_per_page
+}
+
+pub spec fn Pages.state_of(self, page: Int) -> PageState {
+  require 0 <= page < @page_count()
+
+  @pages[page].state()
+}
+
+spec fn Page.state(self) -> PageState {
+  if @slot_size == 0 { :uncut } else if @is_withdrawn { :withdrawn(@class) } else { :open(@class) }
 }

@@ -36,8 +36,10 @@ pub type Store {
   evacuation: Evacuation? = none,
 }
 
-// Every page starts out uncut. The config has to be valid.
+// Every page starts out uncut.
 pub fn Store.new(config: Config) -> Store {
+  proved require config.is_valid()
+
   Store {
     bytes: List.filled(config.page_count * config.page_size, u8(0)),
     pages: Pages.new(config),

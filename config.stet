@@ -86,6 +86,10 @@ pub spec fn Config.is_valid(self) -> Bool {
 }
 
 pub spec fn are_in_order(classes: [SizeClass]) -> Bool {
+  claim if result {
+    every at in 0..classes.size { at < classes[at].slot_size }
+  }
+
   every later in 0..classes.size {
     every earlier in 0..later { classes[earlier].slot_size < classes[later].slot_size }
   }

@@ -4,7 +4,7 @@
 // page that has room, which lets the emptiest ones drain, so that they're cheap to give away.
 // Everything here takes constant time, apart from `new`.
 
-part proofs/shelves
+part proofs/leases, proofs/shelves
 
 import ./config { Config, max_slot_numbers, slot_bits }
 
@@ -72,26 +72,46 @@ fn Rack.shelf_for(self, taken: u32) -> u8 {
   u8((Int(taken) + (1 << @shelf_shift) - 1) >> @shelf_shift)
 }
 
+// What the claims know of a slot that's taken. Its bytes are `start..end`.
+pub spec data Lease { owner: u32, page: Int, class: Int, start: Int, end: Int }
+
 pub type Pages {
-  page_size: u32,
+  pub readonly page_size: u32,
   slot_bits: ShiftCount,
   pages: List<Page>,
   racks: List<Rack>,
   // For each slot, its owner, or else `released_bit` and the page's next released slot.
   owners: List<u32>,
+  // For each slot, its lease if it's taken.
+  pub readonly leases: ProofOnly<List<Lease?>>,
+  // For each page, its released slots, with the next to be used last.
+  released: ProofOnly<List<List<Slot>>>,
   arrivals: ProofOnly<Arrivals>,
 }
   claim @owners.size == @pages.size << @slot_bits and @owners.size <= max_slot_numbers
   claim @pages.size <= max_slot_numbers
+    and @racks.size <= @page_size
+    and @leases.size == @owners.size
+    and @released.size == @pages.size
   claim every rack in @racks {
     rack.slots_per_page <= 1 << @slot_bits and rack.slots_per_page * rack.slot_size <= @page_size
   }
   claim every page in @pages { page.class < @racks.size and page.fits(@racks[page.class]) }
   claim are_linked(@pages, @racks, @arrivals)
+  claim are_true_leases(@leases, @pages, @owners, @slot_bits, @page_size)
+  claim are_released(@released, @pages, @owners, @slot_bits)
+  claim every number, page in @pages { page.taken == leases_on(@leases, number) }
+  claim every method { @has_sizes_of(old self) }
 
 // Every page starts out uncut.
 pub fn Pages.new(config: Config) -> Pages {
   proved require config.is_valid()
+  claim result.has_sizes_in(config)
+  claim every lease in result.leases { lease is none }
+  claim every page in 0..config.page_count { result.state_of(page) == :uncut }
+  claim every class in 0..config.classes.size {
+    result.open_pages(class) == 0 and result.free_slots(class) == 0
+  }
 
   bits = slot_bits(config)
   Pages {
@@ -102,6 +122,8 @@ pub fn Pages.new(config: Config) -> Pages {
       class => Rack.new(u32(class.slot_size), u32(config.page_size / class.slot_size))
     ),
     owners: List.filled(config.page_count << bits, u32(0)),
+    leases: proof_only(range_list(0, config.page_count << bits).map(_ => no_lease())),
+    released: proof_only(range_list(0, config.page_count).map(_ => List<Slot>())),
     arrivals: proof_only(
       Arrivals { turns: range_list(0, config.page_count).map(_ => 0), latest: 0 }
     ),
@@ -111,15 +133,37 @@ pub fn Pages.new(config: Config) -> Pages {
 // Cuts a page that's uncut or withdrawn into free slots of a class.
 pub fn Pages.cut(edit self, page: u32, class: Size) {
   require @pages[page].taken == 0 and @pages[page].shelf == no_shelf
+  proved require page < @page_count() and @state_of(page) is not :open(_) and class < @class_count()
+  claim never panics
+  claim @leases == old @leases
+  claim @only_state_changed(old self, page) and @state_of(page) == :open(class)
+  claim every each in 0..@class_count() {
+    @open_pages(each) == (old self).open_pages(each) + Int(each == class)
+      and @free_slots(each)
+        == (old self).free_slots(each) + if each == class { @slots_per_page(each) } else { 0 }
+  }
 
   @pages[page] = Page { class: u32(class), slot_size: @racks[class].slot_size }
   move_to_shelf(edit @pages, edit @racks, edit @arrivals, page, 0)
+  @released = proof_only(@released.with_item_at(page, []))
+  proof totals_follow(old @pages, @pages, page)
 }
 
-// Takes a free slot for an owner, whose number has to be below `max_slot_numbers`. The class has
-// to have one.
+// Takes a free slot for an owner.
 pub fn Pages.acquire(edit self, class: Size, owner: u32) -> Slot {
   require @racks[class].stocked != 0
+  proved require owner < max_slot_numbers and class < @class_count() and @free_slots(class) > 0
+  claim never panics
+  claim result < @leases.size and (old @leases)[result] is none
+  claim @leases == (old @leases).with_item_at(result, @leases[result])
+  claim @leases[result] is some(lease)
+    and lease.owner == owner
+    and lease.class == class
+    and @state_of(lease.page) == :open(class)
+  claim @has_states_of(old self)
+  claim every each in 0..@class_count() {
+    @free_slots(each) == (old self).free_slots(each) - Int(each == class)
+  }
 
   number = @racks[class].first_pages[@racks[class].stocked.bit_width() - 1]
   edit page = @pages[number]
@@ -129,36 +173,82 @@ pub fn Pages.acquire(edit self, class: Size, owner: u32) -> Slot {
     page.untouched += 1
   } else {
     page.first_released = @owners[slot] ^ released_bit
+    spec stack = @released[number]
+    prove is_released(stack, number, (old @pages)[number], @owners, @slot_bits)
+    prove slot == stack[stack.size - 1] and @owners[slot] >= released_bit
+    prove page.first_released == @owners[slot] - released_bit
+    @released = proof_only(@released.with_item_at(number, stack[..stack.size - 1]))
   }
 
+  prove page_number(slot, @slot_bits) == number and position(slot, @slot_bits) < page.untouched
+  prove page.untouched == (old @pages)[number].untouched
+    or position(slot, @slot_bits) == page.untouched - 1
   @owners[slot] = owner
+  @leases = proof_only(
+    @leases.with_item_at(slot, some(lease_for(slot, owner, page, @slot_bits, @page_size)))
+  )
   page.taken += 1
+  prove every each in @released[number] { each != slot }
+  prove is_released(@released[number], number, page, @owners, @slot_bits)
+  prove every other, each in @pages {
+    is_released(@released[other], other, each, @owners, @slot_bits)
+  } by {
+    prove is_released((old @released)[other], other, (old @pages)[other], old @owners, @slot_bits)
+    cases other == number
+  }
+
+  prove are_true_leases(@leases, @pages, @owners, @slot_bits, @page_size)
   shelf = @racks[class].shelf_for(page.taken)
   if shelf != page.shelf {
     move_to_shelf(edit @pages, edit @racks, edit @arrivals, number, shelf)
   }
 
+  proof totals_follow(old @pages, @pages, number)
   slot
 }
 
 // Frees a slot that's taken.
 pub fn Pages.release(edit self, slot: Slot) {
+  proved require slot < @leases.size and @leases[slot] is not none
+  claim never panics
+  claim @leases == (old @leases).with_item_at(slot, none)
+  claim @has_states_of(old self)
+  claim if (old @leases)[slot] is some(lease) {
+    every each in 0..@class_count() {
+      @free_slots(each) == (old self).free_slots(each) + Int(@state_of(lease.page) == :open(each))
+    }
+  }
+
   number = @page_of(slot)
   edit page = @pages[number]
   @owners[slot] = page.first_released | released_bit
   page.first_released = slot
   page.taken -= 1
+  @leases = proof_only(@leases.with_item_at(slot, none))
+  @released = proof_only(@released.with_item_at(number, @released[number] + [slot]))
   shelf = @racks[page.class].shelf_for(page.taken)
   if shelf != page.shelf and not page.is_withdrawn {
     move_to_shelf(edit @pages, edit @racks, edit @arrivals, number, shelf)
   }
+
+  proof totals_follow(old @pages, @pages, number)
 }
 
-// Picks a page from a class's emptiest shelf, and hands out no more of its slots. The class has to
-// have a free slot.
+// Picks a page from a class's emptiest shelf, and hands out no more of its slots.
 pub fn Pages.withdraw(edit self, class: Size) -> u32 {
   require @racks[class].stocked != 0
+  proved require class < @class_count() and @free_slots(class) > 0
+  claim never panics
   claim result < @page_count() and (old self).state_of(result) == :open(class)
+  claim @leases == old @leases
+  claim @only_state_changed(old self, result) and @state_of(result) == :withdrawn(class)
+  claim every each in 0..@class_count() {
+    @open_pages(each) == (old self).open_pages(each) - Int(each == class)
+      and @free_slots(each)
+        == (old self).free_slots(each)
+          - if each == class { @slots_per_page(each) - @taken_on(result) } else { 0 }
+  }
+
   claim every other in 0..@page_count() {
     if (old self).state_of(other) == :open(class) {
       @taken_on(result) <= @taken_on(u32(other)) + @slots_per_page(class) / 16
@@ -174,6 +264,7 @@ pub fn Pages.withdraw(edit self, class: Size) -> u32 {
   page = @racks[class].first_pages[@racks[class].stocked.trailing_zeros()]
   move_to_shelf(edit @pages, edit @racks, edit @arrivals, page, no_shelf)
   @pages[page].is_withdrawn = true
+  proof totals_follow(old @pages, @pages, page)
   page
 }
 
@@ -222,6 +313,8 @@ pub fn Pages.taken_on(self, page: u32) -> Size { @pages[page].taken }
 
 // Returns none if the slot is free.
 pub fn Pages.owner_of(self, slot: Slot) -> u32? {
+  claim slot < @leases.size and result == @leases[slot]?.owner
+
   page = @page_of(slot)
   is_touched = slot - @first_slot(page) < @pages[page].untouched
   if is_touched and @owners[slot] < released_bit { @owners[slot] } else { none }
@@ -229,6 +322,8 @@ pub fn Pages.owner_of(self, slot: Slot) -> u32? {
 
 // Where a slot's bytes begin, counting from the start of the first page.
 pub fn Pages.offset_of(self, slot: Slot) -> Int {
+  claim if slot < @leases.size and @leases[slot] is some(lease) { result == lease.start }
+
   page = @page_of(slot)
   Int(page) * @page_size + Int(slot - @first_slot(page)) * @pages[page].slot_size
 }
@@ -254,4 +349,97 @@ pub spec fn Pages.state_of(self, page: Int) -> PageState {
 
 spec fn Page.state(self) -> PageState {
   if @slot_size == 0 { :uncut } else if @is_withdrawn { :withdrawn(@class) } else { :open(@class) }
+}
+
+// How many pages a class really has, and how many of their slots are really free.
+pub spec fn Pages.open_pages(self, class: Int) -> Int { open_among(@pages, class) }
+
+pub spec fn Pages.free_slots(self, class: Int) -> Int {
+  require 0 <= class < @class_count()
+
+  free_among(@pages, class, @slots_per_page(class))
+}
+
+spec fn open_among(pages: [Page], class: Int) -> Int {
+  pages.count(page => page.state() == :open(class))
+}
+
+spec fn free_among(pages: [Page], class: Int, slots_per_page: Int) -> Int {
+  pages.sum(page => page.free_for(class, slots_per_page))
+}
+
+spec fn Page.free_for(self, class: Int, slots_per_page: Int) -> Int {
+  if @state() == :open(class) { slots_per_page - @taken } else { 0 }
+}
+
+pub spec fn Pages.has_sizes_in(self, config: Config) -> Bool {
+  @page_size == config.page_size
+    and @page_count() == config.page_count
+    and @class_count() == config.classes.size
+    and every class, rack in @racks {
+      rack.slot_size == config.classes[class].slot_size
+        and rack.slots_per_page == config.page_size / config.classes[class].slot_size
+    }
+}
+
+pub spec fn Pages.has_sizes_of(self, before: Pages) -> Bool {
+  @page_size == before.page_size
+    and @slot_bits == before.slot_bits
+    and @page_count() == before.page_count()
+    and @leases.size == before.leases.size
+    and same_sizes(before.racks, @racks)
+}
+
+pub spec fn Pages.has_states_of(self, before: Pages) -> Bool {
+  @page_count() == before.page_count()
+    and (every page in 0..@page_count() { @state_of(page) == before.state_of(page) })
+    and every class in 0..@class_count() { @open_pages(class) == before.open_pages(class) }
+}
+
+pub spec fn Pages.only_state_changed(self, before: Pages, changed: Int) -> Bool {
+  @page_count() == before.page_count() and every page in 0..@page_count() {
+    page == changed or @state_of(page) == before.state_of(page)
+  }
+}
+
+// A lease covers one slot of its class, on a page that's cut for that class.
+pub spec fn Pages.holds(self, slot: Int, lease: Lease) -> Bool {
+  0 <= lease.page < @page_count()
+    and 0 <= lease.class < @class_count()
+    and (@state_of(lease.page) == :open(lease.class)
+      or @state_of(lease.page) == :withdrawn(lease.class))
+    and 0 <= slot - (lease.page << @slot_bits) < @slots_per_page(lease.class)
+    and lease.end == lease.start + @racks[lease.class].slot_size
+    and lease.page * @page_size <= lease.start
+    and lease.end <= (lease.page + 1) * @page_size
+}
+
+pub proof fn lease_is_on_its_page(pages: Pages, slot: Int) {
+  require 0 <= slot < pages.leases.size
+  claim if pages.leases[slot] is some(lease) { pages.holds(slot, lease) }
+}
+
+// No two taken slots share a byte.
+pub proof fn leases_are_apart(pages: Pages, slot: Int, other: Int) {
+  require 0 <= slot < pages.leases.size, 0 <= other < pages.leases.size
+  claim if slot != other and pages.leases[slot] is some(a) and pages.leases[other] is some(b) {
+    a.end <= b.start or b.end <= a.start
+  }
+
+  lease_is_on_its_page(pages, slot)
+  lease_is_on_its_page(pages, other)
+}
+
+// If a class has a free slot anywhere, its shelves lead to one.
+pub proof fn free_slot_is_found(pages: Pages, class: Int) {
+  require 0 <= class < pages.class_count()
+  claim if pages.free_slots(class) > 0 { pages.racks[class].stocked != 0 }
+
+  prove every number, page in pages.pages {
+    page.free_for(class, pages.slots_per_page(class)) == 0 or pages.racks[class].stocked != 0
+  } by {
+    if page.shelf != no_shelf {
+      shelf_is_stocked(pages.pages, pages.racks, pages.arrivals, number)
+    }
+  }
 }

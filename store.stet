@@ -1,7 +1,8 @@
 // Holds the messages' bytes, and the table that leads from a handle to wherever its message is.
 // It does as it's told: the ledger decides who gets a slot or a page.
 
-import ./config { Config, slot_bits }
+import ./arena { Arena }
+import ./config { Config }
 import ./pages { Pages, Slot }
 
 // Refers to a message for as long as it's stored, wherever it moves. Use it only with the allocator
@@ -26,7 +27,7 @@ type Evacuation {
 pub data Work { bytes_copied: Size = 0, messages_moved: Size = 0 }
 
 pub type Store {
-  bytes: List<u8>,
+  arena: Arena,
   pages: Pages,
   entries: List<Entry>,
   // Entries from here on have never been used. They follow the end of the vacant list.
@@ -41,7 +42,7 @@ pub fn Store.new(config: Config) -> Store {
   proved require config.is_valid()
 
   Store {
-    bytes: List.filled(config.page_count * config.page_size, u8(0)),
+    arena: Arena.new(config.page_count * config.page_size),
     pages: Pages.new(config),
     entries: List.filled(
       config.page_count * (config.page_size / config.classes[0].slot_size),
@@ -68,15 +69,14 @@ pub fn Store.put(edit self, class: Size, message: [u8]) -> Handle {
   slot = @pages.acquire(class, entry)
   @last_serial += 1
   @entries[entry] = Entry { serial: @last_serial, slot, size: u32(message.size) }
-  start = @pages.offset_of(slot)
-  @bytes[start..start + message.size].copy_from(message)
+  @arena.write(@pages.offset_of(slot), message)
   Handle { entry, serial: @last_serial }
 }
 
 pub fn Store.get(self, handle: Handle) -> [u8]? {
   entry = try @find(handle)
   start = @pages.offset_of(entry.slot)
-  @bytes[start..start + entry.size]
+  @arena.bytes[start..start + entry.size]
 }
 
 // Returns the class that the message was in, or none if it had already been removed.
@@ -125,7 +125,7 @@ pub fn Store.evacuate(edit self, max_bytes: Size, max_slots: Size) -> Work {
       destination = job.destination else @pages.acquire(@pages.class_of(job.source), owner)
       count = min(entry.size - job.bytes_copied, max_bytes - work.bytes_copied)
       from = @pages.offset_of(job.source) + job.bytes_copied
-      @bytes.copy_items(from, @pages.offset_of(destination) + job.bytes_copied, count)
+      @arena.copy_within(from, @pages.offset_of(destination) + job.bytes_copied, count)
       work.bytes_copied += count
       job.bytes_copied += count
       if job.bytes_copied < entry.size {

@@ -90,9 +90,9 @@ test "an evacuation changes no more bytes than it reports, and none of a live me
   for _ in 0..4 { _ = store.remove(held.swap_remove(rng.below(held.size)).0) }
   page = store.begin_evacuation(0)
   while store.messages_on(page) > 0 {
-    before = copy store.bytes
+    before = copy store.arena.bytes
     work = store.evacuate(rng.between(1, 5), rng.between(1, 4))
-    expect List.filled_by(before.size, at => Int(before[at] != store.bytes[at])).sum()
+    expect List.filled_by(before.size, at => Int(before[at] != store.arena.bytes[at])).sum()
       <= work.bytes_copied
 
     // Replacing a message keeps the class's one remaining page fully booked.

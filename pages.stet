@@ -101,6 +101,7 @@ pub type Pages {
   claim are_true_leases(@leases, @pages, @owners, @slot_bits, @page_size)
   claim are_released(@released, @pages, @owners, @slot_bits)
   claim every number, page in @pages { page.taken == leases_on(@leases, number) }
+  claim @lease_count() == @pages.sum(page => page.taken)
   claim every method { @has_sizes_of(old self) }
 
 // Every page starts out uncut.
@@ -334,6 +335,7 @@ pub spec type PageState = uncut | open(Int) | withdrawn(Int)
 
 pub spec fn Pages.page_count(self) -> Int { @pages.size }
 pub spec fn Pages.class_count(self) -> Int { @racks.size }
+pub spec fn Pages.lease_count(self) -> Int { @leases.count(lease => lease is not none) }
 
 pub spec fn Pages.slots_per_page(self, class: Int) -> Int {
   require 0 <= class < @class_count()
@@ -346,6 +348,8 @@ pub spec fn Pages.state_of(self, page: Int) -> PageState {
 
   @pages[page].state()
 }
+
+pub spec fn Pages.position_on(self, page: Int, slot: Int) -> Int { slot - (page << @slot_bits) }
 
 spec fn Page.state(self) -> PageState {
   if @slot_size == 0 { :uncut } else if @is_withdrawn { :withdrawn(@class) } else { :open(@class) }
@@ -408,26 +412,47 @@ pub spec fn Pages.holds(self, slot: Int, lease: Lease) -> Bool {
     and 0 <= lease.class < @class_count()
     and (@state_of(lease.page) == :open(lease.class)
       or @state_of(lease.page) == :withdrawn(lease.class))
-    and 0 <= slot - (lease.page << @slot_bits) < @slots_per_page(lease.class)
+    and 0 <= @position_on(lease.page, slot) < @slots_per_page(lease.class)
     and lease.end == lease.start + @racks[lease.class].slot_size
     and lease.page * @page_size <= lease.start
     and lease.end <= (lease.page + 1) * @page_size
 }
 
+// No two taken slots share a byte.
+pub spec fn are_apart(leases: [Lease?]) -> Bool {
+  opaque
+  every slot, one in leases {
+    every other_slot, other in leases {
+      if slot != other_slot and one is some(a) and other is some(b) {
+        a.end <= b.start or b.end <= a.start
+      }
+    }
+  }
+}
+
 pub proof fn lease_is_on_its_page(pages: Pages, slot: Int) {
   require 0 <= slot < pages.leases.size
   claim if pages.leases[slot] is some(lease) { pages.holds(slot, lease) }
+  claim if pages.leases[slot] is some(lease) {
+    0 <= lease.start
+      and lease.end <= pages.page_count() * pages.page_size
+      and lease.page == page_number(slot, pages.slot_bits)
+  }
 }
 
-// No two taken slots share a byte.
-pub proof fn leases_are_apart(pages: Pages, slot: Int, other: Int) {
-  require 0 <= slot < pages.leases.size, 0 <= other < pages.leases.size
-  claim if slot != other and pages.leases[slot] is some(a) and pages.leases[other] is some(b) {
-    a.end <= b.start or b.end <= a.start
-  }
+pub proof fn leases_are_apart(pages: Pages) {
+  claim are_apart(pages.leases)
 
-  lease_is_on_its_page(pages, slot)
-  lease_is_on_its_page(pages, other)
+  prove every slot, one in pages.leases {
+    every other_slot, other in pages.leases {
+      if slot != other_slot and one is some(a) and other is some(b) {
+        a.end <= b.start or b.end <= a.start
+      }
+    }
+  } by {
+    lease_is_on_its_page(pages, slot)
+    lease_is_on_its_page(pages, other_slot)
+  }
 }
 
 // If a class has a free slot anywhere, its shelves lead to one.
@@ -442,4 +467,14 @@ pub proof fn free_slot_is_found(pages: Pages, class: Int) {
       shelf_is_stocked(pages.pages, pages.racks, pages.arrivals, number)
     }
   }
+}
+
+// If any slot is free, fewer are taken than the pages could hold at most.
+pub proof fn some_slot_is_spare(pages: Pages, class: Int, most: Int) {
+  require 0 <= class < pages.class_count(), pages.free_slots(class) > 0
+  require every each in 0..pages.class_count() { pages.slots_per_page(each) <= most }
+  claim pages.lease_count() < pages.page_count() * most
+
+  slots = pages.slots_per_page(class)
+  sum_bounds(pages.pages, page => page.taken + page.free_for(class, slots), 0, most)
 }

@@ -1,13 +1,19 @@
 // Holds the messages' bytes, and the table that leads from a handle to wherever its message is.
 // It does as it's told: the ledger decides who gets a slot or a page.
 
+part proofs/messages
+
 import ./arena { Arena }
-import ./config { Config }
-import ./pages { Pages, Slot }
+import ./config { Config, max_slot_numbers }
+import ./pages {
+  Lease, Pages, Slot, free_slot_is_found, lease_is_on_its_page, leases_are_apart,
+  some_slot_is_spare,
+}
 
 // Refers to a message for as long as it's stored, wherever it moves. Use it only with the allocator
 // that it came from.
 pub type Handle { entry: u32, serial: u64 }
+  claim @serial != 0
 
 // No two messages get the same serial, so a stale handle can't match an entry that was reused.
 // A vacant entry has serial 0, and its `slot` is the number of the next vacant entry.
@@ -26,54 +32,124 @@ type Evacuation {
 
 pub data Work { bytes_copied: Size = 0, messages_moved: Size = 0 }
 
+// A message as it was put. Only proofs see this, and nothing changes it until it's removed.
+pub spec data Message { serial: u64, class: Int, bytes: List<u8> }
+
 pub type Store {
-  arena: Arena,
-  pages: Pages,
+  pub readonly arena: Arena,
+  pub readonly pages: Pages,
   entries: List<Entry>,
   // Entries from here on have never been used. They follow the end of the vacant list.
   untouched: u32 = 0,
   first_vacant: u32 = 0,
   last_serial: u64 = 0,
   evacuation: Evacuation? = none,
+  // The list of vacant entries, with the next to be used last.
+  vacant: ProofOnly<List<u32>> = proof_only([]),
+  // For each entry, its message if it has one.
+  pub readonly messages: ProofOnly<List<Message?>>,
 }
+  claim @arena.bytes.size == @pages.page_count() * @pages.page_size
+  claim @messages.size == @entries.size and @entries.size <= max_slot_numbers
+  // Each message has a slot of its own, which holds its bytes.
+  claim have_slots(@messages, @entries, @pages.leases, @last_serial)
+  claim are_intact(@messages, @entries, @pages.leases, @arena.bytes)
+  // No other slot is taken, except by a copy that's being made.
+  claim are_needed(@pages.leases, @entries, @evacuation?.destination)
+  claim are_vacant(@vacant, @entries, @first_vacant, @untouched)
+  // The entries can't run out before the slots do.
+  claim @untouched - @vacant.size + Int(@evacuation?.destination is not none)
+    == @pages.lease_count()
+  claim @pages.class_count() > 0 and @entries.size == @pages.page_count() * @pages.slots_per_page(0)
+  claim every class in 0..@pages.class_count() {
+    @pages.slots_per_page(class) <= @pages.slots_per_page(0)
+  }
+  claim every page in 0..@pages.page_count() {
+    (@pages.state_of(page) is :withdrawn(_)) == (@evacuation is some(job) and job.page == page)
+  }
+  claim if @evacuation is some(job) {
+    job.is_sound(@pages, @entries) and job.has_copied(@pages.leases, @messages, @arena.bytes)
+  }
+  claim every class in 0..@pages.class_count() { @room(class) >= 0 }
+  claim every method { @pages.has_sizes_of(old @pages) }
 
 // Every page starts out uncut.
 pub fn Store.new(config: Config) -> Store {
   proved require config.is_valid()
+  claim result.pages.has_sizes_in(config) and result.leaving_page() is none
+  claim every message in result.messages { message is none }
+  claim every page in 0..config.page_count { result.pages.state_of(page) == :uncut }
+  claim every class in 0..config.classes.size {
+    result.pages.open_pages(class) == 0 and result.room(class) == 0
+  }
 
+  prove every class in config.classes {
+    config.page_size / class.slot_size <= config.page_size / config.classes[0].slot_size
+  } by {
+    larger_slots_are_fewer(config.page_size, config.classes[0].slot_size, class.slot_size)
+  }
+
+  entry_count = config.page_count * (config.page_size / config.classes[0].slot_size)
   Store {
     arena: Arena.new(config.page_count * config.page_size),
     pages: Pages.new(config),
-    entries: List.filled(
-      config.page_count * (config.page_size / config.classes[0].slot_size),
-      Entry {},
-    ),
+    entries: List.filled(entry_count, Entry {}),
+    messages: proof_only(range_list(0, entry_count).map(_ => no_message())),
   }
 }
 
-pub fn Store.cut(edit self, page: Size, class: Size) { @pages.cut(u32(page), class) }
+pub fn Store.cut(edit self, page: Size, class: Size) {
+  proved require page < @pages.page_count() and @pages.state_of(page) == :uncut
+  proved require class < @pages.class_count()
+  claim @messages == old @messages and @has_same_evacuation(old self)
+  claim @has_gained(old self, page, class)
 
-// The class has to have a free slot.
+  @pages.cut(u32(page), class)
+}
+
 pub fn Store.put(edit self, class: Size, message: [u8]) -> Handle {
   // A larger message would overwrite its neighbor.
   require message.size <= @pages.slot_size(class)
+  proved require class < @pages.class_count() and @room(class) > 0
+  claim result.entry < @messages.size and (old @messages)[result.entry] is none
+  claim @messages == (old @messages).with_item_at(result.entry, some(Message {
+    serial: result.serial,
+    class,
+    bytes: message,
+  }))
 
+  claim result.serial == @last_serial and @last_serial > old @last_serial
+  claim @pages.has_states_of(old @pages) and @has_same_evacuation(old self)
+  claim every each in 0..@pages.class_count() {
+    @room(each) == (old self).room(each) - Int(each == class)
+  }
+
+  proof some_slot_is_spare(@pages, class, @pages.slots_per_page(0))
   entry = @first_vacant
+  prove entry < @entries.size and @entries[entry].serial == 0
   if entry == @untouched {
     @untouched += 1
     @first_vacant = @untouched
   } else {
     @first_vacant = @entries[entry].slot
+    @vacant = proof_only(@vacant[..@vacant.size - 1])
   }
 
   slot = @pages.acquire(class, entry)
   @last_serial += 1
   @entries[entry] = Entry { serial: @last_serial, slot, size: u32(message.size) }
   @arena.write(@pages.offset_of(slot), message)
+  proof lease_is_on_its_page(@pages, slot)
+  proof write_spares_other_slots(@pages, slot, old @arena.bytes, @arena.bytes)
+  @messages = proof_only(
+    @messages.with_item_at(entry, some(Message { serial: @last_serial, class, bytes: message }))
+  )
   Handle { entry, serial: @last_serial }
 }
 
 pub fn Store.get(self, handle: Handle) -> [u8]? {
+  claim result == @message(handle)?.bytes
+
   entry = try @find(handle)
   start = @pages.offset_of(entry.slot)
   @arena.bytes[start..start + entry.size]
@@ -81,9 +157,29 @@ pub fn Store.get(self, handle: Handle) -> [u8]? {
 
 // Returns the class that the message was in, or none if it had already been removed.
 pub fn Store.remove(edit self, handle: Handle) -> Size? {
+  claim result == (old self).message(handle)?.class
+  claim if result is none {
+    identical(self, old self)
+  } else {
+    @messages == (old @messages).with_item_at(handle.entry, none)
+  }
+
+  claim @last_serial == old @last_serial
+  claim @pages.has_states_of(old @pages) and @leaving_page() == (old self).leaving_page()
+  claim every class in 0..@pages.class_count() {
+    @room(class) == (old self).room(class) + Int(result == class)
+  }
+
   slot = (try @find(handle)).slot
+  proof lease_is_on_its_page(@pages, slot)
+  proof if @evacuation?.destination is some(destination) {
+    lease_is_on_its_page(@pages, destination)
+  }
+
   @entries[handle.entry] = Entry { slot: @first_vacant }
   @first_vacant = handle.entry
+  @vacant = proof_only(@vacant + [handle.entry])
+  @messages = proof_only(@messages.with_item_at(handle.entry, none))
   @pages.release(slot)
 
   // A half-made copy has to go now, since the ledger may hand out its slot before the next step.
@@ -100,10 +196,19 @@ fn Store.find(self, handle: Handle) -> Entry? {
   if entry.serial == handle.serial { entry } else { none }
 }
 
-// Closes one of a class's emptiest pages to new messages, and returns its number. The class's other
-// pages have to keep room for all of its messages until the evacuation ends.
+// Closes one of a class's emptiest pages to new messages, and returns its number.
 pub fn Store.begin_evacuation(edit self, class: Size) -> Size {
   require @evacuation is none
+  proved require class < @pages.class_count() and @room(class) >= @pages.slots_per_page(class)
+  claim @messages == old @messages and @leaving_page() == result
+  claim result < @pages.page_count() and @pages.only_state_changed(old @pages, result)
+  claim (old @pages).state_of(result) == :open(class)
+    and @pages.state_of(result) == :withdrawn(class)
+  claim every each in 0..@pages.class_count() {
+    @pages.open_pages(each) == (old @pages).open_pages(each) - Int(each == class)
+      and @room(each)
+        == (old self).room(each) - if each == class { @pages.slots_per_page(each) } else { 0 }
+  }
 
   page = @pages.withdraw(class)
   @evacuation = Evacuation { page, source: @pages.first_slot(page) }
@@ -115,38 +220,142 @@ pub fn Store.messages_on(self, page: Size) -> Size { @pages.taken_on(u32(page)) 
 // Moves messages off the page, until it's empty or either limit is reached.
 pub fn Store.evacuate(edit self, max_bytes: Size, max_slots: Size) -> Work {
   claim result.bytes_copied <= max_bytes and result.messages_moved <= max_slots
+  claim @has_only_moved(old self)
 
-  edit job = @evacuation else panic("an evacuation has begun")
+  page = (@evacuation else panic("an evacuation has begun")).page
   var work = Work {}
   for _ in 0..max_slots {
-    if @pages.taken_on(job.page) == 0 { break }
-    if @pages.owner_of(job.source) is some(owner) {
-      edit entry = @entries[owner]
-      destination = job.destination else @pages.acquire(@pages.class_of(job.source), owner)
-      count = min(entry.size - job.bytes_copied, max_bytes - work.bytes_copied)
-      from = @pages.offset_of(job.source) + job.bytes_copied
-      @arena.copy_within(from, @pages.offset_of(destination) + job.bytes_copied, count)
-      work.bytes_copied += count
-      job.bytes_copied += count
-      if job.bytes_copied < entry.size {
-        job.destination = destination
-        break
-      }
+    invariant @has_only_moved(old self)
 
-      // The copy is whole, so readers can switch to it.
-      entry.slot = destination
-      @pages.release(job.source)
-      work.messages_moved += 1
-    }
-
-    job = Evacuation { page: job.page, source: job.source + 1 }
+    if @pages.taken_on(page) == 0 { break }
+    if not @empty_next_slot(edit work, max_bytes) { break }
   }
 
   work
 }
 
-// Recuts the page for another class. It has to be empty by now.
+// Moves the message in the next slot, if there is one, and adds that to the step's work. Returns
+// false if `max_bytes` was reached first.
+fn Store.empty_next_slot(edit self, edit work: Work, max_bytes: Size) -> Bool {
+  proved require @evacuation is some(job) and @pages.taken_on(job.page) > 0
+  proved require work.bytes_copied <= max_bytes
+  claim work.bytes_copied <= max_bytes and work.messages_moved <= old work.messages_moved + 1
+  claim @has_only_moved(old self)
+
+  edit job = @evacuation else panic("an evacuation has begun")
+  prove any each in @pages.leases { each is some(lease) and lease.page == job.page }
+  prove every slot, each in @pages.leases {
+    if each is some(lease) and lease.page == job.page {
+      @pages.position_on(job.page, job.source) < @pages.slots_per_page(lease.class)
+        and @pages.state_of(job.page) == :withdrawn(lease.class)
+    }
+  } by {
+    lease_is_on_its_page(@pages, slot)
+  }
+
+  prove @pages.page_of(job.source) == job.page
+  proof lease_is_on_its_page(@pages, job.source)
+  if @pages.owner_of(job.source) is some(owner) {
+    prove owner < @entries.size
+      and @entries[owner].slot == job.source
+      and @messages[owner] is not none
+    prove @pages.leases[job.source] is some(lease)
+      and lease.class == @pages.class_of(job.source)
+      and @pages.state_of(job.page) == :withdrawn(lease.class)
+    edit entry = @entries[owner]
+    destination = job.destination else @pages.acquire(@pages.class_of(job.source), owner)
+    prove have_slots(@messages, @entries, @pages.leases, @last_serial)
+    prove are_intact(@messages, @entries, @pages.leases, @arena.bytes)
+    prove are_needed(@pages.leases, @entries, destination)
+    prove @pages.taken_on(job.page) == (old @pages).taken_on(job.page)
+    count = min(entry.size - job.bytes_copied, max_bytes - work.bytes_copied)
+    from = @pages.offset_of(job.source) + job.bytes_copied
+    @arena.copy_within(from, @pages.offset_of(destination) + job.bytes_copied, count)
+    proof lease_is_on_its_page(@pages, job.source)
+    proof lease_is_on_its_page(@pages, destination)
+    proof write_spares_other_slots(@pages, destination, old @arena.bytes, @arena.bytes)
+    work.bytes_copied += count
+    job.bytes_copied += count
+    job.destination = destination
+    prove are_intact(@messages, @entries, @pages.leases, @arena.bytes)
+    prove job.is_sound(@pages, @entries)
+    prove job.has_copied(@pages.leases, @messages, @arena.bytes)
+    if job.bytes_copied < entry.size { return false }
+
+    // The copy is whole, so readers can switch to it.
+    entry.slot = destination
+    @pages.release(job.source)
+    work.messages_moved += 1
+    prove @pages.taken_on(job.page) == (old @pages).taken_on(job.page) - 1
+    prove have_slots(@messages, @entries, @pages.leases, @last_serial)
+    prove are_intact(@messages, @entries, @pages.leases, @arena.bytes)
+    prove are_needed(@pages.leases, @entries, none)
+    prove are_vacant(@vacant, @entries, @first_vacant, @untouched)
+  }
+
+  job = Evacuation { page: job.page, source: job.source + 1 }
+  true
+}
+
+// Recuts the page for another class.
 pub fn Store.finish_evacuation(edit self, class: Size) {
+  proved require class < @pages.class_count()
+  claim @messages == old @messages and @leaving_page() is none
+  claim (old self).leaving_page() is some(page) and @has_gained(old self, page, class)
+
   job = @evacuation.take() else panic("an evacuation has begun")
   @pages.cut(job.page, class)
+}
+
+// The claims are written in terms of these, which are never compiled.
+
+pub spec fn Store.message(self, handle: Handle) -> Message? {
+  if handle.entry < @messages.size
+      and @messages[handle.entry] is some(message)
+      and message.serial == handle.serial {
+    message
+  } else {
+    none
+  }
+}
+
+pub spec fn Store.leaving_page(self) -> Int? { @evacuation?.page }
+
+// A class's free slots, less those that are owed to messages on a page that's leaving.
+pub spec fn Store.room(self, class: Int) -> Int {
+  require 0 <= class < @pages.class_count()
+
+  if @evacuation is some(job)
+      and job.page < @pages.page_count()
+      and @pages.state_of(job.page) == :withdrawn(class) {
+    @pages.free_slots(class) - @pages.taken_on(job.page) + Int(job.destination is not none)
+  } else {
+    @pages.free_slots(class)
+  }
+}
+
+pub spec fn Store.has_gained(self, before: Store, page: Int, class: Int) -> Bool {
+  @pages.has_sizes_of(before.pages)
+    and @pages.only_state_changed(before.pages, page)
+    and 0 <= page < @pages.page_count()
+    and @pages.state_of(page) == :open(class)
+    and every each in 0..@pages.class_count() {
+      @pages.open_pages(each) == before.pages.open_pages(each) + Int(each == class)
+        and @room(each)
+          == before.room(each) + if each == class { @pages.slots_per_page(each) } else { 0 }
+    }
+}
+
+pub spec fn Store.has_same_evacuation(self, before: Store) -> Bool {
+  @evacuation == before.evacuation
+}
+
+// Messages may have changed slots, but nothing has changed that a caller can see.
+pub spec fn Store.has_only_moved(self, before: Store) -> Bool {
+  @messages == before.messages
+    and @last_serial == before.last_serial
+    and @leaving_page() == before.leaving_page()
+    and @pages.has_sizes_of(before.pages)
+    and @pages.has_states_of(before.pages)
+    and every class in 0..@pages.class_count() { @room(class) == before.room(class) }
 }

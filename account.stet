@@ -145,6 +145,7 @@ pub fn Account.close_window(edit self) {
   claim @history == (old @history)[1..] + [old @current]
   claim @current == Window { refusals: 0, peak_messages: @messages }
   claim @cooling_windows == max(old @cooling_windows - 1, 0)
+  claim identical(self, (old self).in_next_window())
 
   if @cooling_windows > 0 { @cooling_windows -= 1 }
   last = @history.size - 1
@@ -227,4 +228,16 @@ pub spec fn Account.slots_short(self) -> Int {
 
 pub spec fn Account.spare_pages(self) -> Int {
   (@pages * @slots_per_page - @recent_peak()) / @slots_per_page
+}
+
+// The account as it would be if the current window ended now.
+pub spec fn Account.in_next_window(self) -> Account {
+  history = @history[1..] + [@current]
+  Account {
+    ..self,
+    history,
+    worst: worst_of(history),
+    current: Window { refusals: 0, peak_messages: @messages },
+    cooling_windows: max(@cooling_windows - 1, 0),
+  }
 }

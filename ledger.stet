@@ -16,14 +16,27 @@ pub type Ledger {
   // No page is lost or counted twice.
   claim @accounts.sum(account => account.pages) + @uncut_pages + Int(@plan is not none)
     == @page_count
+  claim @uncut_pages <= @page_count
+  claim if @plan is some(plan) {
+    plan.donor.class < @accounts.size and plan.recipient.class < @accounts.size
+  }
+  claim every method { @has_settings_of(old self) }
 
 // The two classes' figures at the moment when a transfer was decided.
 pub data Plan { donor: Figures, recipient: Figures }
 
 pub type Admission = admitted | admitted_to_uncut_page(Size) | refused
 
-// Each class starts with its guaranteed pages. The config has to be valid.
+// Each class starts with its guaranteed pages.
 pub fn Ledger.new(config: Config) -> Ledger {
+  proved require config.is_valid()
+  claim result.has_settings_in(config) and result.plan is none
+  claim result.uncut_pages
+    == config.page_count - config.classes.sum(class => class.guaranteed_pages)
+  claim every account in result.accounts {
+    account.pages == account.guaranteed_pages and account.messages == 0
+  }
+
   accounts = config.classes.map(class => Account.new(class, config))
   uncut_pages = config.page_count - accounts.sum(account => account.pages)
   Ledger {
@@ -40,6 +53,12 @@ pub fn Ledger.admit(edit self, class: Size) -> Admission {
   spec before = old @accounts[class]
   claim (result is :refused)
     == (before.messages == before.pages * before.slots_per_page and old @uncut_pages == 0)
+  claim (result is :admitted) == (before.free_slots() > 0)
+  claim if result is :admitted_to_uncut_page(page) { page == @page_count - old @uncut_pages }
+  claim @uncut_pages == old @uncut_pages - Int(result is :admitted_to_uncut_page(_))
+  claim @accounts[class].pages == before.pages + Int(result is :admitted_to_uncut_page(_))
+  claim @accounts[class].messages == before.messages + Int(result is not :refused)
+  claim @only_class_changed(old self, class)
 
   edit account = @accounts[class]
   var admission = Admission.admitted
@@ -52,9 +71,19 @@ pub fn Ledger.admit(edit self, class: Size) -> Admission {
   if account.admit() { admission } else { :refused }
 }
 
-pub fn Ledger.release(edit self, class: Size) { @accounts[class].release() }
+pub fn Ledger.release(edit self, class: Size) {
+  spec before = old @accounts[class]
+  claim @accounts[class].messages == before.messages - 1 and @accounts[class].pages == before.pages
+  claim @only_class_changed(old self, class)
+
+  @accounts[class].release()
+}
 
 pub fn Ledger.close_window(edit self) {
+  claim @accounts.size == old @accounts.size and every class, account in @accounts {
+    identical(account, (old @accounts)[class].in_next_window())
+  }
+
   for edit account in @accounts { account.close_window() }
 }
 
@@ -101,6 +130,8 @@ pub fn Ledger.finish_transfer(edit self) {
   require @plan is not none
   claim if old @plan is some(plan) {
     @accounts[plan.recipient.class].pages == (old @accounts)[plan.recipient.class].pages + 1
+      and @accounts[plan.recipient.class].messages == (old @accounts)[plan.recipient.class].messages
+      and @only_class_changed(old self, plan.recipient.class)
   }
 
   plan = @plan.take() else panic("a transfer is under way")
@@ -160,7 +191,39 @@ fn Ledger.most_comfortable(self) -> Size? {
   chosen
 }
 
-// What the claims ask of a plan. These are never compiled.
+// The claims are written in terms of these, which are never compiled.
+
+pub spec fn Ledger.has_settings_in(self, config: Config) -> Bool {
+  @page_count == config.page_count
+    and @cooling_windows == config.cooling_windows
+    and @headroom_percent == config.headroom_percent
+    and @accounts.size == config.classes.size
+    and every class, account in @accounts {
+      account.slot_size == config.classes[class].slot_size
+        and account.slots_per_page == config.page_size / account.slot_size
+        and account.guaranteed_pages == config.classes[class].guaranteed_pages
+        and account.history.size == config.history_windows
+    }
+}
+
+pub spec fn Ledger.has_settings_of(self, before: Ledger) -> Bool {
+  @page_count == before.page_count
+    and @cooling_windows == before.cooling_windows
+    and @headroom_percent == before.headroom_percent
+    and @accounts.size == before.accounts.size
+    and every class, account in @accounts {
+      account.slot_size == before.accounts[class].slot_size
+        and account.slots_per_page == before.accounts[class].slots_per_page
+        and account.guaranteed_pages == before.accounts[class].guaranteed_pages
+        and account.history.size == before.accounts[class].history.size
+    }
+}
+
+pub spec fn Ledger.only_class_changed(self, before: Ledger, changed: Int) -> Bool {
+  @accounts.size == before.accounts.size and every class, account in @accounts {
+    class == changed or identical(account, before.accounts[class])
+  }
+}
 
 // The plan is between the two classes that the policy picks, and it has their true figures.
 pub spec fn Plan.is_justified(self, accounts: [Account], headroom_percent: Int) -> Bool {

@@ -2,6 +2,8 @@
 
 pub module
 
+part proofs/allocator
+
 import ./account
 import ./class_index { ClassIndex }
 import ./config
@@ -47,15 +49,56 @@ pub unique type Allocator {
   // The first step starts the clock.
   window_start: MonotonicTime? = none,
   in_progress: Transfer? = none,
+  // What `new` was given. Only proofs see this.
+  pub readonly settings: ProofOnly<Config>,
 }
+  // Every part works by the caller's settings.
+  claim @step_bytes == @settings.step_bytes
+    and @step_slots == @settings.step_slots
+    and @window == @settings.window
+  claim @ledger.has_settings_in(@settings) and @store.pages.has_sizes_in(@settings)
+  claim @classes.slot_sizes.size == @settings.classes.size
+    and every at, class in @settings.classes { @classes.slot_sizes[at] == class.slot_size }
+  // The ledger's counts are those of the real pages, messages and slots.
+  claim every class, account in @ledger.accounts { account.pages == @store.pages.open_pages(class) }
+  claim every class, account in @ledger.accounts { account.messages == @store.messages_in(class) }
+  claim every class, account in @ledger.accounts {
+    account.pages * account.slots_per_page - account.messages == @store.room(class)
+  }
+  claim every page in 0..@ledger.page_count {
+    (@store.pages.state_of(page) == :uncut) == (page >= @ledger.page_count - @ledger.uncut_pages)
+  }
+  // The page that's being emptied is the donor's, in the transfer that the ledger planned.
+  claim if @in_progress is some(current) {
+    @ledger.plan is some(plan)
+      and plan.donor == current.donor
+      and plan.recipient == current.recipient
+      and @store.leaving_page() == current.page
+      and current.page < @ledger.page_count
+      and @store.pages.state_of(current.page) == :withdrawn(current.donor.class)
+  } else {
+    @ledger.plan is none and @store.leaving_page() is none
+  }
+  // No class really has fewer pages than the caller guaranteed it.
+  claim every at, class in @settings.classes {
+    @store.pages.open_pages(at) >= class.guaranteed_pages
+  }
 
 // Reserves all the memory that the allocator will ever use.
 pub fn Allocator.new(settings: Config) -> Allocator fails ConfigError {
+  claim succeeds == settings.is_valid()
+  claim if succeeds { result.settings == settings }
+
   settings.validate()
 
   var messages = Store.new(settings), page = 0
   for at, class in settings.classes {
-    for _ in 0..class.guaranteed_pages {
+    invariant is_cut_up_to(messages, settings, page, at, 0)
+
+    for done in 0..class.guaranteed_pages {
+      invariant is_cut_up_to(messages, settings, page, at, done)
+
+      prove settings.classes[..at + 1].sum(each => each.guaranteed_pages) <= settings.page_count
       messages.cut(page, at)
       page += 1
     }
@@ -68,6 +111,7 @@ pub fn Allocator.new(settings: Config) -> Allocator fails ConfigError {
     step_bytes: settings.step_bytes,
     step_slots: settings.step_slots,
     window: settings.window,
+    settings: proof_only(settings),
   }
 }
 
@@ -117,6 +161,7 @@ pub fn Allocator.step(edit self, now: MonotonicTime) -> Step {
     return Step { progress: :moving(current), bytes_copied: work.bytes_copied }
   }
 
+  prove every class, account in @ledger.accounts { account.pages == @store.pages.open_pages(class) }
   @store.finish_evacuation(current.recipient.class)
   @ledger.finish_transfer()
   progress = Progress.finished(current)

@@ -319,6 +319,10 @@ pub spec fn Store.message(self, handle: Handle) -> Message? {
   }
 }
 
+pub spec fn Store.messages_in(self, class: Int) -> Int {
+  @messages.count(each => each is some(message) and message.class == class)
+}
+
 pub spec fn Store.leaving_page(self) -> Int? { @evacuation?.page }
 
 // A class's free slots, less those that are owed to messages on a page that's leaving.

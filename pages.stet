@@ -323,9 +323,12 @@ pub fn Pages.owner_of(self, slot: Slot) -> u32? {
 
 // Where a slot's bytes begin, counting from the start of the first page.
 pub fn Pages.offset_of(self, slot: Slot) -> Int {
-  claim if slot < @leases.size and @leases[slot] is some(lease) { result == lease.start }
+  proved require slot < @leases.size and @leases[slot] is not none
+  claim never panics
+  claim @leases[slot] is some(lease) and result == lease.start
 
   page = @page_of(slot)
+  proof lease_is_on_its_page(self, slot)
   Int(page) * @page_size + Int(slot - @first_slot(page)) * @pages[page].slot_size
 }
 

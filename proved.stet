@@ -1,6 +1,37 @@
 // Laws about several calls. This file is only here for its proofs, and nothing imports it.
 
 import ./ledger { Ledger }
+import ./slabs { Allocator, Handle }
+
+// Everything that a caller can do to an allocator.
+pub type Call = put(List<u8>) | remove(Handle) | step(MonotonicTime)
+
+fn make_call(edit relay: Allocator, call: Call) {
+  match call {
+    :put(message) => _ = relay.put(message) catch _ { return }
+    :remove(handle) => _ = relay.remove(handle)
+    :step(now) => _ = relay.step(now)
+  }
+}
+
+// Whatever calls follow, a handle leads to its own message, byte for byte, until it's removed.
+// After that it never leads to anything.
+pub fn put_then_carry_on(edit relay: Allocator, message: [u8], calls: [Call]) -> Handle {
+  claim if succeeds {
+    relay.get(result) == if calls.has(:remove(result)) { none } else { some(message) }
+  }
+
+  handle = relay.put(message)
+  for at, call in calls {
+    invariant relay.has_issued(handle)
+    invariant relay.contents(handle)
+      == if calls[..at].has(:remove(handle)) { none } else { some(message) }
+
+    make_call(edit relay, call)
+  }
+
+  handle
+}
 
 // Everything that an allocator can ask of its ledger.
 pub type Event = put(Size) | remove(Size) | close_window | begin_transfer | finish_transfer

@@ -83,11 +83,19 @@ pub unique type Allocator {
   claim every at, class in @settings.classes {
     @store.pages.open_pages(at) >= class.guaranteed_pages
   }
+  // Nothing but `put` and `remove` changes what any handle leads to.
+  claim every method except [put, remove] {
+    @reads_like(old self) and @store.last_serial == old @store.last_serial
+  }
+  claim every method { @settings == old @settings }
 
 // Reserves all the memory that the allocator will ever use.
 pub fn Allocator.new(settings: Config) -> Allocator fails ConfigError {
   claim succeeds == settings.is_valid()
   claim if succeeds { result.settings == settings }
+  claim if succeeds {
+    every handle: Handle { result.contents(handle) is none }
+  }
 
   settings.validate()
 
@@ -119,6 +127,19 @@ pub fn Allocator.new(settings: Config) -> Allocator fails ConfigError {
 pub fn Allocator.put(edit self, message: [u8]) -> Handle fails Refusal {
   claim never allocates
 
+  // The message gets a handle that has never been given out, and no other handle is affected.
+  claim if succeeds {
+    @contents(result) == message
+      and @has_issued(result)
+      and not (old self).has_issued(result)
+      and (old self).contents(result) is none
+      and @reads_like_except(old self, result)
+  } else {
+    @reads_like(old self)
+  }
+
+  claim @store.last_serial >= old @store.last_serial
+
   class = @classes.class_for(message.size) else fail :too_large
   match @ledger.admit(class) {
     :admitted => {}
@@ -132,6 +153,8 @@ pub fn Allocator.put(edit self, message: [u8]) -> Handle fails Refusal {
 // Returns the message without copying it, or none if it has been removed.
 pub fn Allocator.get(self, handle: Handle) -> [u8]? {
   claim never allocates
+  claim never panics
+  claim result == @contents(handle)
 
   @store.get(handle)
 }
@@ -139,6 +162,9 @@ pub fn Allocator.get(self, handle: Handle) -> [u8]? {
 // Frees a message's slot. Returns false if it had already been removed.
 pub fn Allocator.remove(edit self, handle: Handle) -> Bool {
   claim never allocates
+  claim result == ((old self).contents(handle) is not none)
+  claim @contents(handle) is none and @reads_like_except(old self, handle)
+  claim @store.last_serial == old @store.last_serial
 
   class = @store.remove(handle) else return false
   @ledger.release(class)

@@ -42,7 +42,7 @@ pub type Store {
   // Entries from here on have never been used. They follow the end of the vacant list.
   untouched: u32 = 0,
   first_vacant: u32 = 0,
-  last_serial: u64 = 0,
+  pub readonly last_serial: u64 = 0,
   evacuation: Evacuation? = none,
   // The list of vacant entries, with the next to be used last.
   vacant: ProofOnly<List<u32>> = proof_only([]),
@@ -148,9 +148,11 @@ pub fn Store.put(edit self, class: Size, message: [u8]) -> Handle {
 }
 
 pub fn Store.get(self, handle: Handle) -> [u8]? {
+  claim never panics
   claim result == @message(handle)?.bytes
 
   entry = try @find(handle)
+  proof lease_is_on_its_page(@pages, entry.slot)
   start = @pages.offset_of(entry.slot)
   @arena.bytes[start..start + entry.size]
 }
@@ -318,6 +320,8 @@ pub spec fn Store.message(self, handle: Handle) -> Message? {
     none
   }
 }
+
+pub spec fn Store.has_issued(self, handle: Handle) -> Bool { handle.serial <= @last_serial }
 
 pub spec fn Store.messages_in(self, class: Int) -> Int {
   @messages.count(each => each is some(message) and message.class == class)

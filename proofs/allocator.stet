@@ -2,6 +2,21 @@
 
 part of slabs
 
+// What `get` returns for a handle.
+pub spec fn Allocator.contents(self, handle: Handle) -> [u8]? { @store.message(handle)?.bytes }
+
+pub spec fn Allocator.has_issued(self, handle: Handle) -> Bool { @store.has_issued(handle) }
+
+spec fn Allocator.reads_like(self, before: Allocator) -> Bool {
+  every handle: Handle { @contents(handle) == before.contents(handle) }
+}
+
+spec fn Allocator.reads_like_except(self, before: Allocator, changed: Handle) -> Bool {
+  every handle: Handle {
+    handle == changed or @contents(handle) == before.contents(handle)
+  }
+}
+
 // A new store has the guaranteed pages of the classes before `class`, and `done` of that one's.
 spec fn is_cut_up_to(
   fresh: Store,

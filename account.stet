@@ -241,3 +241,34 @@ pub spec fn Account.in_next_window(self) -> Account {
     cooling_windows: max(@cooling_windows - 1, 0),
   }
 }
+
+pub spec fn Account.is_new(self) -> Bool {
+  @pages == @guaranteed_pages
+    and @messages == 0
+    and @cooling_windows == 0
+    and every window in @history + [@current] { window == Window {} }
+}
+
+// A class that's full can only store a message by taking an uncut page, which makes it cool.
+pub spec fn Account.has_counted_put(
+  self,
+  before: Account,
+  is_stored: Bool,
+  cooling_windows: Int,
+) -> Bool {
+  took_page = is_stored and before.messages == before.pages * before.slots_per_page
+  @messages == before.messages + Int(is_stored)
+    and @current.refusals == before.current.refusals + Int(not is_stored)
+    and @current.peak_messages == max(before.current.peak_messages, @messages)
+    and @history == before.history
+    and @pages == before.pages + Int(took_page)
+    and @cooling_windows == if took_page { cooling_windows + 1 } else { before.cooling_windows }
+}
+
+pub spec fn Account.has_counted_removal(self, before: Account) -> Bool {
+  @messages == before.messages - 1
+    and @current == before.current
+    and @history == before.history
+    and @pages == before.pages
+    and @cooling_windows == before.cooling_windows
+}

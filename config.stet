@@ -94,3 +94,8 @@ pub spec fn are_in_order(classes: [SizeClass]) -> Bool {
     every earlier in 0..later { classes[earlier].slot_size < classes[later].slot_size }
   }
 }
+
+// The smallest class that a message fits, since they're in order.
+pub spec fn Config.class_for(self, size: Int) -> Int? {
+  @classes.find_where(class => size <= class.slot_size)
+}

@@ -17,6 +17,7 @@ pub type Ledger {
   claim @accounts.sum(account => account.pages) + @uncut_pages + Int(@plan is not none)
     == @page_count
   claim @uncut_pages <= @page_count
+  claim every account in @accounts { account.cooling_windows <= @cooling_windows + 1 }
   claim if @plan is some(plan) {
     plan.donor.class < @accounts.size and plan.recipient.class < @accounts.size
   }
@@ -33,9 +34,7 @@ pub fn Ledger.new(config: Config) -> Ledger {
   claim result.has_settings_in(config) and result.plan is none
   claim result.uncut_pages
     == config.page_count - config.classes.sum(class => class.guaranteed_pages)
-  claim every account in result.accounts {
-    account.pages == account.guaranteed_pages and account.messages == 0
-  }
+  claim every account in result.accounts { account.is_new() }
 
   accounts = config.classes.map(class => Account.new(class, config))
   uncut_pages = config.page_count - accounts.sum(account => account.pages)
@@ -53,11 +52,10 @@ pub fn Ledger.admit(edit self, class: Size) -> Admission {
   spec before = old @accounts[class]
   claim (result is :refused)
     == (before.messages == before.pages * before.slots_per_page and old @uncut_pages == 0)
-  claim (result is :admitted) == (before.free_slots() > 0)
+  claim (result is :admitted) == (before.messages < before.pages * before.slots_per_page)
   claim if result is :admitted_to_uncut_page(page) { page == @page_count - old @uncut_pages }
   claim @uncut_pages == old @uncut_pages - Int(result is :admitted_to_uncut_page(_))
-  claim @accounts[class].pages == before.pages + Int(result is :admitted_to_uncut_page(_))
-  claim @accounts[class].messages == before.messages + Int(result is not :refused)
+  claim @accounts[class].has_counted_put(before, result is not :refused, @cooling_windows)
   claim @only_class_changed(old self, class)
 
   edit account = @accounts[class]
@@ -73,7 +71,7 @@ pub fn Ledger.admit(edit self, class: Size) -> Admission {
 
 pub fn Ledger.release(edit self, class: Size) {
   spec before = old @accounts[class]
-  claim @accounts[class].messages == before.messages - 1 and @accounts[class].pages == before.pages
+  claim @accounts[class].has_counted_removal(before)
   claim @only_class_changed(old self, class)
 
   @accounts[class].release()

@@ -87,12 +87,19 @@ pub unique type Allocator {
   claim every method except [put, remove] {
     @reads_like(old self) and @store.last_serial == old @store.last_serial
   }
+  claim every pub method except [step] {
+    @window_start == old @window_start and @in_progress == old @in_progress
+  }
   claim every method { @settings == old @settings }
 
 // Reserves all the memory that the allocator will ever use.
 pub fn Allocator.new(settings: Config) -> Allocator fails ConfigError {
   claim succeeds == settings.is_valid()
-  claim if succeeds { result.settings == settings }
+  claim if succeeds {
+    result.settings == settings and result.window_start is none and result.in_progress is none
+  }
+
+  claim if succeeds { result.ledger.accounts.all(account => account.is_new()) }
   claim if succeeds {
     every handle: Handle { result.contents(handle) is none }
   }
@@ -140,6 +147,20 @@ pub fn Allocator.put(edit self, message: [u8]) -> Handle fails Refusal {
 
   claim @store.last_serial >= old @store.last_serial
 
+  // It's refused only for want of a real slot, and either way just its own class counts it.
+  claim if (old @settings).class_for(message.size) is some(class) {
+    succeeds == ((old @store).room(class) > 0 or old @ledger.uncut_pages > 0)
+      and (if succeeds { @store.message(result)?.class == class } else { fails :full })
+      and @ledger.only_class_changed(old @ledger, class)
+      and @ledger.accounts[class].has_counted_put(
+        (old @ledger).accounts[class],
+        succeeds,
+        @settings.cooling_windows,
+      )
+  } else {
+    fails :too_large and identical(self, old self)
+  }
+
   class = @classes.class_for(message.size) else fail :too_large
   match @ledger.admit(class) {
     :admitted => {}
@@ -165,6 +186,13 @@ pub fn Allocator.remove(edit self, handle: Handle) -> Bool {
   claim result == ((old self).contents(handle) is not none)
   claim @contents(handle) is none and @reads_like_except(old self, handle)
   claim @store.last_serial == old @store.last_serial
+  claim if (old @store).message(handle) is some(message) {
+    0 <= message.class < @ledger.accounts.size
+      and @ledger.only_class_changed(old @ledger, message.class)
+      and @ledger.accounts[message.class].has_counted_removal((old @ledger).accounts[message.class])
+  } else {
+    identical(self, old self)
+  }
 
   class = @store.remove(handle) else return false
   @ledger.release(class)
@@ -220,6 +248,9 @@ fn Allocator.keep_time(edit self, now: MonotonicTime) {
 // Says how a class is doing. `class` is a position in the config's list of classes.
 pub fn Allocator.figures(self, class: Size) -> Figures {
   require class < @class_count()
+  claim result.class == class and @ledger.accounts[class].is_described_by(result)
+  claim result.pages == @store.pages.open_pages(class)
+  claim result.messages == @store.messages_in(class) and result.free_slots == @store.room(class)
 
   @ledger.figures(class)
 }

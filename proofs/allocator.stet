@@ -8,12 +8,12 @@ pub spec fn Allocator.contents(self, handle: Handle) -> [u8]? { @store.message(h
 pub spec fn Allocator.has_issued(self, handle: Handle) -> Bool { @store.has_issued(handle) }
 
 spec fn Allocator.reads_like(self, before: Allocator) -> Bool {
-  every handle: Handle { @contents(handle) == before.contents(handle) }
+  every handle: Handle { @store.message(handle) == before.store.message(handle) }
 }
 
 spec fn Allocator.reads_like_except(self, before: Allocator, changed: Handle) -> Bool {
   every handle: Handle {
-    handle == changed or @contents(handle) == before.contents(handle)
+    handle == changed or @store.message(handle) == before.store.message(handle)
   }
 }
 

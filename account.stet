@@ -272,3 +272,17 @@ pub spec fn Account.has_counted_removal(self, before: Account) -> Bool {
     and @pages == before.pages
     and @cooling_windows == before.cooling_windows
 }
+
+pub spec fn Account.has_counted_transfer(
+  self,
+  before: Account,
+  has_donated: Bool,
+  has_received: Bool,
+  cooling_windows: Int,
+) -> Bool {
+  @messages == before.messages
+    and @current == before.current
+    and @history == before.history
+    and @pages == before.pages - Int(has_donated) + Int(has_received)
+    and @cooling_windows == if has_received { cooling_windows + 1 } else { before.cooling_windows }
+}

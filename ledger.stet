@@ -93,9 +93,7 @@ pub fn Ledger.begin_transfer(edit self) -> Plan? {
 
   spec before = old @accounts
   claim @plan == result
-  claim (result is not none)
-    == (before.any(account => account.is_starving())
-      and before.any(account => account.is_comfortable(@headroom_percent)))
+  claim (result is not none) == calls_for_transfer(before, @headroom_percent)
 
   claim if result is some(plan) {
     plan.donor == (old self).figures(plan.donor.class)
@@ -110,7 +108,12 @@ pub fn Ledger.begin_transfer(edit self) -> Plan? {
   // The donor loses one page, and no other class is touched.
   claim @accounts.size == before.size and every class, account in @accounts {
     if result is some(plan) and class == plan.donor.class {
-      account.pages == before[class].pages - 1
+      account.has_counted_transfer(
+        before[class],
+        has_donated: true,
+        has_received: false,
+        cooling_windows: @cooling_windows,
+      )
     } else {
       identical(account, before[class])
     }
@@ -127,9 +130,12 @@ pub fn Ledger.begin_transfer(edit self) -> Plan? {
 pub fn Ledger.finish_transfer(edit self) {
   require @plan is not none
   claim if old @plan is some(plan) {
-    @accounts[plan.recipient.class].pages == (old @accounts)[plan.recipient.class].pages + 1
-      and @accounts[plan.recipient.class].messages == (old @accounts)[plan.recipient.class].messages
-      and @only_class_changed(old self, plan.recipient.class)
+    @accounts[plan.recipient.class].has_counted_transfer(
+      (old @accounts)[plan.recipient.class],
+      has_donated: false,
+      has_received: true,
+      cooling_windows: @cooling_windows,
+    ) and @only_class_changed(old self, plan.recipient.class)
   }
 
   plan = @plan.take() else panic("a transfer is under way")
@@ -221,6 +227,11 @@ pub spec fn Ledger.only_class_changed(self, before: Ledger, changed: Int) -> Boo
   @accounts.size == before.accounts.size and every class, account in @accounts {
     class == changed or identical(account, before.accounts[class])
   }
+}
+
+pub spec fn calls_for_transfer(accounts: [Account], headroom_percent: Int) -> Bool {
+  accounts.any(account => account.is_starving())
+    and accounts.any(account => account.is_comfortable(headroom_percent))
 }
 
 // The plan is between the two classes that the policy picks, and it has their true figures.

@@ -7,6 +7,10 @@ import ./slabs { Allocator, Handle }
 pub type Call = put(List<u8>) | remove(Handle) | step(MonotonicTime)
 
 fn make_call(edit relay: Allocator, call: Call) {
+  claim every until: MonotonicTime {
+    (call is :step(now) and now > until) or relay.keeps_cooling(old relay, until)
+  }
+
   match call {
     :put(message) => _ = relay.put(message) catch _ { return }
     :remove(handle) => _ = relay.remove(handle)
@@ -31,6 +35,35 @@ pub fn put_then_carry_on(edit relay: Allocator, message: [u8], calls: [Call]) ->
   }
 
   handle
+}
+
+// For `cooling_windows` times `window` by the caller's clock, no call takes a page from a
+// transfer's recipient, however many steps are made. Returns false if one does.
+pub fn step_then_carry_on(
+  edit relay: Allocator,
+  now: MonotonicTime,
+  calls: [Call],
+  until: MonotonicTime,
+) -> Bool {
+  proved require (until - now).micros()
+    <= relay.settings.cooling_windows * relay.settings.window.micros()
+  proved require every call in calls {
+    if call is :step(later) { later <= until }
+  }
+
+  claim result
+
+  :finished(transfer) = relay.step(now).progress else return true
+  class = transfer.recipient.class
+  for call in calls {
+    invariant relay.cools_past(class, until)
+
+    pages = relay.figures(class).pages
+    make_call(edit relay, call)
+    if relay.figures(class).pages < pages { return false }
+  }
+
+  true
 }
 
 // Everything that an allocator can ask of its ledger.

@@ -4,10 +4,10 @@ pub module
 
 part proofs/allocator
 
-import ./account
+import ./account { Account }
 import ./class_index { ClassIndex }
 import ./config
-import ./ledger { Ledger }
+import ./ledger { Ledger, Plan, calls_for_transfer }
 import ./store { Store }
 import ./transfer
 
@@ -56,6 +56,7 @@ pub unique type Allocator {
   claim @step_bytes == @settings.step_bytes
     and @step_slots == @settings.step_slots
     and @window == @settings.window
+    and @window > 0s
   claim @ledger.has_settings_in(@settings) and @store.pages.has_sizes_in(@settings)
   claim @classes.slot_sizes.size == @settings.classes.size
     and every at, class in @settings.classes { @classes.slot_sizes[at] == class.slot_size }
@@ -89,6 +90,9 @@ pub unique type Allocator {
   }
   claim every pub method except [step] {
     @window_start == old @window_start and @in_progress == old @in_progress
+  }
+  claim every pub method except [step] {
+    every time: MonotonicTime { @keeps_cooling(old self, time) }
   }
   claim every method { @settings == old @settings }
 
@@ -205,6 +209,37 @@ pub fn Allocator.step(edit self, now: MonotonicTime) -> Step {
   claim never allocates
   claim result.bytes_copied <= @step_bytes
 
+  // A window ends only when it's due. Otherwise just a transfer changes a class's account.
+  spec due = (old self).accounts_at(now)
+  claim @window_start == (old self).window_start_at(now)
+  claim every class, account in @ledger.accounts {
+    account.has_counted_transfer(
+      due[class],
+      has_donated: old @in_progress is none and result.progress.transfer()?.donor.class == class,
+      has_received: result.progress is :finished(report) and report.recipient.class == class,
+      cooling_windows: @settings.cooling_windows,
+    )
+  }
+
+  claim every time: MonotonicTime { now > time or @keeps_cooling(old self, time) }
+
+  // A transfer begins whenever one is called for, and is reported until it has finished.
+  claim if old @in_progress is none {
+    (result.progress is not :idle) == calls_for_transfer(due, @settings.headroom_percent)
+  }
+
+  claim if old @in_progress is none and result.progress.transfer() is some(report) {
+    Plan { donor: report.donor, recipient: report.recipient }.is_justified(
+      due, @settings.headroom_percent,
+    )
+  }
+
+  claim if old @in_progress is some(earlier) {
+    result.progress.transfer() is some(report) and report.continues(earlier)
+  }
+
+  claim @in_progress == if result.progress is :moving(report) { some(report) } else { none }
+
   @keep_time(now)
   if @in_progress is none { @begin_transfer() }
   edit current = @in_progress else return Step { progress: :idle, bytes_copied: 0 }
@@ -224,6 +259,20 @@ pub fn Allocator.step(edit self, now: MonotonicTime) -> Step {
 }
 
 fn Allocator.begin_transfer(edit self) {
+  proved require @in_progress is none
+  spec before = old @ledger.accounts
+  claim (@in_progress is not none) == calls_for_transfer(before, @settings.headroom_percent)
+  claim every time: MonotonicTime { @keeps_cooling(old self, time) }
+  claim if @ledger.plan is some(plan) { plan.is_justified(before, @settings.headroom_percent) }
+  claim every class, account in @ledger.accounts {
+    account.has_counted_transfer(
+      before[class],
+      has_donated: @in_progress?.donor.class == class,
+      has_received: false,
+      cooling_windows: @settings.cooling_windows,
+    )
+  }
+
   plan = @ledger.begin_transfer() else return
   page = @store.begin_evacuation(plan.donor.class)
   @in_progress = Transfer {
@@ -237,6 +286,10 @@ fn Allocator.begin_transfer(edit self) {
 // A long gap between steps is one long window. If it counted as many, all but the first would look
 // quiet, whatever had really happened in them.
 fn Allocator.keep_time(edit self, now: MonotonicTime) {
+  claim @window_start == (old self).window_start_at(now)
+  claim identical(@ledger.accounts, (old self).accounts_at(now))
+  claim every time: MonotonicTime { now > time or @keeps_cooling(old self, time) }
+
   if @window_start is some(start) {
     if now - start < @window { return }
     @ledger.close_window()

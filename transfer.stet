@@ -22,3 +22,8 @@ Transfer is Shown {
       + "moved {@messages_moved} of {@messages_on_page} messages, {@bytes_copied} B"
   }
 }
+
+// Whether this is a later report of the same transfer. It's only for claims.
+pub spec fn Transfer.continues(self, earlier: Transfer) -> Bool {
+  self == Transfer { ..earlier, messages_moved: @messages_moved, bytes_copied: @bytes_copied }
+}

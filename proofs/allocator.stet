@@ -17,6 +17,53 @@ spec fn Allocator.reads_like_except(self, before: Allocator, changed: Handle) ->
   }
 }
 
+spec fn Allocator.is_window_over(self, now: MonotonicTime) -> Bool {
+  @window_start is some(start) and now - start >= @settings.window
+}
+
+spec fn Allocator.window_start_at(self, now: MonotonicTime) -> MonotonicTime {
+  if @is_window_over(now) { now } else { @window_start else now }
+}
+
+// The accounts that a step goes by, once it has ended the window if that's due.
+spec fn Allocator.accounts_at(self, now: MonotonicTime) -> List<Account> {
+  claim result.size == @ledger.accounts.size
+
+  if @is_window_over(now) {
+    @ledger.accounts.map(account => account.in_next_window())
+  } else {
+    @ledger.accounts
+  }
+}
+
+// Whether a class is cooling, and still would be at `time` if every window ended as early as it
+// can.
+pub spec fn Allocator.cools_past(self, class: Int, time: MonotonicTime) -> Bool {
+  0 <= class < @ledger.accounts.size
+    and @ledger.accounts[class].cooling_windows > 0
+    and @window_start is some(start)
+    and @ledger.accounts[class].cooling_windows * @settings.window.micros()
+      > (time - start).micros()
+}
+
+// Each class that was cooling past `time` still is, and has lost no page.
+pub spec fn Allocator.keeps_cooling(self, before: Allocator, time: MonotonicTime) -> Bool {
+  opaque
+  @ledger.accounts.size == before.ledger.accounts.size
+    and every class, account in @ledger.accounts {
+      if before.cools_past(class, time) {
+        @cools_past(class, time) and account.pages >= before.ledger.accounts[class].pages
+      }
+    }
+}
+
+pub spec fn Progress.transfer(self) -> Transfer? {
+  match self {
+    :idle => none
+    :moving(report) | :finished(report) => report
+  }
+}
+
 // A new store has the guaranteed pages of the classes before `class`, and `done` of that one's.
 spec fn is_cut_up_to(
   fresh: Store,

@@ -247,12 +247,12 @@ pub fn Pages.withdraw(edit self, class: Size) -> u32 {
     @open_pages(each) == (old self).open_pages(each) - Int(each == class)
       and @free_slots(each)
         == (old self).free_slots(each)
-          - if each == class { @slots_per_page(each) - @taken_on(result) } else { 0 }
+          - if each == class { @slots_per_page(each) - @taken(result) } else { 0 }
   }
 
   claim every other in 0..@page_count() {
     if (old self).state_of(other) == :open(class) {
-      @taken_on(result) <= @taken_on(u32(other)) + @slots_per_page(class) / 16
+      @taken(result) <= @taken(other) + @slots_per_page(class) / 16
     }
   }
 
@@ -263,6 +263,13 @@ pub fn Pages.withdraw(edit self, class: Size) -> u32 {
   }
 
   page = @racks[class].first_pages[@racks[class].stocked.trailing_zeros()]
+  prove is_on(@pages, page, class, @racks[class].stocked.trailing_zeros())
+  prove every other in @pages {
+    if other.state() == :open(class) { @taken(page) <= other.taken + @slots_per_page(class) / 16 }
+  } by {
+    lower_shelves_are_emptier(@racks[class], @taken(page), other.taken)
+  }
+
   move_to_shelf(edit @pages, edit @racks, edit @arrivals, page, no_shelf)
   @pages[page].is_withdrawn = true
   proof totals_follow(old @pages, @pages, page)
@@ -344,6 +351,18 @@ pub spec fn Pages.slots_per_page(self, class: Int) -> Int {
   require 0 <= class < @class_count()
 
   @racks[class].slots_per_page
+}
+
+pub spec fn Pages.bytes_per_slot(self, class: Int) -> Int {
+  require 0 <= class < @class_count()
+
+  @racks[class].slot_size
+}
+
+pub spec fn Pages.taken(self, page: Int) -> Int {
+  require 0 <= page < @page_count()
+
+  @pages[page].taken
 }
 
 pub spec fn Pages.state_of(self, page: Int) -> PageState {

@@ -1,12 +1,18 @@
 // Laws about several calls. This file is only here for its proofs, and nothing imports it.
 
 import ./ledger { Ledger }
-import ./slabs { Allocator, Handle }
+import ./slabs { Allocator, Handle, Transfer }
 
 // Everything that a caller can do to an allocator.
 pub type Call = put(List<u8>) | remove(Handle) | step(MonotonicTime)
 
 fn make_call(edit relay: Allocator, call: Call) {
+  claim relay.settings == old relay.settings
+  claim if call is not :step(_) {
+    relay.is_moving() == (old relay).is_moving()
+      and 0 <= relay.steps_left() <= (old relay).steps_left()
+  }
+
   claim every until: MonotonicTime {
     (call is :step(now) and now > until) or relay.keeps_cooling(old relay, until)
   }
@@ -64,6 +70,33 @@ pub fn step_then_carry_on(
   }
 
   true
+}
+
+// No traffic can hold a transfer up. This counts the steps from the one that begins it, until one
+// says that it has finished.
+pub fn count_steps_to_finish(
+  edit relay: Allocator,
+  now: MonotonicTime,
+  calls: [Call],
+) -> (Transfer, Int)? {
+  proved require not relay.is_moving()
+  claim if result is some((transfer, steps)) { steps <= relay.step_limit(transfer) }
+
+  :moving(transfer) = relay.step(now).progress else return none
+  var steps = 1
+  for call in calls {
+    invariant relay.settings == old relay.settings
+    invariant relay.is_moving() and 0 <= relay.steps_left() <= relay.step_limit(transfer) - steps
+
+    if call is :step(later) {
+      if relay.step(later).progress is :finished(_) { break }
+      steps += 1
+    } else {
+      make_call(edit relay, call)
+    }
+  }
+
+  (transfer, steps)
 }
 
 // Everything that an allocator can ask of its ledger.

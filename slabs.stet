@@ -8,7 +8,7 @@ import ./account { Account }
 import ./class_index { ClassIndex }
 import ./config
 import ./ledger { Ledger, Plan, calls_for_transfer }
-import ./store { Store }
+import ./store { Backlog, Store }
 import ./transfer
 
 pub type Positive = config.Positive
@@ -94,6 +94,7 @@ pub unique type Allocator {
   claim every pub method except [step] {
     every time: MonotonicTime { @keeps_cooling(old self, time) }
   }
+  claim every pub method except [step] { 0 <= @steps_left() <= (old self).steps_left() }
   claim every method { @settings == old @settings }
 
 // Reserves all the memory that the allocator will ever use.
@@ -208,6 +209,7 @@ pub fn Allocator.remove(edit self, handle: Handle) -> Bool {
 pub fn Allocator.step(edit self, now: MonotonicTime) -> Step {
   claim never allocates
   claim result.bytes_copied <= @step_bytes
+  claim result.bytes_copied == @store.arena.written.bytes - old @store.arena.written.bytes
 
   // A window ends only when it's due. Otherwise just a transfer changes a class's account.
   spec due = (old self).accounts_at(now)
@@ -240,13 +242,44 @@ pub fn Allocator.step(edit self, now: MonotonicTime) -> Step {
 
   claim @in_progress == if result.progress is :moving(report) { some(report) } else { none }
 
+  // The report counts the work that was really done.
+  claim if result.progress.transfer() is some(report) {
+    report.bytes_copied == (old @in_progress?.bytes_copied else 0) + result.bytes_copied
+      and report.messages_moved + @store.backlog().messages
+        == if old @in_progress is some(earlier) {
+          earlier.messages_moved + (old @store).backlog().messages
+        } else {
+          report.messages_on_page
+        }
+  } else {
+    result.bytes_copied == 0
+  }
+
+  claim if old @in_progress is none and result.progress.transfer() is some(report) {
+    (old self).is_donor_page(report)
+  }
+
+  // A step that doesn't finish the transfer brings its end nearer.
+  claim if result.progress is :moving(report) {
+    0
+      <= @steps_left()
+      < if old @in_progress is none { @step_limit(report) } else { (old self).steps_left() }
+  }
+
   @keep_time(now)
   if @in_progress is none { @begin_transfer() }
   edit current = @in_progress else return Step { progress: :idle, bytes_copied: 0 }
+  spec backlog = @store.backlog()
   work = @store.evacuate(@step_bytes, @step_slots)
   current.bytes_copied += work.bytes_copied
   current.messages_moved += work.messages_moved
   if @store.messages_on(current.page) > 0 {
+    proof less_work_takes_fewer_steps(@store.backlog(), backlog, @settings)
+    proof less_work_takes_fewer_steps(
+      backlog,
+      Backlog { ..backlog, bytes: @settings.page_size },
+      @settings,
+    )
     return Step { progress: :moving(current), bytes_copied: work.bytes_copied }
   }
 
@@ -263,6 +296,16 @@ fn Allocator.begin_transfer(edit self) {
   spec before = old @ledger.accounts
   claim (@in_progress is not none) == calls_for_transfer(before, @settings.headroom_percent)
   claim every time: MonotonicTime { @keeps_cooling(old self, time) }
+  claim @store.arena.written == old @store.arena.written
+  claim if @in_progress is some(report) {
+    (old self).is_donor_page(report)
+      and report.messages_on_page == @store.backlog().messages
+      and report.messages_moved == 0
+      and report.bytes_copied == 0
+      and @store.backlog().slots == report.donor.slots_per_page
+      and @store.backlog().bytes <= @settings.page_size
+  }
+
   claim if @ledger.plan is some(plan) { plan.is_justified(before, @settings.headroom_percent) }
   claim every class, account in @ledger.accounts {
     account.has_counted_transfer(

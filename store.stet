@@ -71,6 +71,10 @@ pub type Store {
     job.is_sound(@pages, @entries) and job.has_copied(@pages.leases, @messages, @arena.bytes)
   }
   claim every class in 0..@pages.class_count() { @room(class) >= 0 }
+  claim every method except [begin_evacuation] { @backlog().is_within((old self).backlog()) }
+  claim every method except [put, evacuate, empty_next_slot] {
+    @arena.written == old @arena.written
+  }
   claim every method { @pages.has_sizes_of(old @pages) }
 
 // Every page starts out uncut.
@@ -183,12 +187,23 @@ pub fn Store.remove(edit self, handle: Handle) -> Size? {
   @vacant = proof_only(@vacant + [handle.entry])
   @messages = proof_only(@messages.with_item_at(handle.entry, none))
   @pages.release(slot)
+  prove have_slots(@messages, @entries, @pages.leases, @last_serial)
+  prove are_intact(@messages, @entries, @pages.leases, @arena.bytes)
 
   // A half-made copy has to go now, since the ledger may hand out its slot before the next step.
   if edit @evacuation is some(job) and job.source == slot {
     if job.destination.take() is some(destination) { @pages.release(destination) }
     job.bytes_copied = 0
+    prove have_slots(@messages, @entries, @pages.leases, @last_serial)
+    prove are_intact(@messages, @entries, @pages.leases, @arena.bytes)
   }
+
+  prove (old @pages).leases[slot] is some(lease)
+    and lease.class == @pages.class_of(slot)
+    and if @evacuation is some(job) {
+      @pages.state_of(job.page) == (old @pages).state_of(job.page)
+        and @pages.taken(job.page) == (old @pages).taken(job.page) - Int(lease.page == job.page)
+    }
 
   @pages.class_of(slot)
 }
@@ -203,6 +218,7 @@ pub fn Store.begin_evacuation(edit self, class: Size) -> Size {
   require @evacuation is none
   proved require class < @pages.class_count() and @room(class) >= @pages.slots_per_page(class)
   claim @messages == old @messages and @leaving_page() == result
+  claim @backlog().slots == @pages.slots_per_page(class) and @backlog().bytes <= @pages.page_size
   claim result < @pages.page_count() and @pages.only_state_changed(old @pages, result)
   claim (old @pages).state_of(result) == :open(class)
     and @pages.state_of(result) == :withdrawn(class)
@@ -223,11 +239,21 @@ pub fn Store.messages_on(self, page: Size) -> Size { @pages.taken_on(u32(page)) 
 pub fn Store.evacuate(edit self, max_bytes: Size, max_slots: Size) -> Work {
   claim result.bytes_copied <= max_bytes and result.messages_moved <= max_slots
   claim @has_only_moved(old self)
+    and @has_done(old self, result.bytes_copied, result.messages_moved)
+
+  // It stops for no other reason.
+  spec slots_before = (old self).backlog().slots
+  claim slots_before - @backlog().slots <= max_slots
+  claim @backlog().messages == 0
+    or result.bytes_copied == max_bytes
+    or slots_before - @backlog().slots == max_slots
 
   page = (@evacuation else panic("an evacuation has begun")).page
   var work = Work {}
-  for _ in 0..max_slots {
+  for passed in 0..max_slots {
     invariant @has_only_moved(old self)
+      and @has_done(old self, work.bytes_copied, work.messages_moved)
+    invariant @backlog().slots == slots_before - passed
 
     if @pages.taken_on(page) == 0 { break }
     if not @empty_next_slot(edit work, max_bytes) { break }
@@ -239,10 +265,17 @@ pub fn Store.evacuate(edit self, max_bytes: Size, max_slots: Size) -> Work {
 // Moves the message in the next slot, if there is one, and adds that to the step's work. Returns
 // false if `max_bytes` was reached first.
 fn Store.empty_next_slot(edit self, edit work: Work, max_bytes: Size) -> Bool {
-  proved require @evacuation is some(job) and @pages.taken_on(job.page) > 0
+  proved require @evacuation is some(job) and @pages.taken(job.page) > 0
   proved require work.bytes_copied <= max_bytes
   claim work.bytes_copied <= max_bytes and work.messages_moved <= old work.messages_moved + 1
   claim @has_only_moved(old self)
+  claim @has_done(
+    old self,
+    work.bytes_copied - old work.bytes_copied,
+    work.messages_moved - old work.messages_moved,
+  )
+  claim @backlog().slots == (old self).backlog().slots - Int(result)
+  claim result or work.bytes_copied == max_bytes
 
   edit job = @evacuation else panic("an evacuation has begun")
   prove any each in @pages.leases { each is some(lease) and lease.page == job.page }
@@ -269,7 +302,7 @@ fn Store.empty_next_slot(edit self, edit work: Work, max_bytes: Size) -> Bool {
     prove have_slots(@messages, @entries, @pages.leases, @last_serial)
     prove are_intact(@messages, @entries, @pages.leases, @arena.bytes)
     prove are_needed(@pages.leases, @entries, destination)
-    prove @pages.taken_on(job.page) == (old @pages).taken_on(job.page)
+    prove @pages.taken(job.page) == (old @pages).taken(job.page)
     count = min(entry.size - job.bytes_copied, max_bytes - work.bytes_copied)
     from = @pages.offset_of(job.source) + job.bytes_copied
     @arena.copy_within(from, @pages.offset_of(destination) + job.bytes_copied, count)
@@ -288,7 +321,7 @@ fn Store.empty_next_slot(edit self, edit work: Work, max_bytes: Size) -> Bool {
     entry.slot = destination
     @pages.release(job.source)
     work.messages_moved += 1
-    prove @pages.taken_on(job.page) == (old @pages).taken_on(job.page) - 1
+    prove @pages.taken(job.page) == (old @pages).taken(job.page) - 1
     prove have_slots(@messages, @entries, @pages.leases, @last_serial)
     prove are_intact(@messages, @entries, @pages.leases, @arena.bytes)
     prove are_needed(@pages.leases, @entries, none)
@@ -336,7 +369,7 @@ pub spec fn Store.room(self, class: Int) -> Int {
   if @evacuation is some(job)
       and job.page < @pages.page_count()
       and @pages.state_of(job.page) == :withdrawn(class) {
-    @pages.free_slots(class) - @pages.taken_on(job.page) + Int(job.destination is not none)
+    @pages.free_slots(class) - @pages.taken(job.page) + Int(job.destination is not none)
   } else {
     @pages.free_slots(class)
   }
@@ -366,4 +399,36 @@ pub spec fn Store.has_only_moved(self, before: Store) -> Bool {
     and @pages.has_sizes_of(before.pages)
     and @pages.has_states_of(before.pages)
     and every class in 0..@pages.class_count() { @room(class) == before.room(class) }
+}
+
+// What's left of an evacuation: the messages on its page, the slots that it has yet to pass, and
+// the most bytes that it could still have to copy.
+pub spec data Backlog { messages: Int = 0, slots: Int = 0, bytes: Int = 0 }
+
+pub spec fn Backlog.is_within(self, other: Backlog) -> Bool {
+  0 <= @messages <= other.messages and 0 <= @slots <= other.slots and 0 <= @bytes <= other.bytes
+}
+
+pub spec fn Store.backlog(self) -> Backlog {
+  job = @evacuation else return Backlog {}
+  if job.page >= @pages.page_count() { return Backlog {} }
+  :withdrawn(class) = @pages.state_of(job.page) else return Backlog {}
+  slots = @pages.slots_per_page(class) - @pages.position_on(job.page, job.source)
+  slot_size = @pages.bytes_per_slot(class)
+  is_at_message = job.source < @pages.leases.size and @pages.leases[job.source]?.page == job.page
+  Backlog {
+    messages: @pages.taken(job.page),
+    slots,
+    bytes: max(slots - 1, 0) * slot_size
+      + if is_at_message { slot_size - job.bytes_copied } else { 0 },
+  }
+}
+
+// Just this many bytes have really been written, and this many messages have left the page.
+pub spec fn Store.has_done(self, before: Store, bytes: Int, messages: Int) -> Bool {
+  bytes >= 0
+    and messages >= 0
+    and @arena.written.bytes == before.arena.written.bytes + bytes
+    and @backlog().bytes <= before.backlog().bytes - bytes
+    and @backlog().messages == before.backlog().messages - messages
 }

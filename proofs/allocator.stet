@@ -57,6 +57,34 @@ pub spec fn Allocator.keeps_cooling(self, before: Allocator, time: MonotonicTime
     }
 }
 
+// The transfer's page is one of its donor's, and has as many messages as the transfer says.
+spec fn Allocator.is_donor_page(self, report: Transfer) -> Bool {
+  report.page < @store.pages.page_count()
+    and @store.pages.state_of(report.page) == :open(report.donor.class)
+    and @store.pages.taken(report.page) == report.messages_on_page
+}
+
+pub spec fn Allocator.is_moving(self) -> Bool { @in_progress is not none }
+
+// The most steps that can report a transfer as moving, in all and from now on.
+pub spec fn Allocator.step_limit(self, report: Transfer) -> Int {
+  @settings.page_size / @settings.step_bytes + report.donor.slots_per_page / @settings.step_slots
+}
+
+pub spec fn Allocator.steps_left(self) -> Int { steps_for(@store.backlog(), @settings) }
+
+spec fn steps_for(backlog: Backlog, settings: Config) -> Int {
+  backlog.bytes / settings.step_bytes + backlog.slots / settings.step_slots
+}
+
+proof fn less_work_takes_fewer_steps(less: Backlog, more: Backlog, settings: Config) {
+  claim if less.is_within(more) {
+    is_full_step = less.bytes + settings.step_bytes <= more.bytes
+      or less.slots + settings.step_slots <= more.slots
+    0 <= steps_for(less, settings) <= steps_for(more, settings) - Int(is_full_step)
+  }
+}
+
 pub spec fn Progress.transfer(self) -> Transfer? {
   match self {
     :idle => none

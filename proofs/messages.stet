@@ -78,6 +78,7 @@ spec fn Evacuation.is_sound(self, pages: Pages, entries: [Entry]) -> Bool {
     and pages.state_of(@page) is :withdrawn(class)
     and 0 <= class < pages.class_count()
     and 0 <= pages.position_on(@page, @source) <= pages.slots_per_page(class)
+    and @bytes_copied <= pages.bytes_per_slot(class)
     and (every slot, each in pages.leases {
       if each is some(lease) and lease.page == @page { slot >= @source }
     })

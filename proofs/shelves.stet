@@ -112,3 +112,12 @@ proof fn shelf_is_stocked(pages: [Page], racks: [Rack], arrivals: Arrivals, numb
     shelf_is_stocked(pages, racks, arrivals, pages[number].previous)
   }
 }
+
+// A page that's on no higher a shelf than another can only be fuller by a shelf's width.
+proof fn lower_shelves_are_emptier(rack: Rack, taken: Int, other: Int) {
+  require 0 <= taken <= rack.slots_per_page, 0 <= other <= rack.slots_per_page
+  claim if shelf_of(taken, rack.slots_per_page, rack.shelf_shift)
+      <= shelf_of(other, rack.slots_per_page, rack.shelf_shift) {
+    taken <= other + rack.slots_per_page / 16
+  }
+}

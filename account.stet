@@ -1,6 +1,6 @@
 // The counts for one size class, and the rules that depend on nothing else.
 
-import ./config { BlockSize, Config, SizeClass }
+import ./config { BlockSize, Config, SizeClass, max_slot_numbers }
 
 // How a class is doing. "Recent" windows are the current one and the `history_windows` before it.
 pub data Figures {
@@ -23,6 +23,9 @@ pub data Figures {
 
 pub data Window { refusals: Size = 0, peak_messages: Size = 0 }
 
+// This would overflow after 2^56 refusals. It's a function so that a claim can allow for just that.
+pub fn Window.count_refusal(edit self) { @refusals += 1 }
+
 pub type Account {
   pub readonly slot_size: BlockSize,
   pub readonly slots_per_page: BlockSize,
@@ -40,9 +43,10 @@ pub type Account {
   claim @pages >= @guaranteed_pages
   // Every message has a slot on a page that the class keeps.
   claim @messages <= @pages * @slots_per_page
-  claim @messages <= @current.peak_messages
+  claim @messages <= @current.peak_messages <= max_slot_numbers
+  claim @worst.peak_messages <= max_slot_numbers
   claim @history.size >= 1 and @worst == worst_of(@history)
-  claim @cooling_windows >= 0
+  claim @cooling_windows >= 0 and @pages * @slots_per_page <= max_slot_numbers
   // A class that's cooling never loses a page, and only the end of a window shortens its cooling.
   claim every method {
     if old @cooling_windows > 0 { @pages >= old @pages }
@@ -50,6 +54,8 @@ pub type Account {
   claim every method except [close_window] { @cooling_windows >= old @cooling_windows }
 
 pub fn Account.new(class: SizeClass, config: Config) -> Account {
+  proved require class.guaranteed_pages * (config.page_size / class.slot_size) <= max_slot_numbers
+
   history = List.filled(config.history_windows, Window {})
   Account {
     slot_size: class.slot_size,
@@ -71,7 +77,7 @@ pub fn Account.admit(edit self) -> Bool {
   claim @current.peak_messages == max(old @current.peak_messages, @messages)
 
   if @free_slots() == 0 {
-    @current.refusals += 1
+    @current.count_refusal()
     return false
   }
 
@@ -87,6 +93,7 @@ pub fn Account.release(edit self) {
 }
 
 pub fn Account.receive_page(edit self, cooling_windows: Size) {
+  proved require (@pages + 1) * @slots_per_page <= max_slot_numbers
   claim @pages == old @pages + 1 and @cooling_windows > cooling_windows
 
   @pages += 1
@@ -112,6 +119,7 @@ pub fn Account.can_donate(self, headroom_percent: u16) -> Bool {
   }
 
   claim result == @is_comfortable(headroom_percent)
+  claim never panics
 
   peak = @recent_peak()
   @pages > @guaranteed_pages
@@ -174,6 +182,7 @@ fn worst_of(windows: [Window]) -> Window {
 }
 
 pub fn Account.figures(self, class: Size) -> Figures {
+  claim never panics
   claim result.class == class and @is_described_by(result)
 
   Figures {

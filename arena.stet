@@ -21,6 +21,8 @@ pub fn Arena.new(size: Size) -> Arena {
 }
 
 pub fn Arena.write(edit self, start: Int, message: [u8]) {
+  proved require 0 <= start <= @bytes.size - message.size
+  claim never panics
   claim @bytes == (old @bytes)[..start] + message + (old @bytes)[start + message.size..]
 
   @bytes[start..start + message.size].copy_from(message)
@@ -30,6 +32,8 @@ pub fn Arena.write(edit self, start: Int, message: [u8]) {
 
 pub fn Arena.copy_within(edit self, from: Int, to: Int, count: Int) {
   spec before = old @bytes
+  proved require count >= 0 and 0 <= from <= @bytes.size - count and 0 <= to <= @bytes.size - count
+  claim never panics
   claim @bytes == before[..to] + before[from..from + count] + before[to + count..]
   claim @written.bytes == old @written.bytes + count
 

@@ -99,3 +99,27 @@ pub spec fn are_in_order(classes: [SizeClass]) -> Bool {
 pub spec fn Config.class_for(self, size: Int) -> Int? {
   @classes.find_where(class => size <= class.slot_size)
 }
+
+// However the pages are cut, they have no more slots than if all were cut for the first class.
+pub proof fn every_slot_has_a_number(config: Config) {
+  require config.is_valid()
+  claim every class in config.classes {
+    config.page_size / class.slot_size <= config.page_size / config.classes[0].slot_size
+  } by {
+    larger_slots_are_fewer(config.page_size, config.classes[0].slot_size, class.slot_size)
+  }
+
+  claim every class in config.classes {
+    class.guaranteed_pages <= config.page_count
+      and config.page_count * (config.page_size / class.slot_size) <= max_slot_numbers
+  } by {
+    larger_slots_are_fewer(config.page_size, config.classes[0].slot_size, class.slot_size)
+  }
+
+  prove config.page_size / config.classes[0].slot_size <= 1 << slot_bits(config)
+}
+
+proof fn larger_slots_are_fewer(page_size: Int, smaller: Int, larger: Int) {
+  require 0 <= page_size, 0 < smaller <= larger
+  claim page_size / larger <= page_size / smaller
+}

@@ -1,7 +1,7 @@
 // Decides which class has how many pages, from counts alone.
 
-import ./account { Account, Figures }
-import ./config { Config }
+import ./account { Account, Figures, Window }
+import ./config { Config, max_slot_numbers, every_slot_has_a_number }
 
 pub type Ledger {
   pub readonly accounts: List<Account>,
@@ -17,6 +17,7 @@ pub type Ledger {
   claim @accounts.sum(account => account.pages) + @uncut_pages + Int(@plan is not none)
     == @page_count
   claim @uncut_pages <= @page_count
+  claim every account in @accounts { @page_count * account.slots_per_page <= max_slot_numbers }
   claim every account in @accounts { account.cooling_windows <= @cooling_windows + 1 }
   claim if @plan is some(plan) {
     plan.donor.class < @accounts.size and plan.recipient.class < @accounts.size
@@ -36,6 +37,7 @@ pub fn Ledger.new(config: Config) -> Ledger {
     == config.page_count - config.classes.sum(class => class.guaranteed_pages)
   claim every account in result.accounts { account.is_new() }
 
+  proof every_slot_has_a_number(config)
   accounts = config.classes.map(class => Account.new(class, config))
   uncut_pages = config.page_count - accounts.sum(account => account.pages)
   Ledger {
@@ -48,6 +50,8 @@ pub fn Ledger.new(config: Config) -> Ledger {
 }
 
 pub fn Ledger.admit(edit self, class: Size) -> Admission {
+  require class < @accounts.size
+
   // A message is refused only if its class is full and there's no uncut page left.
   spec before = old @accounts[class]
   claim (result is :refused)
@@ -57,6 +61,7 @@ pub fn Ledger.admit(edit self, class: Size) -> Admission {
   claim @uncut_pages == old @uncut_pages - Int(result is :admitted_to_uncut_page(_))
   claim @accounts[class].has_counted_put(before, result is not :refused, @cooling_windows)
   claim @only_class_changed(old self, class)
+  claim never panics except [Window.count_refusal]
 
   edit account = @accounts[class]
   var admission = Admission.admitted
@@ -85,13 +90,19 @@ pub fn Ledger.close_window(edit self) {
   for edit account in @accounts { account.close_window() }
 }
 
-pub fn Ledger.figures(self, class: Size) -> Figures { @accounts[class].figures(class) }
+pub fn Ledger.figures(self, class: Size) -> Figures {
+  require class < @accounts.size
+  claim never panics
+
+  @accounts[class].figures(class)
+}
 
 // Takes a page from the most comfortable class for the most starving one, if there are both.
 pub fn Ledger.begin_transfer(edit self) -> Plan? {
   require @plan is none
 
   spec before = old @accounts
+  claim never panics
   claim @plan == result
   claim (result is not none) == calls_for_transfer(before, @headroom_percent)
 
@@ -129,6 +140,7 @@ pub fn Ledger.begin_transfer(edit self) -> Plan? {
 // Gives the page to its recipient, whose cooling period starts now.
 pub fn Ledger.finish_transfer(edit self) {
   require @plan is not none
+  claim never panics
   claim if old @plan is some(plan) {
     @accounts[plan.recipient.class].has_counted_transfer(
       (old @accounts)[plan.recipient.class],

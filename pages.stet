@@ -316,12 +316,20 @@ fn move_to_shelf(
 pub fn Pages.slot_size(self, class: Size) -> Size { @racks[class].slot_size }
 pub fn Pages.page_of(self, slot: Slot) -> u32 { slot >> @slot_bits }
 pub fn Pages.first_slot(self, page: u32) -> Slot { page << @slot_bits }
-pub fn Pages.class_of(self, slot: Slot) -> Size { @pages[@page_of(slot)].class }
 pub fn Pages.taken_on(self, page: u32) -> Size { @pages[page].taken }
+
+pub fn Pages.class_of(self, slot: Slot) -> Size {
+  proved require slot < @leases.size
+  claim never panics
+
+  @pages[@page_of(slot)].class
+}
 
 // Returns none if the slot is free.
 pub fn Pages.owner_of(self, slot: Slot) -> u32? {
-  claim slot < @leases.size and result == @leases[slot]?.owner
+  proved require slot < @leases.size
+  claim never panics
+  claim result == @leases[slot]?.owner
 
   page = @page_of(slot)
   is_touched = slot - @first_slot(page) < @pages[page].untouched
@@ -438,6 +446,14 @@ pub spec fn Pages.holds(self, slot: Int, lease: Lease) -> Bool {
     and lease.end == lease.start + @racks[lease.class].slot_size
     and lease.page * @page_size <= lease.start
     and lease.end <= (lease.page + 1) * @page_size
+}
+
+// Whether this is one of the slots that a page is cut into.
+pub spec fn Pages.has_slot(self, page: Int, slot: Int) -> Bool {
+  0 <= page < @page_count()
+    and 0 <= slot < @leases.size <= max_slot_numbers
+    and page_number(slot, @slot_bits) == page
+    and @position_on(page, slot) < @slots_per_page(@pages[page].class)
 }
 
 // No two taken slots share a byte.

@@ -4,11 +4,11 @@ pub module
 
 part proofs/allocator
 
-import ./account { Account }
+import ./account { Account, Window }
 import ./class_index { ClassIndex }
 import ./config
 import ./ledger { Ledger, Plan, calls_for_transfer }
-import ./store { Backlog, Store }
+import ./store { Backlog, Store, next_serial }
 import ./transfer
 
 pub type Positive = config.Positive
@@ -80,6 +80,10 @@ pub unique type Allocator {
   } else {
     @ledger.plan is none and @store.leaving_page() is none
   }
+  claim if @in_progress is some(current) {
+    current.bytes_copied + @store.backlog().bytes <= @settings.page_size
+      and current.messages_moved + @store.backlog().messages <= current.messages_on_page
+  }
   // No class really has fewer pages than the caller guaranteed it.
   claim every at, class in @settings.classes {
     @store.pages.open_pages(at) >= class.guaranteed_pages
@@ -138,6 +142,8 @@ pub fn Allocator.new(settings: Config) -> Allocator fails ConfigError {
 // Copies a message into a slot of the smallest class that it fits.
 pub fn Allocator.put(edit self, message: [u8]) -> Handle fails Refusal {
   claim never allocates
+  claim never panics except [Window.count_refusal, next_serial]
+  claim terminates
 
   // The message gets a handle that has never been given out, and no other handle is affected.
   claim if succeeds {
@@ -180,6 +186,7 @@ pub fn Allocator.put(edit self, message: [u8]) -> Handle fails Refusal {
 pub fn Allocator.get(self, handle: Handle) -> [u8]? {
   claim never allocates
   claim never panics
+  claim terminates
   claim result == @contents(handle)
 
   @store.get(handle)
@@ -188,6 +195,8 @@ pub fn Allocator.get(self, handle: Handle) -> [u8]? {
 // Frees a message's slot. Returns false if it had already been removed.
 pub fn Allocator.remove(edit self, handle: Handle) -> Bool {
   claim never allocates
+  claim never panics
+  claim terminates
   claim result == ((old self).contents(handle) is not none)
   claim @contents(handle) is none and @reads_like_except(old self, handle)
   claim @store.last_serial == old @store.last_serial
@@ -208,6 +217,8 @@ pub fn Allocator.remove(edit self, handle: Handle) -> Bool {
 // Call it often. Pages only move between classes here.
 pub fn Allocator.step(edit self, now: MonotonicTime) -> Step {
   claim never allocates
+  claim never panics
+  claim terminates
   claim result.bytes_copied <= @step_bytes
   claim result.bytes_copied == @store.arena.written.bytes - old @store.arena.written.bytes
 
@@ -344,6 +355,7 @@ fn Allocator.keep_time(edit self, now: MonotonicTime) {
 // Says how a class is doing. `class` is a position in the config's list of classes.
 pub fn Allocator.figures(self, class: Size) -> Figures {
   require class < @class_count()
+  claim never panics
   claim result.class == class and @ledger.accounts[class].is_described_by(result)
   claim result.pages == @store.pages.open_pages(class)
   claim result.messages == @store.messages_in(class) and result.free_slots == @store.room(class)

@@ -4,7 +4,7 @@
 part proofs/messages
 
 import ./arena { Arena }
-import ./config { Config, max_slot_numbers }
+import ./config { Config, every_slot_has_a_number, max_slot_numbers }
 import ./pages {
   Lease, Pages, Slot, free_slot_is_found, lease_is_on_its_page, leases_are_apart,
   some_slot_is_spare,
@@ -87,12 +87,7 @@ pub fn Store.new(config: Config) -> Store {
     result.pages.open_pages(class) == 0 and result.room(class) == 0
   }
 
-  prove every class in config.classes {
-    config.page_size / class.slot_size <= config.page_size / config.classes[0].slot_size
-  } by {
-    larger_slots_are_fewer(config.page_size, config.classes[0].slot_size, class.slot_size)
-  }
-
+  proof every_slot_has_a_number(config)
   entry_count = config.page_count * (config.page_size / config.classes[0].slot_size)
   Store {
     arena: Arena.new(config.page_count * config.page_size),
@@ -105,6 +100,7 @@ pub fn Store.new(config: Config) -> Store {
 pub fn Store.cut(edit self, page: Size, class: Size) {
   proved require page < @pages.page_count() and @pages.state_of(page) == :uncut
   proved require class < @pages.class_count()
+  claim never panics
   claim @messages == old @messages and @has_same_evacuation(old self)
   claim @has_gained(old self, page, class)
 
@@ -115,6 +111,7 @@ pub fn Store.put(edit self, class: Size, message: [u8]) -> Handle {
   // A larger message would overwrite its neighbor.
   require message.size <= @pages.slot_size(class)
   proved require class < @pages.class_count() and @room(class) > 0
+  claim never panics except [next_serial]
   claim result.entry < @messages.size and (old @messages)[result.entry] is none
   claim @messages == (old @messages).with_item_at(result.entry, some(Message {
     serial: result.serial,
@@ -128,6 +125,7 @@ pub fn Store.put(edit self, class: Size, message: [u8]) -> Handle {
     @room(each) == (old self).room(each) - Int(each == class)
   }
 
+  proof free_slot_is_found(@pages, class)
   proof some_slot_is_spare(@pages, class, @pages.slots_per_page(0))
   entry = @first_vacant
   prove entry < @entries.size and @entries[entry].serial == 0
@@ -140,16 +138,19 @@ pub fn Store.put(edit self, class: Size, message: [u8]) -> Handle {
   }
 
   slot = @pages.acquire(class, entry)
-  @last_serial += 1
+  @last_serial = next_serial(@last_serial)
   @entries[entry] = Entry { serial: @last_serial, slot, size: u32(message.size) }
-  @arena.write(@pages.offset_of(slot), message)
   proof lease_is_on_its_page(@pages, slot)
+  @arena.write(@pages.offset_of(slot), message)
   proof write_spares_other_slots(@pages, slot, old @arena.bytes, @arena.bytes)
   @messages = proof_only(
     @messages.with_item_at(entry, some(Message { serial: @last_serial, class, bytes: message }))
   )
   Handle { entry, serial: @last_serial }
 }
+
+// This would overflow after 2^64 messages. It's a function so that a claim can allow for just that.
+pub fn next_serial(serial: u64) -> u64 { serial + 1 }
 
 pub fn Store.get(self, handle: Handle) -> [u8]? {
   claim never panics
@@ -163,6 +164,7 @@ pub fn Store.get(self, handle: Handle) -> [u8]? {
 
 // Returns the class that the message was in, or none if it had already been removed.
 pub fn Store.remove(edit self, handle: Handle) -> Size? {
+  claim never panics
   claim result == (old self).message(handle)?.class
   claim if result is none {
     identical(self, old self)
@@ -217,6 +219,7 @@ fn Store.find(self, handle: Handle) -> Entry? {
 pub fn Store.begin_evacuation(edit self, class: Size) -> Size {
   require @evacuation is none
   proved require class < @pages.class_count() and @room(class) >= @pages.slots_per_page(class)
+  claim never panics
   claim @messages == old @messages and @leaving_page() == result
   claim @backlog().slots == @pages.slots_per_page(class) and @backlog().bytes <= @pages.page_size
   claim result < @pages.page_count() and @pages.only_state_changed(old @pages, result)
@@ -228,6 +231,7 @@ pub fn Store.begin_evacuation(edit self, class: Size) -> Size {
         == (old self).room(each) - if each == class { @pages.slots_per_page(each) } else { 0 }
   }
 
+  proof free_slot_is_found(@pages, class)
   page = @pages.withdraw(class)
   @evacuation = Evacuation { page, source: @pages.first_slot(page) }
   page
@@ -237,6 +241,8 @@ pub fn Store.messages_on(self, page: Size) -> Size { @pages.taken_on(u32(page)) 
 
 // Moves messages off the page, until it's empty or either limit is reached.
 pub fn Store.evacuate(edit self, max_bytes: Size, max_slots: Size) -> Work {
+  proved require @leaving_page() is not none
+  claim never panics
   claim result.bytes_copied <= max_bytes and result.messages_moved <= max_slots
   claim @has_only_moved(old self)
     and @has_done(old self, result.bytes_copied, result.messages_moved)
@@ -266,7 +272,8 @@ pub fn Store.evacuate(edit self, max_bytes: Size, max_slots: Size) -> Work {
 // false if `max_bytes` was reached first.
 fn Store.empty_next_slot(edit self, edit work: Work, max_bytes: Size) -> Bool {
   proved require @evacuation is some(job) and @pages.taken(job.page) > 0
-  proved require work.bytes_copied <= max_bytes
+  proved require work.bytes_copied <= max_bytes and work.messages_moved <= max_slot_numbers
+  claim never panics
   claim work.bytes_copied <= max_bytes and work.messages_moved <= old work.messages_moved + 1
   claim @has_only_moved(old self)
   claim @has_done(
@@ -277,18 +284,8 @@ fn Store.empty_next_slot(edit self, edit work: Work, max_bytes: Size) -> Bool {
   claim @backlog().slots == (old self).backlog().slots - Int(result)
   claim result or work.bytes_copied == max_bytes
 
+  proof source_is_on_its_page(self)
   edit job = @evacuation else panic("an evacuation has begun")
-  prove any each in @pages.leases { each is some(lease) and lease.page == job.page }
-  prove every slot, each in @pages.leases {
-    if each is some(lease) and lease.page == job.page {
-      @pages.position_on(job.page, job.source) < @pages.slots_per_page(lease.class)
-        and @pages.state_of(job.page) == :withdrawn(lease.class)
-    }
-  } by {
-    lease_is_on_its_page(@pages, slot)
-  }
-
-  prove @pages.page_of(job.source) == job.page
   proof lease_is_on_its_page(@pages, job.source)
   if @pages.owner_of(job.source) is some(owner) {
     prove owner < @entries.size
@@ -297,17 +294,18 @@ fn Store.empty_next_slot(edit self, edit work: Work, max_bytes: Size) -> Bool {
     prove @pages.leases[job.source] is some(lease)
       and lease.class == @pages.class_of(job.source)
       and @pages.state_of(job.page) == :withdrawn(lease.class)
+    proof free_slot_is_found(@pages, @pages.class_of(job.source))
     edit entry = @entries[owner]
     destination = job.destination else @pages.acquire(@pages.class_of(job.source), owner)
     prove have_slots(@messages, @entries, @pages.leases, @last_serial)
     prove are_intact(@messages, @entries, @pages.leases, @arena.bytes)
     prove are_needed(@pages.leases, @entries, destination)
     prove @pages.taken(job.page) == (old @pages).taken(job.page)
+    proof lease_is_on_its_page(@pages, destination)
+
     count = min(entry.size - job.bytes_copied, max_bytes - work.bytes_copied)
     from = @pages.offset_of(job.source) + job.bytes_copied
     @arena.copy_within(from, @pages.offset_of(destination) + job.bytes_copied, count)
-    proof lease_is_on_its_page(@pages, job.source)
-    proof lease_is_on_its_page(@pages, destination)
     proof write_spares_other_slots(@pages, destination, old @arena.bytes, @arena.bytes)
     work.bytes_copied += count
     job.bytes_copied += count
@@ -328,13 +326,16 @@ fn Store.empty_next_slot(edit self, edit work: Work, max_bytes: Size) -> Bool {
     prove are_vacant(@vacant, @entries, @first_vacant, @untouched)
   }
 
+  prove job.source < max_slot_numbers
   job = Evacuation { page: job.page, source: job.source + 1 }
   true
 }
 
-// Recuts the page for another class.
+// Recuts the page for another class, once it's empty.
 pub fn Store.finish_evacuation(edit self, class: Size) {
   proved require class < @pages.class_count()
+  proved require @leaving_page() is not none and @backlog().messages == 0
+  claim never panics
   claim @messages == old @messages and @leaving_page() is none
   claim (old self).leaving_page() is some(page) and @has_gained(old self, page, class)
 

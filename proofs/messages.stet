@@ -135,7 +135,14 @@ spec fn keeps_other_slots(leases: [Lease?], slot: Int, before: [u8], after: [u8]
   }
 }
 
-proof fn larger_slots_are_fewer(page_size: Int, smaller: Int, larger: Int) {
-  require 0 <= page_size, 0 < smaller <= larger
-  claim page_size / larger <= page_size / smaller
+// While a message is left, the evacuation hasn't run off the end of its page.
+proof fn source_is_on_its_page(store: Store) {
+  claim if store.evacuation is some(job) and store.pages.taken(job.page) > 0 {
+    store.pages.has_slot(job.page, job.source)
+  }
+
+  if store.evacuation is some(job)
+      and store.pages.leases.find_where(lease => lease?.page == job.page) is some(slot) {
+    lease_is_on_its_page(store.pages, slot)
+  }
 }

@@ -141,6 +141,7 @@ pub fn Ledger.begin_transfer(edit self) -> Plan? {
 pub fn Ledger.finish_transfer(edit self) {
   require @plan is not none
   claim never panics
+  claim @plan is none
   claim if old @plan is some(plan) {
     @accounts[plan.recipient.class].has_counted_transfer(
       (old @accounts)[plan.recipient.class],

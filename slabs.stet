@@ -222,6 +222,9 @@ pub fn Allocator.step(edit self, now: MonotonicTime) -> Step {
   claim result.bytes_copied <= @step_bytes
   claim result.bytes_copied == @store.arena.written.bytes - old @store.arena.written.bytes
 
+  claim Store.evacuate.calls.size <= 1
+  claim before Store.evacuate(_, _, max_slots) { max_slots == old @step_slots }
+
   // A window ends only when it's due. Otherwise just a transfer changes a class's account.
   spec due = (old self).accounts_at(now)
   claim @window_start == (old self).window_start_at(now)

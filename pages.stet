@@ -250,11 +250,7 @@ pub fn Pages.withdraw(edit self, class: Size) -> u32 {
           - if each == class { @slots_per_page(each) - @taken(result) } else { 0 }
   }
 
-  claim every other in 0..@page_count() {
-    if (old self).state_of(other) == :open(class) {
-      @taken(result) <= @taken(other) + @slots_per_page(class) / 16
-    }
-  }
+  claim (old self).is_nearly_emptiest(result, class)
 
   prove every number, each in @pages {
     if each.class == class { each.shelf >= @racks[class].stocked.trailing_zeros() }
@@ -433,6 +429,16 @@ pub spec fn Pages.has_states_of(self, before: Pages) -> Bool {
 pub spec fn Pages.only_state_changed(self, before: Pages, changed: Int) -> Bool {
   @page_count() == before.page_count() and every page in 0..@page_count() {
     page == changed or @state_of(page) == before.state_of(page)
+  }
+}
+
+// No other page of the class is emptier by more than a sixteenth of a page.
+pub spec fn Pages.is_nearly_emptiest(self, page: Int, class: Int) -> Bool {
+  opaque
+  0 <= page < @page_count() and 0 <= class < @class_count() and every other in 0..@page_count() {
+    if @state_of(other) == :open(class) {
+      @taken(page) <= @taken(other) + @slots_per_page(class) / 16
+    }
   }
 }
 

@@ -366,4 +366,8 @@ pub fn Allocator.figures(self, class: Size) -> Figures {
   @ledger.figures(class)
 }
 
-pub fn Allocator.class_count(self) -> Size { @ledger.accounts.size }
+pub fn Allocator.class_count(self) -> Size {
+  claim result == @settings.classes.size
+
+  @ledger.accounts.size
+}

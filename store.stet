@@ -222,6 +222,7 @@ pub fn Store.begin_evacuation(edit self, class: Size) -> Size {
   proved require class < @pages.class_count() and @room(class) >= @pages.slots_per_page(class)
   claim never panics
   claim @messages == old @messages and @leaving_page() == result
+  claim (old @pages).is_nearly_emptiest(result, class)
   claim @backlog().slots == @pages.slots_per_page(class) and @backlog().bytes <= @pages.page_size
   claim result < @pages.page_count() and @pages.only_state_changed(old @pages, result)
   claim (old @pages).state_of(result) == :open(class)

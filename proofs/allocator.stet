@@ -57,10 +57,12 @@ pub spec fn Allocator.keeps_cooling(self, before: Allocator, time: MonotonicTime
     }
 }
 
-// The transfer's page is one of its donor's, and has as many messages as the transfer says.
+// The transfer's page is one of its donor's emptiest, and has as many messages as the transfer
+// says.
 spec fn Allocator.is_donor_page(self, report: Transfer) -> Bool {
   report.page < @store.pages.page_count()
     and @store.pages.state_of(report.page) == :open(report.donor.class)
+    and @store.pages.is_nearly_emptiest(report.page, report.donor.class)
     and @store.pages.taken(report.page) == report.messages_on_page
 }
 

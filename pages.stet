@@ -4,7 +4,7 @@
 // page that has room, which lets the emptiest ones drain, so that they're cheap to give away.
 // Everything here takes constant time, apart from `new`.
 
-part proofs/leases, proofs/shelves
+part proofs/leases, proofs/shelves, terms/pages
 
 import ./config { Config, max_slot_numbers, slot_bits }
 
@@ -88,6 +88,7 @@ pub type Pages {
   released: ProofOnly<List<List<Slot>>>,
   arrivals: ProofOnly<Arrivals>,
 }
+  // Every slot has a number of its own, and fits on its page.
   claim @owners.size == @pages.size << @slot_bits and @owners.size <= max_slot_numbers
   claim @pages.size <= max_slot_numbers
     and @racks.size <= @page_size
@@ -96,8 +97,10 @@ pub type Pages {
   claim every rack in @racks {
     rack.slots_per_page <= 1 << @slot_bits and rack.slots_per_page * rack.slot_size <= @page_size
   }
+  // Each page is on the right shelf.
   claim every page in @pages { page.class < @racks.size and page.fits(@racks[page.class]) }
   claim are_linked(@pages, @racks, @arrivals)
+  // The slots that are taken are just those with leases, and none of them can be handed out.
   claim are_true_leases(@leases, @pages, @owners, @slot_bits, @page_size)
   claim are_released(@released, @pages, @owners, @slot_bits)
   claim every number, page in @pages { page.taken == leases_on(@leases, number) }
@@ -341,184 +344,4 @@ pub fn Pages.offset_of(self, slot: Slot) -> Int {
   page = @page_of(slot)
   proof lease_is_on_its_page(self, slot)
   Int(page) * @page_size + Int(slot - @first_slot(page)) * @pages[page].slot_size
-}
-
-// The claims are written in terms of these, which are never compiled.
-
-pub spec type PageState = uncut | open(Int) | withdrawn(Int)
-
-pub spec fn Pages.page_count(self) -> Int { @pages.size }
-pub spec fn Pages.class_count(self) -> Int { @racks.size }
-pub spec fn Pages.lease_count(self) -> Int { @leases.count(lease => lease is not none) }
-
-pub spec fn Pages.slots_per_page(self, class: Int) -> Int {
-  require 0 <= class < @class_count()
-
-  @racks[class].slots_per_page
-}
-
-pub spec fn Pages.bytes_per_slot(self, class: Int) -> Int {
-  require 0 <= class < @class_count()
-
-  @racks[class].slot_size
-}
-
-pub spec fn Pages.taken(self, page: Int) -> Int {
-  require 0 <= page < @page_count()
-
-  @pages[page].taken
-}
-
-pub spec fn Pages.state_of(self, page: Int) -> PageState {
-  require 0 <= page < @page_count()
-
-  @pages[page].state()
-}
-
-pub spec fn Pages.position_on(self, page: Int, slot: Int) -> Int { slot - (page << @slot_bits) }
-
-spec fn Page.state(self) -> PageState {
-  if @slot_size == 0 { :uncut } else if @is_withdrawn { :withdrawn(@class) } else { :open(@class) }
-}
-
-// How many pages a class really has, and how many of their slots are really free.
-pub spec fn Pages.open_pages(self, class: Int) -> Int { open_among(@pages, class) }
-
-pub spec fn Pages.free_slots(self, class: Int) -> Int {
-  require 0 <= class < @class_count()
-
-  free_among(@pages, class, @slots_per_page(class))
-}
-
-spec fn open_among(pages: [Page], class: Int) -> Int {
-  pages.count(page => page.state() == :open(class))
-}
-
-spec fn free_among(pages: [Page], class: Int, slots_per_page: Int) -> Int {
-  pages.sum(page => page.free_for(class, slots_per_page))
-}
-
-spec fn Page.free_for(self, class: Int, slots_per_page: Int) -> Int {
-  if @state() == :open(class) { slots_per_page - @taken } else { 0 }
-}
-
-pub spec fn Pages.has_sizes_in(self, config: Config) -> Bool {
-  @page_size == config.page_size
-    and @page_count() == config.page_count
-    and @class_count() == config.classes.size
-    and every class, rack in @racks {
-      rack.slot_size == config.classes[class].slot_size
-        and rack.slots_per_page == config.page_size / config.classes[class].slot_size
-    }
-}
-
-pub spec fn Pages.has_sizes_of(self, before: Pages) -> Bool {
-  @page_size == before.page_size
-    and @slot_bits == before.slot_bits
-    and @page_count() == before.page_count()
-    and @leases.size == before.leases.size
-    and same_sizes(before.racks, @racks)
-}
-
-pub spec fn Pages.has_states_of(self, before: Pages) -> Bool {
-  @page_count() == before.page_count()
-    and (every page in 0..@page_count() { @state_of(page) == before.state_of(page) })
-    and every class in 0..@class_count() { @open_pages(class) == before.open_pages(class) }
-}
-
-pub spec fn Pages.only_state_changed(self, before: Pages, changed: Int) -> Bool {
-  @page_count() == before.page_count() and every page in 0..@page_count() {
-    page == changed or @state_of(page) == before.state_of(page)
-  }
-}
-
-// No other page of the class is emptier by more than a sixteenth of a page.
-pub spec fn Pages.is_nearly_emptiest(self, page: Int, class: Int) -> Bool {
-  opaque
-  0 <= page < @page_count() and 0 <= class < @class_count() and every other in 0..@page_count() {
-    if @state_of(other) == :open(class) {
-      @taken(page) <= @taken(other) + @slots_per_page(class) / 16
-    }
-  }
-}
-
-// A lease covers one slot of its class, on a page that's cut for that class.
-pub spec fn Pages.holds(self, slot: Int, lease: Lease) -> Bool {
-  0 <= lease.page < @page_count()
-    and 0 <= lease.class < @class_count()
-    and (@state_of(lease.page) == :open(lease.class)
-      or @state_of(lease.page) == :withdrawn(lease.class))
-    and 0 <= @position_on(lease.page, slot) < @slots_per_page(lease.class)
-    and lease.end == lease.start + @racks[lease.class].slot_size
-    and lease.page * @page_size <= lease.start
-    and lease.end <= (lease.page + 1) * @page_size
-}
-
-// Whether this is one of the slots that a page is cut into.
-pub spec fn Pages.has_slot(self, page: Int, slot: Int) -> Bool {
-  0 <= page < @page_count()
-    and 0 <= slot < @leases.size <= max_slot_numbers
-    and page_number(slot, @slot_bits) == page
-    and @position_on(page, slot) < @slots_per_page(@pages[page].class)
-}
-
-// No two taken slots share a byte.
-pub spec fn are_apart(leases: [Lease?]) -> Bool {
-  opaque
-  every slot, one in leases {
-    every other_slot, other in leases {
-      if slot != other_slot and one is some(a) and other is some(b) {
-        a.end <= b.start or b.end <= a.start
-      }
-    }
-  }
-}
-
-pub proof fn lease_is_on_its_page(pages: Pages, slot: Int) {
-  require 0 <= slot < pages.leases.size
-  claim if pages.leases[slot] is some(lease) { pages.holds(slot, lease) }
-  claim if pages.leases[slot] is some(lease) {
-    0 <= lease.start
-      and lease.end <= pages.page_count() * pages.page_size
-      and lease.page == page_number(slot, pages.slot_bits)
-  }
-}
-
-pub proof fn leases_are_apart(pages: Pages) {
-  claim are_apart(pages.leases)
-
-  prove every slot, one in pages.leases {
-    every other_slot, other in pages.leases {
-      if slot != other_slot and one is some(a) and other is some(b) {
-        a.end <= b.start or b.end <= a.start
-      }
-    }
-  } by {
-    lease_is_on_its_page(pages, slot)
-    lease_is_on_its_page(pages, other_slot)
-  }
-}
-
-// If a class has a free slot anywhere, its shelves lead to one.
-pub proof fn free_slot_is_found(pages: Pages, class: Int) {
-  require 0 <= class < pages.class_count()
-  claim if pages.free_slots(class) > 0 { pages.racks[class].stocked != 0 }
-
-  prove every number, page in pages.pages {
-    page.free_for(class, pages.slots_per_page(class)) == 0 or pages.racks[class].stocked != 0
-  } by {
-    if page.shelf != no_shelf {
-      shelf_is_stocked(pages.pages, pages.racks, pages.arrivals, number)
-    }
-  }
-}
-
-// If any slot is free, fewer are taken than the pages could hold at most.
-pub proof fn some_slot_is_spare(pages: Pages, class: Int, most: Int) {
-  require 0 <= class < pages.class_count(), pages.free_slots(class) > 0
-  require every each in 0..pages.class_count() { pages.slots_per_page(each) <= most }
-  claim pages.lease_count() < pages.page_count() * most
-
-  slots = pages.slots_per_page(class)
-  sum_bounds(pages.pages, page => page.taken + page.free_for(class, slots), 0, most)
 }

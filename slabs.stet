@@ -2,7 +2,7 @@
 
 pub module
 
-part proofs/allocator
+part proofs/allocator, terms/allocator
 
 import ./account { Account, Window }
 import ./class_index { ClassIndex }
@@ -92,6 +92,7 @@ pub unique type Allocator {
   claim every method except [put, remove] {
     @reads_like(old self) and @store.last_serial == old @store.last_serial
   }
+  // Only `step` keeps time or moves pages, and nothing else can set a transfer back.
   claim every pub method except [step] {
     @window_start == old @window_start and @in_progress == old @in_progress
   }
@@ -219,9 +220,10 @@ pub fn Allocator.step(edit self, now: MonotonicTime) -> Step {
   claim never allocates
   claim never panics
   claim terminates
+
+  // It reports all that it really copies, and keeps to both limits.
   claim result.bytes_copied <= @step_bytes
   claim result.bytes_copied == @store.arena.written.bytes - old @store.arena.written.bytes
-
   claim Store.evacuate.calls.size <= 1
   claim before Store.evacuate(_, _, max_slots) { max_slots == old @step_slots }
 
@@ -237,6 +239,7 @@ pub fn Allocator.step(edit self, now: MonotonicTime) -> Step {
     )
   }
 
+  // So no number of steps can hurry a class's cooling.
   claim every time: MonotonicTime { now > time or @keeps_cooling(old self, time) }
 
   // A transfer begins whenever one is called for, and is reported until it has finished.
@@ -245,9 +248,8 @@ pub fn Allocator.step(edit self, now: MonotonicTime) -> Step {
   }
 
   claim if old @in_progress is none and result.progress.transfer() is some(report) {
-    Plan { donor: report.donor, recipient: report.recipient }.is_justified(
-      due, @settings.headroom_percent,
-    )
+    reasons = Plan { donor: report.donor, recipient: report.recipient }
+    reasons.is_justified(due, @settings.headroom_percent)
   }
 
   claim if old @in_progress is some(earlier) {
@@ -275,9 +277,8 @@ pub fn Allocator.step(edit self, now: MonotonicTime) -> Step {
 
   // A step that doesn't finish the transfer brings its end nearer.
   claim if result.progress is :moving(report) {
-    0
-      <= @steps_left()
-      < if old @in_progress is none { @step_limit(report) } else { (old self).steps_left() }
+    before = if old @in_progress is none { @step_limit(report) } else { (old self).steps_left() }
+    0 <= @steps_left() < before
   }
 
   @keep_time(now)

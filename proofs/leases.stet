@@ -90,3 +90,84 @@ proof fn totals_follow(before: [Page], after: [Page], changed: Int) {
     }
   }
 }
+
+// A lease covers one slot of its class, on a page that's cut for that class.
+pub spec fn Pages.holds(self, slot: Int, lease: Lease) -> Bool {
+  0 <= lease.page < @page_count()
+    and 0 <= lease.class < @class_count()
+    and (@state_of(lease.page) == :open(lease.class)
+      or @state_of(lease.page) == :withdrawn(lease.class))
+    and 0 <= @position_on(lease.page, slot) < @slots_per_page(lease.class)
+    and lease.end == lease.start + @racks[lease.class].slot_size
+    and lease.page * @page_size <= lease.start
+    and lease.end <= (lease.page + 1) * @page_size
+}
+
+// Whether this is one of the slots that a page is cut into.
+pub spec fn Pages.has_slot(self, page: Int, slot: Int) -> Bool {
+  0 <= page < @page_count()
+    and 0 <= slot < @leases.size <= max_slot_numbers
+    and page_number(slot, @slot_bits) == page
+    and @position_on(page, slot) < @slots_per_page(@pages[page].class)
+}
+
+// No two taken slots share a byte.
+pub spec fn are_apart(leases: [Lease?]) -> Bool {
+  opaque
+  every slot, one in leases {
+    every other_slot, other in leases {
+      if slot != other_slot and one is some(a) and other is some(b) {
+        a.end <= b.start or b.end <= a.start
+      }
+    }
+  }
+}
+
+pub proof fn lease_is_on_its_page(pages: Pages, slot: Int) {
+  require 0 <= slot < pages.leases.size
+  claim if pages.leases[slot] is some(lease) { pages.holds(slot, lease) }
+  claim if pages.leases[slot] is some(lease) {
+    0 <= lease.start
+      and lease.end <= pages.page_count() * pages.page_size
+      and lease.page == page_number(slot, pages.slot_bits)
+  }
+}
+
+pub proof fn leases_are_apart(pages: Pages) {
+  claim are_apart(pages.leases)
+
+  prove every slot, one in pages.leases {
+    every other_slot, other in pages.leases {
+      if slot != other_slot and one is some(a) and other is some(b) {
+        a.end <= b.start or b.end <= a.start
+      }
+    }
+  } by {
+    lease_is_on_its_page(pages, slot)
+    lease_is_on_its_page(pages, other_slot)
+  }
+}
+
+// If a class has a free slot anywhere, its shelves lead to one.
+pub proof fn free_slot_is_found(pages: Pages, class: Int) {
+  require 0 <= class < pages.class_count()
+  claim if pages.free_slots(class) > 0 { pages.racks[class].stocked != 0 }
+
+  prove every number, page in pages.pages {
+    page.free_for(class, pages.slots_per_page(class)) == 0 or pages.racks[class].stocked != 0
+  } by {
+    if page.shelf != no_shelf {
+      shelf_is_stocked(pages.pages, pages.racks, pages.arrivals, number)
+    }
+  }
+}
+
+// If any slot is free, fewer are taken than the pages could hold at most.
+pub proof fn some_slot_is_spare(pages: Pages, class: Int, most: Int) {
+  require 0 <= class < pages.class_count(), pages.free_slots(class) > 0
+  require every each in 0..pages.class_count() { pages.slots_per_page(each) <= most }
+  claim pages.lease_count() < pages.page_count() * most
+
+  slots = pages.slots_per_page(class)
+  sum_bounds(pages.pages, page => page.taken + page.free_for(class, slots), 0, most)
+}

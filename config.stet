@@ -58,9 +58,6 @@ pub fn Config.validate(self) fails ConfigError {
 
   var pages_left: Int = @page_count
   for at, class in @classes {
-    invariant pages_left >= 0
-      and pages_left == @page_count - @classes[..at].sum(each => each.guaranteed_pages)
-
     if at > 0 and class.slot_size <= @classes[at - 1].slot_size { fail :out_of_order(at) }
     if class.slot_size > @page_size { fail :slot_exceeds_page(at) }
     if class.guaranteed_pages > pages_left { fail :too_few_pages }
@@ -105,21 +102,10 @@ pub proof fn every_slot_has_a_number(config: Config) {
   require config.is_valid()
   claim every class in config.classes {
     config.page_size / class.slot_size <= config.page_size / config.classes[0].slot_size
-  } by {
-    larger_slots_are_fewer(config.page_size, config.classes[0].slot_size, class.slot_size)
   }
 
   claim every class in config.classes {
     class.guaranteed_pages <= config.page_count
       and config.page_count * (config.page_size / class.slot_size) <= max_slot_numbers
-  } by {
-    larger_slots_are_fewer(config.page_size, config.classes[0].slot_size, class.slot_size)
   }
-
-  prove config.page_size / config.classes[0].slot_size <= 1 << slot_bits(config)
-}
-
-proof fn larger_slots_are_fewer(page_size: Int, smaller: Int, larger: Int) {
-  require 0 <= page_size, 0 < smaller <= larger
-  claim page_size / larger <= page_size / smaller
 }

@@ -342,6 +342,8 @@ pub fn Pages.offset_of(self, slot: Slot) -> Int {
   claim @leases[slot] is some(lease) and result == lease.start
 
   page = @page_of(slot)
+
+  // The offset lies within the pages, so it can't overflow.
   proof lease_is_on_its_page(self, slot)
   Int(page) * @page_size + Int(slot - @first_slot(page)) * @pages[page].slot_size
 }

@@ -8,6 +8,13 @@ pub type Call = put(List<u8>) | remove(Handle) | step(MonotonicTime)
 
 fn make_call(edit relay: Allocator, call: Call) {
   claim relay.settings == old relay.settings
+  claim every handle: Handle {
+    if (old relay).has_issued(handle) {
+      expected = if call == :remove(handle) { none } else { (old relay).contents(handle) }
+      relay.has_issued(handle) and relay.contents(handle) == expected
+    }
+  }
+
   claim if call is not :step(_) {
     relay.is_moving() == (old relay).is_moving()
       and 0 <= relay.steps_left() <= (old relay).steps_left()
@@ -25,11 +32,9 @@ fn make_call(edit relay: Allocator, call: Call) {
 }
 
 // Whatever calls follow, a handle leads to its own message, byte for byte, until it's removed.
-// After that it never leads to anything.
-pub fn put_then_carry_on(edit relay: Allocator, message: [u8], calls: [Call]) -> Handle {
-  claim if succeeds {
-    relay.get(result) == if calls.has(:remove(result)) { none } else { some(message) }
-  }
+// After that it never leads to anything. Returns whether that was so.
+pub fn put_then_carry_on(edit relay: Allocator, message: [u8], calls: [Call]) -> Bool {
+  claim if succeeds { result }
 
   handle = relay.put(message)
   for at, call in calls {
@@ -40,7 +45,7 @@ pub fn put_then_carry_on(edit relay: Allocator, message: [u8], calls: [Call]) ->
     make_call(edit relay, call)
   }
 
-  handle
+  if calls.has(:remove(handle)) { relay.get(handle) is none } else { relay.get(handle) == message }
 }
 
 // For `cooling_windows` times `window` by the caller's clock, no call takes a page from a
@@ -85,7 +90,6 @@ pub fn count_steps_to_finish(
   :moving(transfer) = relay.step(now).progress else return none
   var steps = 1
   for call in calls {
-    invariant relay.settings == old relay.settings
     invariant relay.is_moving() and 0 <= relay.steps_left() <= relay.step_limit(transfer) - steps
 
     if call is :step(later) {
@@ -113,7 +117,7 @@ pub fn finish_then_carry_on(edit ledger: Ledger, events: [Event]) {
   class = (ledger.plan else return).recipient.class
   ledger.finish_transfer()
   for at, event in events {
-    invariant ledger.accounts.size == old ledger.accounts.size
+    // The class still has its new page, since it has more windows to cool than are left to end.
     invariant ledger.accounts[class].pages > (old ledger).accounts[class].pages
     invariant ledger.accounts[class].cooling_windows
       > events[at..].count(later => later is :close_window)

@@ -283,6 +283,10 @@ pub fn Allocator.step(edit self, now: MonotonicTime) -> Step {
 
   @keep_time(now)
   if @in_progress is none { @begin_transfer() }
+
+  // Only those two could shorten a cooling period or take a page. The rest can only give one.
+  spec decided = self
+  prove every time: MonotonicTime { now > time or decided.keeps_cooling(old self, time) }
   edit current = @in_progress else return Step { progress: :idle, bytes_copied: 0 }
   spec backlog = @store.backlog()
   work = @store.evacuate(@step_bytes, @step_slots)
@@ -300,9 +304,16 @@ pub fn Allocator.step(edit self, now: MonotonicTime) -> Step {
 
   prove every class, account in @ledger.accounts { account.pages == @store.pages.open_pages(class) }
   @store.finish_evacuation(current.recipient.class)
+
+  // The recipient now has a page that the ledger has yet to count.
+  prove every class, account in @ledger.accounts {
+    @store.pages.open_pages(class) == account.pages + Int(class == current.recipient.class)
+  }
+
   @ledger.finish_transfer()
   progress = Progress.finished(current)
   @in_progress = none
+  prove every time: MonotonicTime { @keeps_cooling(decided, time) }
   Step { progress, bytes_copied: work.bytes_copied }
 }
 

@@ -196,10 +196,9 @@ fn config_with_any_classes(edit rng: random.Rng) -> Config {
   }
 }
 
-// A page has up to 4,097 of the smallest slots. That's within one of a power of two, where the
-// widths of a slot's number and of a shelf change.
-fn config_with_crowded_pages(edit rng: random.Rng) -> Config {
-  page_size = 4 * ((1 << rng.between(6, 12)) + rng.between(-1, 1)) + rng.below(4)
+// A page has this many of the smallest slots.
+fn config_with_crowded_pages(edit rng: random.Rng, slots: Int) -> Config {
+  page_size = 4 * slots + rng.below(4)
   slot_sizes = [4, rng.between(5, 40), rng.between(41, page_size)]
   Config {
     ..random_config(edit rng),
@@ -279,7 +278,19 @@ test "that traffic really does move pages and messages" {
 
 test "it agrees with thousands of slots on a page" {
   set_time_limit(120s)
-  runs = List.filled_by(30, seed => run_shifting_traffic(seed, config_with_crowded_pages))
+
+  // The widths of a slot's number and of a shelf change at each power of two.
+  var runs = List<Model>()
+  for bits in 6..=12 {
+    for slots in (1 << bits) - 1..=(1 << bits) + 1 {
+      for _ in 0..2 {
+        runs.push(
+          run_shifting_traffic(runs.size, (edit rng) => config_with_crowded_pages(edit rng, slots))
+        )
+      }
+    }
+  }
+
   crowded = runs.filter(run => run.classes[0].per_page > 1000)
   expect crowded.sum(run => run.transfers) >= 20 and crowded.sum(run => run.messages_moved) >= 2000
 }

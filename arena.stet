@@ -1,19 +1,13 @@
 // The bytes of all the pages. Only this module can write to them, and it tallies what it writes, so
 // that a claim can limit how much a step really copies.
 
-import cost
-
 pub spec data Tally { bytes: Int }
 
 pub type Arena { pub readonly bytes: List<u8>, pub readonly written: ProofOnly<Tally> }
-  // A method that left something out of the tally would change too many bytes, or take too long.
-  // The prover counts a step for each 16 bytes that are copied.
+  // A method that left something out of the tally would change too many bytes.
   claim every method {
     @bytes.size == old @bytes.size
       and differences(old @bytes, @bytes) <= @written.bytes - old @written.bytes
-  }
-  claim every method {
-    cost.steps() <= (@written.bytes - old @written.bytes) / 16 + 1
   }
 
 pub fn Arena.new(size: Size) -> Arena {

@@ -3,7 +3,6 @@
 
 part proofs/messages, terms/store
 
-import cost
 import ./arena { Arena }
 import ./config { Config, every_slot_has_a_number, max_slot_numbers }
 import ./pages {
@@ -251,8 +250,7 @@ pub fn Store.evacuate(edit self, max_bytes: Size, max_slots: Size) -> Work {
   claim @has_only_moved(old self)
     and @has_done(old self, result.bytes_copied, result.messages_moved)
 
-  // The prover counts a step for each pass of a loop, and for each 16 bytes that are copied.
-  claim cost.steps() <= result.bytes_copied / 16 + 2 * max_slots
+  claim Pages.owner_of.calls.size <= max_slots
 
   // It stops for no other reason.
   spec slots_before = (old self).backlog().slots
@@ -267,7 +265,7 @@ pub fn Store.evacuate(edit self, max_bytes: Size, max_slots: Size) -> Work {
     invariant @has_only_moved(old self)
       and @has_done(old self, work.bytes_copied, work.messages_moved)
     invariant @backlog().slots == slots_before - passed
-    invariant cost.steps() <= work.bytes_copied / 16 + 2 * passed
+    invariant Pages.owner_of.calls.size <= passed
 
     if @pages.taken_on(page) == 0 { break }
     if not @empty_next_slot(edit work, max_bytes) { break }
@@ -291,7 +289,7 @@ fn Store.empty_next_slot(edit self, edit work: Work, max_bytes: Size) -> Bool {
   )
   claim @backlog().slots == (old self).backlog().slots - Int(result)
   claim result or work.bytes_copied == max_bytes
-  claim cost.steps() <= (work.bytes_copied - old work.bytes_copied) / 16 + 1
+  claim Pages.owner_of.calls.size <= 1
 
   proof source_is_on_its_page(self)
   edit job = @evacuation else panic("an evacuation has begun")

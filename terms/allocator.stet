@@ -18,7 +18,7 @@ spec fn Allocator.reads_like_except(self, before: Allocator, changed: Handle) ->
 }
 
 spec fn Allocator.is_window_over(self, now: MonotonicTime) -> Bool {
-  @window_start is some(start) and now - start >= @settings.window
+  @window_start is some(start) and now - start >= @window
 }
 
 spec fn Allocator.window_start_at(self, now: MonotonicTime) -> MonotonicTime {

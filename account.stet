@@ -146,8 +146,19 @@ pub fn Account.shortfall(self) -> Int {
 
 pub fn Account.spare_slots(self) -> Int { @pages * @slots_per_page - @recent_peak() }
 
-fn Account.recent_refusals(self) -> Size { max(@worst.refusals, @current.refusals) }
-fn Account.recent_peak(self) -> Size { max(@worst.peak_messages, @current.peak_messages) }
+fn Account.recent_refusals(self) -> Size {
+  claim every window in @history + [@current] { window.refusals <= result }
+  claim any window in @history + [@current] { window.refusals == result }
+
+  max(@worst.refusals, @current.refusals)
+}
+
+fn Account.recent_peak(self) -> Size {
+  claim every window in @history + [@current] { window.peak_messages <= result }
+  claim any window in @history + [@current] { window.peak_messages == result }
+
+  max(@worst.peak_messages, @current.peak_messages)
+}
 
 pub fn Account.close_window(edit self) {
   claim @history == (old @history)[1..] + [old @current]

@@ -60,18 +60,40 @@ Each class starts with its guaranteed pages, and the rest go uncut to whichever 
 bench/main.stet fills 1 GiB with 5.8 million texts, and then shifts 642 pages to photos. On one x86-64 core, a `put` and a `remove` together took 22 ns in the cache, and a `get` or a `remove` at random took about 75 ns. An idle step took 20 ns, and a copying step 11 µs, with 99% under 25 µs.
 
 ## What's proved
-The ledger is the part that counts each class's pages and messages, and decides on transfers. In its counts:
-- No class falls below its guaranteed pages, and no page is lost or counted twice.
-- A class's messages always fit on the pages that it keeps, even while one is leaving.
-- A transfer's recipient loses no page until its cooling windows have ended, whatever the traffic does.
-- When no transfer is under way, one begins exactly if some class is starving and some class can donate. It's between two such classes.
-- A message is refused only if its class is full and no uncut page is left.
+These hold for any config that `new` accepts and any order of calls. They're about the real pages, slots and bytes.
 
-Also, `put`, `get`, `remove` and `step` never allocate, and no step reports copying more than `step_bytes`.
+**Messages**
+- A handle leads to its own message, byte for byte, until you remove it, however often it's moved. After that it never leads to anything.
+- `put` stores a message in the smallest class that it fits. It fails with `:full` exactly if that class has no slot left and no page is uncut, and with `:too_large` exactly if no class fits.
+
+**Pages**
+- No class falls below its guaranteed pages, and no page is lost or counted twice.
+- Every message on a page that's leaving has a free slot waiting for it, which new messages can't take.
+- A window ends at the first step that comes at least `window` after it began, and at no other time.
+- A class that receives a page loses none until its cooling windows have ended. After a transfer, that's at least `cooling_windows` times `window` by the times that you pass to `step`, however often you call it.
+
+**Transfers**
+- When no transfer is under way, a step begins one exactly if some class is starving and some class can donate. It picks the classes and the page as described above.
+- Every figure is true, both in a `Transfer` and from `figures`. Each `put`, refusal and `remove` is counted once, for its own class and window.
+- A step copies just the bytes that it reports, and no more than `step_bytes`. It looks at no more than `step_slots` of the leaving page's slots.
+- Whatever the traffic does, a transfer takes at most `page_size / step_bytes + slots_per_page / step_slots + 1` steps. With the defaults and 256-byte slots, that's 81.
+
+**Calls**
+- `put`, `get`, `remove` and `step` always end, and never allocate.
+- They never panic, unless `put` is asked to store its 2^64th message, or to count a class's 2^56th refusal in one window.
+
+The claims on each call are in slabs.stet, and terms/ defines their words. proved.stet has the laws about many calls, and proofs/ has what only the proofs need. A project that imports this one checks some of them again, which adds about half a minute to its first `stet prove`.
+
+## Where the proofs stop
+- They're about one allocator. Nothing detects a handle from another, and it may read or remove an unrelated message.
+- They believe the times that you pass to `step`, and a transfer only advances while you call it.
+- "The bytes that a step copies" are those that arena.stet tallies, since no other module can write to the pages. The tally is proved to cover every byte that changes. If that module wrote the same bytes twice and tallied them once, no proof would notice.
 
 ## What's only tested
-- That messages read back unaltered however they move, and that a removed message's handle finds nothing.
-- That the real pages and slots match the ledger's counts, and that a step changes no more bytes than it reports.
-- The values in a transfer's figures, which class and page are picked, when windows end, and that every transfer finishes.
+- That `new` doesn't panic, which error it gives for a bad config, and just where its limit on slots falls. Its indexes and arithmetic are checked at run time.
+- That new messages go to a class's fullest pages, so that the others can drain.
+- The wording of refusals and transfers.
 
-Most of that is by comparison with a plain model (tests/model.tests) under generated, shifting traffic. Indexes and arithmetic aren't proved safe, but are checked at run time.
+Speed and memory are only measured.
+
+The rules are also tested against a plain model (tests/model.tests), which shares no code with the allocator or its claims. It runs shifting traffic on 1 to 12 classes and on pages of up to 4,097 slots, and runs the default settings with up to 87,381 slots on a page.

@@ -50,6 +50,20 @@ test "an allocator needs a valid config" {
   expect Allocator.new(relay_config(1, text_pages: 1, photo_pages: 1)) fails :too_few_pages
 }
 
+test "a page with too many slots to number is rejected, even if there are no pages" {
+  largest = Config { page_size: 1 << 31, page_count: 0, classes: [SizeClass { slot_size: 1 }] }
+  expect Allocator.new(largest) succeeds
+  expect Allocator.new(Config { ..largest, page_size: (1 << 31) + 1 }) fails :too_many_slots
+}
+
+test "pages that add up to more bytes than a list can hold are rejected" {
+  expect Allocator.new(Config {
+    page_size: 1 << 30,
+    page_count: (1 << 26) + 1,
+    classes: [SizeClass { slot_size: 1 << 30 }],
+  }) fails _
+}
+
 test "a window lasts its full length, and a long gap is a single window" {
   var relay = Allocator.new(Config { ..relay_config(0), window: 10s, history_windows: 2 })
   start = Clock.monotonic()

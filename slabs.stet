@@ -104,6 +104,7 @@ pub unique type Allocator {
 
 // Reserves all the memory that the allocator will ever use.
 pub fn Allocator.new(settings: Config) -> Allocator fails ConfigError {
+  claim never panics
   claim succeeds == settings.is_valid()
   claim if succeeds {
     result.settings == settings and result.window_start is none and result.in_progress is none

@@ -22,4 +22,5 @@
 - Cooling starts when the page arrives, and starts again with each further page.
 - A transfer that has begun always finishes, even if the traffic changes. Meanwhile its page counts for neither class.
 - Ties between recipients, or between donors, go to the class with smaller slots.
-- Slots are numbered in 31 bits, so `new` rejects a config whose page count, times a page's smallest slots rounded up to a power of two, is over 2^31. Asking for more memory than the system will reserve ends the program, like any other allocation.
+- Slots are numbered in 31 bits, so `new` rejects a config whose page count (or 1, if that's 0), times a page's smallest slots rounded up to a power of two, is over 2^31.
+- `new` rejects pages that add up to over 2^56 bytes. Short of that, asking for more memory than the system will reserve ends the program, like any other allocation.

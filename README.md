@@ -79,6 +79,7 @@ These hold for any config that `new` accepts and any order of calls. They're abo
 - Whatever the traffic does, a transfer takes at most `page_size / step_bytes + slots_per_page / step_slots + 1` steps. With the defaults and 256-byte slots, that's 81.
 
 **Calls**
+- `new` never panics, even on a bad config. It can still run out of memory, which ends the program.
 - `put`, `get`, `remove` and `step` always end, and never allocate.
 - They never panic, unless `put` is asked to store its 2^64th message, or to count a class's 2^56th refusal in one window.
 
@@ -90,7 +91,7 @@ The claims on each call are in slabs.stet, and terms/ defines their words. prove
 - "The bytes that a step copies" are those that arena.stet tallies, since no other module can write to the pages. The tally is proved to cover every byte that changes. If that module wrote the same bytes twice and tallied them once, no proof would notice.
 
 ## What's only tested
-- That `new` doesn't panic, which error it gives for a bad config, and just where its limit on slots falls. Its indexes and arithmetic are checked at run time.
+- Which error `new` gives for a bad config, and just where its limit on slots falls.
 - That new messages go to a class's fullest pages, so that the others can drain.
 - The wording of refusals and transfers.
 

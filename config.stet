@@ -8,6 +8,9 @@ pub type BlockSize = Int where 1 <= it < 1 << 32
 // Slots are numbered in 31 bits. Each page uses a power of two of those numbers.
 pub const max_slot_numbers = 1 << 31
 
+// All the pages share one list of bytes, and no list is longer than this.
+const max_total_bytes = 1 << 56
+
 pub data SizeClass { slot_size: BlockSize, guaranteed_pages: Size = 0 }
 
 pub data Config {
@@ -34,6 +37,7 @@ pub type ConfigError =
   | slot_exceeds_page(Size)
   | too_few_pages
   | too_many_slots
+  | too_many_bytes
   | empty_window
 
 ConfigError is Shown {
@@ -44,6 +48,7 @@ ConfigError is Shown {
       :slot_exceeds_page(class) => "the slots of class {class} are larger than a page"
       :too_few_pages => "the classes are guaranteed more pages than page_count"
       :too_many_slots => "the pages would hold too many of the smallest slots to number in 31 bits"
+      :too_many_bytes => "the pages would add up to more than 2^56 bytes"
       :empty_window => "a window has to last for some time"
     }
   }
@@ -64,7 +69,9 @@ pub fn Config.validate(self) fails ConfigError {
     pages_left -= class.guaranteed_pages
   }
 
-  if @page_count > max_slot_numbers >> slot_bits(self) { fail :too_many_slots }
+  // One page's slots have to fit the numbers, even if there are no pages.
+  if max(@page_count, 1) > max_slot_numbers >> slot_bits(self) { fail :too_many_slots }
+  if @page_count > max_total_bytes / @page_size { fail :too_many_bytes }
 }
 
 // How many bits it takes to number the slots of one page, whichever class it's cut for.
@@ -79,7 +86,8 @@ pub spec fn Config.is_valid(self) -> Bool {
     and are_in_order(@classes)
     and @classes.all(class => class.slot_size <= @page_size)
     and @classes.sum(class => class.guaranteed_pages) <= @page_count
-    and @page_count << slot_bits(self) <= max_slot_numbers
+    and max(@page_count, 1) << slot_bits(self) <= max_slot_numbers
+    and @page_count * @page_size <= max_total_bytes
 }
 
 pub spec fn are_in_order(classes: [SizeClass]) -> Bool {

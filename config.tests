@@ -32,6 +32,12 @@ test "every slot needs a number" {
   expect config_of((1 << 28) + 1, [(slot_size, 0)]).validate() fails :too_many_slots
 }
 
+test "the pages may add up to 2^56 bytes, but no more" {
+  largest = Config { ..config_of(1 << 26, [(1 << 30, 0)]), page_size: 1 << 30 }
+  expect largest.validate() succeeds
+  expect Config { ..largest, page_size: (1 << 30) + 1 }.validate() fails :too_many_bytes
+}
+
 test "a window has to last" {
   expect Config { ..config_of(1, [(8, 0)]), window: 0s }.validate() fails :empty_window
 }

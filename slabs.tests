@@ -61,7 +61,7 @@ test "pages that add up to more bytes than a list can hold are rejected" {
     page_size: 1 << 30,
     page_count: (1 << 26) + 1,
     classes: [SizeClass { slot_size: 1 << 30 }],
-  }) fails _
+  }) fails :too_many_bytes
 }
 
 test "a window lasts its full length, and a long gap is a single window" {

@@ -81,7 +81,7 @@ These hold for any config that `new` accepts and any order of calls. They're abo
 **Calls**
 - `new` never panics, even on a bad config. It can still run out of memory, which ends the program.
 - `put`, `get`, `remove` and `step` always end, and never allocate.
-- They never panic, unless `put` is asked to store its 2^64th message, or to count a class's 2^56th refusal in one window.
+- They never panic, unless `put` is asked to store its 2^64th message, or to count more than 2^56 refusals for one class in one window.
 
 The claims on each call are in slabs.stet, and terms/ defines their words. proved.stet has the laws about many calls, and proofs/ has what only the proofs need. A project that imports this one checks some of them again, which adds about half a minute to its first `stet prove`.
 

@@ -23,8 +23,8 @@ pub data Figures {
 
 pub data Window { refusals: Size = 0, peak_messages: Size = 0 }
 
-// This would overflow after 2^56 refusals. It's a function so that a claim can allow for just that.
-pub fn Window.count_refusal(edit self) { @refusals += 1 }
+// This is a function so that a claim can allow for just this panic.
+pub fn too_many_refusals() -> never { panic("a class can only count 2^56 refusals in one window") }
 
 pub type Account {
   pub readonly slot_size: BlockSize,
@@ -75,9 +75,10 @@ pub fn Account.admit(edit self) -> Bool {
   claim @messages == old @messages + Int(result)
   claim @current.refusals == old @current.refusals + Int(not result)
   claim @current.peak_messages == max(old @current.peak_messages, @messages)
+  claim before too_many_refusals() { old @current.refusals == 1 << 56 }
 
   if @free_slots() == 0 {
-    @current.count_refusal()
+    @current.refusals = Size.of(@current.refusals + 1) else too_many_refusals()
     return false
   }
 

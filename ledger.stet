@@ -1,6 +1,6 @@
 // Decides which class has how many pages, from counts alone.
 
-import ./account { Account, Figures, Window }
+import ./account { Account, Figures, too_many_refusals }
 import ./config { Config, max_slot_numbers, every_slot_has_a_number }
 
 pub type Ledger {
@@ -61,7 +61,7 @@ pub fn Ledger.admit(edit self, class: Size) -> Admission {
   claim @uncut_pages == old @uncut_pages - Int(result is :admitted_to_uncut_page(_))
   claim @accounts[class].has_counted_put(before, result is not :refused, @cooling_windows)
   claim @only_class_changed(old self, class)
-  claim never panics except [Window.count_refusal]
+  claim never panics except [too_many_refusals]
 
   edit account = @accounts[class]
   var admission = Admission.admitted

@@ -4,11 +4,11 @@ pub module
 
 part proofs/allocator, terms/allocator
 
-import ./account { Account, Window }
+import ./account { Account, too_many_refusals }
 import ./class_index { ClassIndex }
 import ./config
 import ./ledger { Ledger, Plan, calls_for_transfer }
-import ./store { Backlog, Store, next_serial }
+import ./store { Backlog, Store, out_of_serials }
 import ./transfer
 
 pub type Positive = config.Positive
@@ -112,7 +112,7 @@ pub fn Allocator.new(settings: Config) -> Allocator fails ConfigError {
 
   claim if succeeds { result.ledger.accounts.all(account => account.is_new()) }
   claim if succeeds {
-    every handle: Handle { result.contents(handle) is none }
+    result.store.last_serial == 0 and every handle: Handle { result.contents(handle) is none }
   }
 
   settings.validate()
@@ -144,8 +144,14 @@ pub fn Allocator.new(settings: Config) -> Allocator fails ConfigError {
 // Copies a message into a slot of the smallest class that it fits.
 pub fn Allocator.put(edit self, message: [u8]) -> Handle fails Refusal {
   claim never allocates
-  claim never panics except [Window.count_refusal, next_serial]
   claim terminates
+
+  // It only panics if a counter has really run out.
+  claim never panics except [too_many_refusals, out_of_serials]
+  claim before out_of_serials() { old @store.last_serial == u64.max_value() }
+  claim before too_many_refusals() {
+    any account in (old @ledger).accounts { account.current.refusals == 1 << 56 }
+  }
 
   // The message gets a handle that has never been given out, and no other handle is affected.
   claim if succeeds {
@@ -158,7 +164,8 @@ pub fn Allocator.put(edit self, message: [u8]) -> Handle fails Refusal {
     @reads_like(old self)
   }
 
-  claim @store.last_serial >= old @store.last_serial
+  // Only a message that's stored uses up a serial, so they last for 2^64 - 1 messages.
+  claim @store.last_serial == old @store.last_serial + Int(succeeds)
 
   // It's refused only for want of a real slot, and either way just its own class counts it.
   claim if (old @settings).class_for(message.size) is some(class) {

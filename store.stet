@@ -83,7 +83,7 @@ pub type Store {
 pub fn Store.new(config: Config) -> Store {
   proved require config.is_valid()
   claim result.pages.has_sizes_in(config) and result.leaving_page() is none
-  claim every message in result.messages { message is none }
+  claim result.last_serial == 0 and every message in result.messages { message is none }
   claim every page in 0..config.page_count { result.pages.state_of(page) == :uncut }
   claim every class in 0..config.classes.size {
     result.pages.open_pages(class) == 0 and result.room(class) == 0
@@ -113,7 +113,8 @@ pub fn Store.put(edit self, class: Size, message: [u8]) -> Handle {
   // A larger message would overwrite its neighbor.
   require message.size <= @pages.slot_size(class)
   proved require class < @pages.class_count() and @room(class) > 0
-  claim never panics except [next_serial]
+  claim never panics except [out_of_serials]
+  claim before out_of_serials() { old @last_serial == u64.max_value() }
   claim result.entry < @messages.size and (old @messages)[result.entry] is none
   claim @messages == (old @messages).with_item_at(result.entry, some(Message {
     serial: result.serial,
@@ -121,7 +122,7 @@ pub fn Store.put(edit self, class: Size, message: [u8]) -> Handle {
     bytes: message,
   }))
 
-  claim result.serial == @last_serial and @last_serial > old @last_serial
+  claim result.serial == @last_serial and @last_serial == old @last_serial + 1
   claim @pages.has_states_of(old @pages) and @has_same_evacuation(old self)
   claim every each in 0..@pages.class_count() {
     @room(each) == (old self).room(each) - Int(each == class)
@@ -140,7 +141,7 @@ pub fn Store.put(edit self, class: Size, message: [u8]) -> Handle {
   }
 
   slot = @pages.acquire(class, entry)
-  @last_serial = next_serial(@last_serial)
+  @last_serial = @last_serial.checked_add(1) else out_of_serials()
   @entries[entry] = Entry { serial: @last_serial, slot, size: u32(message.size) }
   proof lease_is_on_its_page(@pages, slot)
   @arena.write(@pages.offset_of(slot), message)
@@ -151,8 +152,8 @@ pub fn Store.put(edit self, class: Size, message: [u8]) -> Handle {
   Handle { entry, serial: @last_serial }
 }
 
-// This would overflow after 2^64 messages. It's a function so that a claim can allow for just that.
-pub fn next_serial(serial: u64) -> u64 { serial + 1 }
+// This is a function so that a claim can allow for just this panic.
+pub fn out_of_serials() -> never { panic("an allocator can only ever store 2^64 - 1 messages") }
 
 pub fn Store.get(self, handle: Handle) -> [u8]? {
   claim never panics

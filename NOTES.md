@@ -1,10 +1,13 @@
 # Notes
 
 ## Open questions about the spec
+- **Should a class keep getting pages that it isn't filling?** It does, until it has a free slot for every refusal, since a retry looks just like a new message. One photo that's retried every millisecond for a second can take 60 of 64 pages, and cooling then keeps them from the texts. The alternative is to stop once a class's free slots reach both a page and its recent peak. That photo would take 2 pages, but real bursts would wait longer: with 100 photos at once each second, 476 would be refused in place of 100.
 - **Does a page that was never used count as "received"?** Here it does: a class that takes an uncut page cools just as if the page had come from a donor. This is the stricter reading.
 - **How little is "little"?** The caller chooses, with `step_bytes`. The limit holds even for a message that is larger than it, which is copied over several steps.
+- **Should `step_bytes` cover bookkeeping too?** It only covers messages. The step that ends a window also shifts every class's history, which is 160 bytes a class by default, but 1.4 MB for a day of 1 s windows. The alternative is a ring that keeps a running maximum, which is more state to prove.
 - **What if every class is busy?** Nothing moves. A page is never taken from a class that needed it lately, however badly another one starves.
-- **Should a handle from another allocator be detected?** It isn't. Two allocators give out the same handles, so rule 2 holds only within one. Telling them apart would take an id from the caller or a random one, and a larger handle.
+- **Should a handle from another allocator be detected?** It isn't. Two allocators give out the same handles, so one that's passed to the wrong allocator can read or remove someone else's message. Telling them apart would take an id from the caller or a random one, and a larger handle.
+- **Should callers be able to compare handles?** They can't, so a handle can't be a key in a Map or a Set. `pub Handle is Equal` would allow it, but handles from two allocators could then be equal.
 
 ## Rules that must always hold
 1. A message that was accepted reads back byte for byte until I remove it, however often it's moved.
@@ -12,12 +15,12 @@
 3. No class ever has fewer pages than I guaranteed it.
 4. A class only gives up a page if it has room for everything on it, and new messages can't take that room.
 5. A class that just received a page doesn't give one up until its cooling period ends.
-6. A maintenance step never copies more than I allowed.
+6. A maintenance step never copies more of my messages than I allowed.
 7. A starving class gets a page if another can spare one, and each transfer comes with the true figures that justified it.
 
 ## Other rules that a user would notice
 - A message never spills into a larger class, even if its own is full. It may be empty, and it can't be edited in place.
-- Every `put` that fails with `:full` is a refusal, so retrying one message many times asks for many slots. `:too_large` counts against no class.
+- `:too_large` counts as a refusal for no class.
 - The first step starts the first window. A long gap between steps is one long window, so history and cooling only advance while steps are being made. A time that's earlier than the last one ends no window.
 - Cooling starts when the page arrives, and starts again with each further page.
 - A transfer that has begun always finishes, even if the traffic changes. Meanwhile its page counts for neither class.

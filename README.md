@@ -44,6 +44,8 @@ Each class starts with its guaranteed pages, and the rest go uncut to whichever 
 - **A class can donate** if it has more than its guaranteed pages, isn't cooling, refused nothing recently, and could hold its recent peak plus `headroom_percent` without the page. The one with the most pages to spare goes first.
 - **It gives up its emptiest page,** or one that's within a sixteenth of a page of that. Room for that page's messages is set aside at once.
 
+**Don't retry a refused message in a tight loop.** Every `:full` asks for one more slot, so one message can draw all the spare pages to its class, where they stay until it has cooled. Retry once a window, or as soon as `figures(class).free_slots` is above 0.
+
 | Setting | Default | Meaning |
 |-|-|-|
 | `page_size` | 1 MiB | Less than 4 GiB, and at least the largest slot. |
@@ -55,7 +57,7 @@ Each class starts with its guaranteed pages, and the rest go uncut to whichever 
 | `step_slots` | 256 | The most slots that one step looks at. |
 
 ## Speed and memory
-`new` reserves the pages, and 20 to 24 bytes of bookkeeping for each slot that they'd hold if all were cut to the smallest size. The system supplies that memory as it's first touched. No other call's work grows with the number of pages or messages.
+`new` reserves the pages, and 20 to 24 bytes of bookkeeping for each slot that they'd hold if all were cut to the smallest size. The system supplies that memory as it's first touched. No other call's work grows with the number of pages or messages. A step looks at every class, and one that ends a window goes through their whole history. With 13 classes, that took 15 µs for 3,600 `history_windows` and 0.6 ms for 86,400, so use a longer `window` to remember more.
 
 bench/main.stet fills 1 GiB with 5.8 million texts, and then shifts 642 pages to photos. On one x86-64 core, a `put` and a `remove` together took 22 ns in the cache, and a `get` or a `remove` at random took about 75 ns. An idle step took 20 ns, and a copying step 11 µs, with 99% under 25 µs.
 
@@ -75,7 +77,7 @@ These hold for any config that `new` accepts and any order of calls. They're abo
 **Transfers**
 - When no transfer is under way, a step begins one exactly if some class is starving and some class can donate. It picks the classes and the page as described above.
 - Every figure is true, both in a `Transfer` and from `figures`. Each `put`, refusal and `remove` is counted once, for its own class and window.
-- A step copies just the bytes that it reports, and no more than `step_bytes`. It looks at no more than `step_slots` of the leaving page's slots.
+- A step copies just the message bytes that it reports, and no more than `step_bytes`. It looks at no more than `step_slots` of the leaving page's slots.
 - Whatever the traffic does, a transfer takes at most `page_size / step_bytes + slots_per_page / step_slots + 1` steps. With the defaults and 256-byte slots, that's 81.
 
 **Calls**
@@ -87,8 +89,8 @@ The claims on each call are in slabs.stet, and terms/ defines their words. prove
 
 ## Where the proofs stop
 - They're about one allocator. Nothing detects a handle from another, and it may read or remove an unrelated message.
-- They believe the times that you pass to `step`, and a transfer only advances while you call it.
-- "The bytes that a step copies" are those that arena.stet tallies, since no other module can write to the pages. The tally is proved to cover every byte that changes. If that module wrote the same bytes twice and tallied them once, no proof would notice.
+- They believe the times that you pass to `step`, and a transfer only advances while you call it. After a time that's a day ahead, no window ends for a day.
+- The message bytes that a step copies are those that arena.stet tallies, since no other module can write to the pages. The tally is proved to cover every byte that changes. If that module wrote the same bytes twice and tallied them once, no proof would notice.
 
 ## What's only tested
 - Which error `new` gives for a bad config, and just where its limit on slots falls.

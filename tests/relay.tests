@@ -1,0 +1,58 @@
+// A relay whose pages were all cut for texts, and have long been empty. The tests that start from
+// it use only what an importing program can.
+
+import slabs { Allocator, Config, Handle, SizeClass, Transfer }
+
+// The smallest class is for texts, and has 64 slots on a page.
+pub const text_size = 64
+pub const photo_size = 1000
+
+// A page holds four photos.
+pub const photo_class = SizeClass { slot_size: 1024 }
+
+pub data Relay { memory: Allocator, now: MonotonicTime }
+
+// `others` are the classes that come after the texts'.
+pub fn Relay.new(others: [SizeClass]) -> Relay {
+  classes = [SizeClass { slot_size: text_size, guaranteed_pages: 4 }] + others
+  memory = Allocator.new(Config { page_size: 4096, page_count: 64, classes })
+  var relay = Relay { memory, now: Clock.monotonic() }
+  relay.remove_all(relay.offer(text_size, 64 * 64))
+  relay.wait_until_quiet()
+  relay
+}
+
+// Tries to store `count` messages of one size, and returns the handles of those that it stored.
+pub fn Relay.offer(edit self, size: Size, count: Size) -> List<Handle> {
+  message = List.filled(size, u8(7))
+  var stored = List<Handle>()
+  for _ in 0..count {
+    stored.push(@memory.put(message) catch :full { continue })
+  }
+
+  stored
+}
+
+pub fn Relay.remove_all(edit self, handles: [Handle]) {
+  for handle in handles { expect @memory.remove(handle) }
+}
+
+// This is long enough for every class to cool, and to forget its peak.
+pub fn Relay.wait_until_quiet(edit self) {
+  for _ in 0..100 {
+    @now += 1s
+    expect @memory.step(@now).progress == :idle
+  }
+}
+
+// Steps at one time until a step is idle, and returns the transfers that finished.
+pub fn Relay.settle(edit self) -> List<Transfer> {
+  var transfers = List<Transfer>()
+  loop {
+    match @memory.step(@now).progress {
+      :idle => return transfers
+      :moving(_) => {}
+      :finished(transfer) => transfers.push(transfer)
+    }
+  }
+}

@@ -235,6 +235,19 @@ pub spec fn Account.is_starving(self) -> Bool {
   any window in @history + [@current] { window.refusals > @pages * @slots_per_page - @messages }
 }
 
+// It has no pages, or it recently filled more than half of their slots at once.
+pub spec fn Account.has_used_its_pages(self) -> Bool {
+  @pages == 0 or any window in @history + [@current] {
+    window.peak_messages > @pages * @slots_per_page - window.peak_messages
+  }
+}
+
+// It recently refused a message, and it would refuse the next.
+pub spec fn Account.is_turning_messages_away(self) -> Bool {
+  @messages == @pages * @slots_per_page
+    and any window in @history + [@current] { window.refusals > 0 }
+}
+
 pub spec fn Account.is_comfortable(self, headroom_percent: Int) -> Bool {
   @pages > @guaranteed_pages and @cooling_windows == 0 and every window in @history + [@current] {
     window.refusals == 0

@@ -260,6 +260,16 @@ pub fn Allocator.step(edit self, now: MonotonicTime) -> Step {
     reasons.is_justified(due, @settings.headroom_percent)
   }
 
+  // Whatever the policy is, refusals alone can't pile up pages in a class that isn't using them.
+  claim if old @in_progress is none and result.progress.transfer() is some(report) {
+    due[report.recipient.class].has_used_its_pages()
+  }
+
+  // Nor is a class left to refuse messages while another has a page to spare.
+  claim if result.progress is :idle and due.any(account => account.is_turning_messages_away()) {
+    not due.any(account => account.is_comfortable(@settings.headroom_percent))
+  }
+
   claim if old @in_progress is some(earlier) {
     result.progress.transfer() is some(report) and report.continues(earlier)
   }

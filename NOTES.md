@@ -1,7 +1,6 @@
 # Notes
 
 ## Open questions about the spec
-- **Should a class keep getting pages that it isn't filling?** It does, until it has a free slot for every refusal, since a retry looks just like a new message. One photo that's retried every millisecond for a second can take 60 of 64 pages, and cooling then keeps them from the texts. The alternative is to stop once a class's free slots reach both a page and its recent peak. That photo would take 2 pages, but real bursts would wait longer: with 100 photos at once each second, 476 would be refused in place of 100.
 - **Does a page that was never used count as "received"?** Here it does: a class that takes an uncut page cools just as if the page had come from a donor. This is the stricter reading.
 - **How little is "little"?** The caller chooses, with `step_bytes`. The limit holds even for a message that is larger than it, which is copied over several steps.
 - **Should `step_bytes` cover bookkeeping too?** It only covers messages. The step that ends a window also shifts every class's history, which is 160 bytes a class by default, but 1.4 MB for a day of 1 s windows. The alternative is a ring that keeps a running maximum, which is more state to prove.
@@ -17,6 +16,8 @@
 5. A class that just received a page doesn't give one up until its cooling period ends.
 6. A maintenance step never copies more of my messages than I allowed.
 7. A starving class gets a page if another can spare one, and each transfer comes with the true figures that justified it.
+8. However often I retry, no transfer begins to a class that already has slots up to its ceiling: twice its recent peak, or one page's slots if that's more.
+9. A class that has just refused a message, and is still full, is starving, and gets a page if another can spare one. Starving classes take their turns by shortfall.
 
 ## Other rules that a user would notice
 - A message never spills into a larger class, even if its own is full. It may be empty, and it can't be edited in place.

@@ -40,11 +40,17 @@ A `Transfer` has the page, both classes' figures from the moment it was decided,
 
 ## When a page moves
 Each class starts with its guaranteed pages, and the rest go uncut to whichever class fills up first. After that, pages move one at a time. *Recent* windows are the current one and the `history_windows` before it.
-- **A class is starving** while it has fewer free slots than it had refusals in its worst recent window. The largest shortfall is served first.
+- **A class's ceiling** is twice its recent peak of messages, or one page's slots if that's more.
+- **Its shortfall** is its worst recent window's refusals less its free slots, or its ceiling less all its slots, whichever is smaller.
+- **It's starving** while its shortfall is above 0. The largest shortfall is served first.
 - **A class can donate** if it has more than its guaranteed pages, isn't cooling, refused nothing recently, and could hold its recent peak plus `headroom_percent` without the page. The one with the most pages to spare goes first.
 - **It gives up its emptiest page,** or one that's within a sixteenth of a page of that. Room for that page's messages is set aside at once.
 
-**Don't retry a refused message in a tight loop.** Every `:full` asks for one more slot, so one message can draw all the spare pages to its class, where they stay until it has cooled. Retry once a window, or as soon as `figures(class).free_slots` is above 0.
+The ceiling only decides whether a transfer begins, so the last page may take a class past it. It takes no page away, and doesn't limit guaranteed or uncut pages.
+
+**Retries can draw pages up to the ceiling.** A retry looks just like a new message, so every `:full` counts as a refusal. However often you retry, a class that has held nothing lately gets one page. But one retried message can double the pages of a class that's full, say from 5 to 10, and they stay until it has cooled. The refusals go on counting while they're recent, so the class also grows if its peak rises in that time. To draw no more than you need, retry once a window, or as soon as `figures(class).free_slots` is above 0.
+
+**A sudden burst takes several rounds to provide for.** A class has to fill its new pages to earn more, so it only doubles each time, though its messages needn't stay until the next step. With no pages and 4 slots on each, bursts of 100 photos have 100, 96, 92, 84, 68 and 36 refused, and the seventh fits. Give a class `guaranteed_pages` if it can't wait.
 
 | Setting | Default | Meaning |
 |-|-|-|
@@ -76,6 +82,8 @@ These hold for any config that `new` accepts and any order of calls. They're abo
 
 **Transfers**
 - When no transfer is under way, a step begins one exactly if some class is starving and some class can donate. It picks the classes and the page as described above.
+- However often you retry, no transfer begins to a class that already has slots up to its ceiling.
+- A class that refused a message recently, and is still full, is starving. No step is idle while there's such a class and another can donate.
 - Every figure is true, both in a `Transfer` and from `figures`. Each `put`, refusal and `remove` is counted once, for its own class and window.
 - A step copies just the message bytes that it reports, and no more than `step_bytes`. It looks at no more than `step_slots` of the leaving page's slots.
 - Whatever the traffic does, a transfer takes at most `page_size / step_bytes + slots_per_page / step_slots + 1` steps. With the defaults and 256-byte slots, that's 81.

@@ -138,16 +138,20 @@ pub fn Account.donate_page(edit self) {
   @pages -= 1
 }
 
-// A class is starving if this is positive: another window like its worst would see more refusals.
+// A class is starving if this is positive: another window like its worst would see more refusals,
+// and it's below its ceiling.
 pub fn Account.shortfall(self) -> Int {
   claim result == @slots_short() and (result > 0) == @is_starving()
+  claim if @is_turning_messages_away() { result > 0 }
 
-  @recent_refusals() - @free_slots()
+  // A retry looks just like a new message, so refusals only count as far as real use backs them.
+  ceiling = max(2 * @recent_peak(), @slots_per_page)
+  min(@recent_refusals() - @free_slots(), ceiling - @pages * @slots_per_page)
 }
 
 pub fn Account.spare_slots(self) -> Int { @pages * @slots_per_page - @recent_peak() }
 
-fn Account.recent_refusals(self) -> Size {
+pub fn Account.recent_refusals(self) -> Size {
   claim every window in @history + [@current] { window.refusals <= result }
   claim any window in @history + [@current] { window.refusals == result }
 
@@ -232,7 +236,10 @@ pub spec fn Account.is_described_by(self, figures: Figures) -> Bool {
 }
 
 pub spec fn Account.is_starving(self) -> Bool {
-  any window in @history + [@current] { window.refusals > @pages * @slots_per_page - @messages }
+  recent = @history + [@current]
+  slots = @pages * @slots_per_page
+  recent.any(window => window.refusals > slots - @messages)
+    and recent.any(window => slots < max(2 * window.peak_messages, @slots_per_page))
 }
 
 // It has no pages, or it recently filled more than half of their slots at once.
@@ -257,7 +264,8 @@ pub spec fn Account.is_comfortable(self, headroom_percent: Int) -> Bool {
 
 // What the ledger ranks recipients and donors by.
 pub spec fn Account.slots_short(self) -> Int {
-  @recent_refusals() + @messages - @pages * @slots_per_page
+  slots_wanted = @messages + @recent_refusals()
+  min(slots_wanted, max(2 * @recent_peak(), @slots_per_page)) - @pages * @slots_per_page
 }
 
 pub spec fn Account.spare_pages(self) -> Int {

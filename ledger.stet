@@ -171,6 +171,8 @@ fn Ledger.most_starving(self) -> Size? {
         and every other in 0..best { @accounts[other].slots_short() < largest }
     }
 
+    // Most classes have refused nothing, and skipping them keeps an idle step quick.
+    if account.recent_refusals() == 0 { continue }
     if account.shortfall() > largest { (chosen, largest) = (class, account.shortfall()) }
   }
 

@@ -29,6 +29,11 @@ fn Ledger.offer(edit self, class: Size, count: Size) {
   for _ in 0..count { _ = @admit(class) }
 }
 
+// Fills a class, which raises its ceiling to twice its slots, and then has it refuse some messages.
+fn Ledger.overfill(edit self, class: Size, refusals: Size) {
+  @offer(class, @accounts[class].free_slots() + refusals)
+}
+
 // Makes every transfer that's due, and returns each one's donor and recipient.
 fn Ledger.rebalance(edit self) -> List<(Size, Size)> {
   var moves = List<(Size, Size)>()
@@ -41,34 +46,34 @@ fn Ledger.rebalance(edit self) -> List<(Size, Size)> {
 }
 
 test "nothing moves until a class is refused, and then only enough for its refusals" {
-  var ledger = settled_ledger([5, 0, 0])
+  var ledger = settled_ledger([5, 3, 0])
   expect ledger.rebalance().is_empty()
-  ledger.offer(1, 3)
+  ledger.overfill(1, 3)
   expect ledger.rebalance() == [(0, 1), (0, 1)]
 }
 
 test "the largest shortfall is served first, by the class with the most pages to spare" {
-  var ledger = settled_ledger([2, 3, 0])
-  ledger.offer(2, 3)
+  var ledger = settled_ledger([2, 3, 4])
+  ledger.overfill(2, 3)
   expect ledger.rebalance() == [(1, 2), (0, 2), (1, 2)]
 
-  var two_starving = settled_ledger([9, 0, 0])
-  two_starving.offer(1, 2)
-  two_starving.offer(2, 3)
+  var two_starving = settled_ledger([9, 2, 4])
+  two_starving.overfill(1, 2)
+  two_starving.overfill(2, 3)
   expect two_starving.rebalance() == [(0, 2), (0, 1), (0, 2), (0, 2)]
 }
 
 test "a donor stops at its guaranteed pages" {
-  var ledger = settled_ledger([5, 0, 0], guaranteed_pages: 3)
-  ledger.offer(2, 100)
+  var ledger = settled_ledger([5, 0, 9], guaranteed_pages: 3)
+  ledger.overfill(2, 100)
   expect ledger.rebalance().size == 2 and ledger.accounts[0].pages == 3
 }
 
 test "a donor keeps a tenth more than its peak, rounded up" {
   (messages, pages_kept) = each((0, 0), (1, 1), (18, 1), (19, 2), (36, 2), (37, 3))
-  var ledger = settled_ledger([3, 0, 0])
+  var ledger = settled_ledger([3, 0, 9])
   ledger.offer(0, messages)
-  ledger.offer(2, 100)
+  ledger.overfill(2, 100)
   _ = ledger.rebalance()
   expect ledger.accounts[0].pages == pages_kept
 }

@@ -132,9 +132,14 @@ fn Model.step(edit self, edit relay: Allocator, now: MonotonicTime) {
   }
 }
 
+fn shortfall(class: Figures) -> Int {
+  ceiling = max(2 * class.peak_messages, class.slots_per_page)
+  min(class.refusals - class.free_slots, ceiling - class.pages * class.slots_per_page)
+}
+
 fn Model.decide(edit self) {
   all = List.filled_by(@classes.size, at => @figures(at))
-  starving = all.filter(class => class.refusals > class.free_slots)
+  starving = all.filter(class => shortfall(class) > 0)
   comfortable = all.filter(
     class => class.pages > class.guaranteed_pages
       and class.cooling_windows == 0
@@ -143,7 +148,7 @@ fn Model.decide(edit self) {
         >= class.peak_messages * @config.headroom_percent
   )
 
-  recipient = starving.min_by(class => (class.free_slots - class.refusals, class.class)) else return
+  recipient = starving.min_by(class => (-shortfall(class), class.class)) else return
   donor = comfortable.min_by(class => (-(class.spare_slots / class.slots_per_page), class.class))
     else return
   @reasons = (donor, recipient)

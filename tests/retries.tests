@@ -1,5 +1,6 @@
 // How many pages a class's refusals can draw to it.
 
+import slabs { SizeClass }
 import ./relay { Relay, photo_class, photo_size, text_size }
 
 const photos = 1
@@ -15,4 +16,74 @@ test "one retried photo gets one page, and the texts keep the rest" {
   _ = relay.settle()
   expect relay.memory.figures(photos).pages == 1
   expect relay.offer(text_size, 2000).size == 2000
+}
+
+test "a class's second page waits until its first is more than half full" {
+  var relay = Relay.new([photo_class])
+  _ = relay.offer(photo_size, 1000)
+  _ = relay.settle()
+  for (stored, pages) in [(2, 1), (1, 2)] {
+    expect relay.offer(photo_size, stored).size == stored
+    _ = relay.settle()
+    expect relay.memory.figures(photos).pages == pages
+  }
+}
+
+test "bursts that are gone before each step double a class's pages until they fit" {
+  var relay = Relay.new([photo_class])
+  for (refused, pages) in [(100, 1), (96, 2), (92, 4), (84, 8), (68, 16), (36, 25), (0, 25)] {
+    stored = relay.offer(photo_size, 100)
+    relay.remove_all(stored)
+    relay.now += 1s
+    _ = relay.settle()
+    expect (100 - stored.size, relay.memory.figures(photos).pages) == (refused, pages)
+  }
+}
+
+test "bursts that are kept double a class's pages too" {
+  var relay = Relay.new([photo_class])
+  for (refused, pages) in [(100, 1), (96, 2), (96, 4), (92, 8)] {
+    stored = relay.offer(photo_size, 100)
+    relay.now += 1s
+    _ = relay.settle()
+    expect (100 - stored.size, relay.memory.figures(photos).pages) == (refused, pages)
+  }
+}
+
+test "a full class grows by its refusals or to its ceiling, whichever is less" {
+  (tries, pages) = each((1000, 10), (5, 7))
+  var relay = Relay.new([SizeClass { ..photo_class, guaranteed_pages: 5 }])
+  expect relay.offer(photo_size, 20).size == 20
+  expect relay.offer(photo_size, tries).is_empty()
+  _ = relay.settle()
+  expect relay.memory.figures(photos).pages == pages
+}
+
+test "retries past its ceiling don't put a class ahead of another" {
+  (tries, slot_sizes) = each((4, [256, 1024]), (3, [1024, 256]))
+  var relay = Relay.new([SizeClass { slot_size: 256 }, photo_class])
+  _ = relay.offer(photo_size, 1000)
+  _ = relay.offer(200, tries)
+  expect relay.settle().map(transfer => transfer.recipient.slot_size) == slot_sizes
+}
+
+test "the last page may take a class past its ceiling, and no page is taken away for that" {
+  var relay = Relay.new([photo_class])
+  _ = relay.offer(photo_size, 1000)
+  _ = relay.settle()
+  relay.remove_all(relay.offer(photo_size, 3))
+  _ = relay.settle()
+  relay.wait_until_quiet()
+  expect relay.memory.figures(photos).pages == 2
+}
+
+test "one message that's retried until it's stored takes two pages only if it fills one" {
+  (slot_size, pages) = each((1024, 1), (2048, 1), (2049, 2))
+  var relay = Relay.new([SizeClass { slot_size }])
+  _ = relay.offer(slot_size, 1000)
+  _ = relay.settle()
+  expect relay.offer(slot_size, 1).size == 1
+  _ = relay.settle()
+  relay.wait_until_quiet()
+  expect relay.memory.figures(photos).pages == pages
 }

@@ -87,3 +87,12 @@ test "one message that's retried until it's stored takes two pages only if it fi
   relay.wait_until_quiet()
   expect relay.memory.figures(photos).pages == pages
 }
+
+test "a transfer's line gives the recipient's pages and recent peak from when it was decided" {
+  var relay = Relay.new([SizeClass { ..photo_class, guaranteed_pages: 2 }])
+  stored = relay.offer(photo_size, 8 + 1000)
+  relay.remove_all(stored[..3])
+  [first, second] = relay.settle() else panic("a ceiling of 16 slots takes two more pages")
+  expect "{first}".contains("recipient refused 1000 with 3 free, 2 pages and a recent peak of 8;")
+  expect "{second}".contains("recipient refused 1000 with 7 free, 3 pages and a recent peak of 8;")
+}

@@ -6,7 +6,6 @@
 - **Should `step_bytes` cover bookkeeping too?** It only covers messages. The step that ends a window also shifts every class's history, which is 160 bytes a class by default, but 1.4 MB for a day of 1 s windows. The alternative is a ring that keeps a running maximum, which is more state to prove.
 - **What if every class is busy?** Nothing moves. A page is never taken from a class that needed it lately, however badly another one starves.
 - **Should a handle from another allocator be detected?** It isn't. Two allocators give out the same handles, so one that's passed to the wrong allocator can read or remove someone else's message. Telling them apart would take an id from the caller or a random one, and a larger handle.
-- **Should callers be able to compare handles?** They can't, so a handle can't be a key in a Map or a Set. `pub Handle is Equal` would allow it, but handles from two allocators could then be equal.
 
 ## Rules that must always hold
 1. A message that was accepted reads back byte for byte until I remove it, however often it's moved.
@@ -18,6 +17,7 @@
 7. A starving class gets a page if another can spare one, and each transfer comes with the true figures that justified it.
 8. However often I retry, no transfer begins to a class that already has slots up to its ceiling: twice its recent peak, or one page's slots if that's more.
 9. A class that has just refused a message, and is still full, is starving, and gets a page if another can spare one. Starving classes take their turns by shortfall.
+10. Handles of different messages in one allocator are never equal.
 
 ## Other rules that a user would notice
 - A message never spills into a larger class, even if its own is full. It may be empty, and it can't be edited in place.

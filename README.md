@@ -36,7 +36,9 @@ demo/main.stet plays a relay's day, from texts to photos and back. Build it with
 | `step(now)` | Does a little maintenance, and reports `:idle`, `:moving(transfer)` or `:finished(transfer)`. |
 | `figures(class)` | Returns a class's pages, messages, recent refusals, spare slots and cooling. Classes are numbered from 0 to `class_count() - 1`. |
 
-A `Transfer` has the page, both classes' figures from the moment it was decided, and how much was moved. An allocator has one owner and no locks. Use a handle only with the allocator that it came from.
+A `Transfer` has the page, both classes' figures from the moment it was decided, and how much was moved. An allocator has one owner and no locks.
+
+You can compare handles, and use them as keys in a Map or a Set. Two from one allocator are equal exactly if the same `put` returned them, even after a move, a removal or the reuse of a slot. You can't make one up or alter one. Use a handle only with the allocator that it came from.
 
 ## When a page moves
 Each class starts with its guaranteed pages, and the rest go uncut to whichever class fills up first. After that, pages move one at a time. *Recent* windows are the current one and the `history_windows` before it.
@@ -72,6 +74,7 @@ These hold for any config that `new` accepts and any order of calls. They're abo
 
 **Messages**
 - A handle leads to its own message, byte for byte, until you remove it, however often it's moved. After that it never leads to anything.
+- No two calls of `put` return equal handles.
 - `put` stores a message in the smallest class that it fits. It fails with `:full` exactly if that class has no slot left and no page is uncut, and with `:too_large` exactly if no class fits.
 
 **Pages**
@@ -96,13 +99,14 @@ These hold for any config that `new` accepts and any order of calls. They're abo
 The claims on each call are in slabs.stet, and terms/ defines their words. proved.stet has the laws about many calls, and proofs/ has what only the proofs need. A project that imports this one checks some of them again, which adds about half a minute to its first `stet prove`.
 
 ## Where the proofs stop
-- They're about one allocator. Nothing detects a handle from another, and it may read or remove an unrelated message.
+- They're about one allocator. Nothing detects a handle from another, which may equal one of this allocator's, and so read or remove an unrelated message.
 - They believe the times that you pass to `step`, and a transfer only advances while you call it. After a time that's a day ahead, no window ends for a day.
 - The message bytes that a step copies are those that arena.stet tallies, since no other module can write to the pages. The tally is proved to cover every byte that changes. If that module wrote the same bytes twice and tallied them once, no proof would notice.
 
 ## What's only tested
 - Which error `new` gives for a bad config, and just where its limit on slots falls.
 - That new messages go to a class's fullest pages, so that the others can drain.
+- That another project can compare handles and use them as keys, but can't make or alter one (test/importer.sh).
 - The wording of refusals and transfers.
 
 Speed and memory are only measured.

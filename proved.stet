@@ -48,6 +48,21 @@ pub fn put_then_carry_on(edit relay: Allocator, message: [u8], calls: [Call]) ->
   if calls.has(:remove(handle)) { relay.get(handle) is none } else { relay.get(handle) == message }
 }
 
+// Two `put`s never return equal handles, whatever the messages are and whatever calls come between.
+// Returns whether they differed.
+pub fn put_twice(edit relay: Allocator, first: [u8], calls: [Call], second: [u8]) -> Bool {
+  claim if succeeds { result }
+
+  earlier = relay.put(first)
+  for call in calls {
+    invariant relay.has_issued(earlier)
+
+    make_call(edit relay, call)
+  }
+
+  relay.put(second) != earlier
+}
+
 // For `cooling_windows` times `window` by the caller's clock, no call takes a page from a
 // transfer's recipient, however many steps are made. Returns false if one does.
 pub fn step_then_carry_on(

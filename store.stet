@@ -15,6 +15,9 @@ import ./pages {
 pub type Handle { entry: u32, serial: u64 }
   claim @serial != 0
 
+// Two handles from one allocator are equal exactly if the same `put` returned them.
+Handle is Equal
+
 // No two messages get the same serial, so a stale handle can't match an entry that was reused.
 // A vacant entry has serial 0, and its `slot` is the number of the next vacant entry.
 type Entry { serial: u64 = 0, slot: Slot = 0, size: u32 = 0 }

@@ -61,7 +61,7 @@ The ceiling only decides whether a transfer begins, so the last page may take a 
 | `history_windows` | 10 | How many past windows are remembered. |
 | `cooling_windows` | 30 | A class that receives a page can't donate for the rest of that window and this many more. |
 | `headroom_percent` | 10 | The margin that a donor keeps above its recent peak. |
-| `step_bytes` | 16 KiB | The most that one step copies. A larger message is copied over several steps. |
+| `step_bytes` | 16 KiB | The most message bytes that one step copies. A larger message is copied over several steps. |
 | `step_slots` | 256 | The most slots that one step looks at. |
 
 ## Speed and memory

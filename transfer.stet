@@ -17,7 +17,8 @@ Transfer is Shown {
   fn text(self) -> Text {
     "page {@page} from {@donor.slot_size} B to {@recipient.slot_size} B slots: "
       + "recipient refused {@recipient.refusals} with {@recipient.free_slots} free, "
-      + "{@recipient.pages} pages and a recent peak of {@recipient.peak_messages}; "
+      + "{@recipient.pages.with_noun("page", "pages")} "
+      + "and a recent peak of {@recipient.peak_messages}; "
       + "donor had {@donor.spare_slots} spare at {@donor.slots_per_page} a page, "
       + "{@donor.pages} pages with {@donor.guaranteed_pages} guaranteed; "
       + "moved {@messages_moved} of {@messages_on_page} messages, {@bytes_copied} B"

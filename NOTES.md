@@ -11,14 +11,20 @@ None.
 5. A class that just received a page doesn't give one up until its cooling period ends.
 6. A maintenance step never copies more of my messages than I allowed. I choose how little with `step_bytes`, which covers only messages, and not bookkeeping.
 7. A starving class gets a page if another can spare one, and each transfer comes with the true figures that justified it.
-8. However often I retry, no transfer begins to a class that already has slots up to its ceiling: twice its recent peak, or one page's slots if that's more.
-9. A class that has just refused a message, and is still full, is starving, and gets a page if another can spare one. Starving classes take their turns by shortfall.
+8. However often I retry, no transfer begins to a class that already has slots up to its ceiling, unless a reservation of its own waits. The ceiling is twice its recent peak, or one page's slots if that's more, and ready slots don't count toward it.
+9. A class that has just refused a message, and still has no free slot, is starving, and gets a page if another can spare one. Starving classes take their turns by shortfall.
 10. Handles of different messages in one allocator are never equal. A handle from another allocator isn't detected, and may equal one of this allocator's.
+11. A ready slot stays mine until I use it or its reservation ends, and a message that fits it is always stored, whatever else is stored, reserved or moved.
+12. No reservation waits while its class has a free slot or a page is uncut.
+13. An ended reservation holds no slot, begins no transfer, and is never mistaken for a later one. A reservation from another allocator isn't detected.
 
 ## Other rules that a user would notice
-- A message never spills into a larger class, even if its own is full. It may be empty, and it can't be edited in place.
-- `:too_large` counts as a refusal for no class.
-- The first step starts the first window. A long gap between steps is one long window, so history and cooling only advance while steps are being made. A time that's earlier than the last one ends no window.
+- An ordinary message never spills into a larger class, even if its own is full. A message may be empty, and it can't be edited in place.
+- `:too_large` counts as a refusal for no class, and nor does a refused reservation.
+- Whether a reservation is impossible doesn't depend on the messages that are stored, since they may be removed. So one that's accepted may wait for its whole life.
+- `max_reservations` may be 0, and then no reservation is accepted.
+- A transfer's line leaves out each ready or waiting count that's 0, even if the class's other count isn't.
+- The first step starts the first window, and a reservation made before it belongs to that window. A long gap between steps is one long window, so history, cooling and reservations' lives only advance while steps are being made. A time that's earlier than the last one ends no window.
 - Cooling starts when the page arrives, and starts again with each further page. Taking an uncut page starts it too.
 - If every class is busy, nothing moves. A page is never taken from a class that needed it lately, however badly another one starves.
 - A transfer that has begun always finishes, even if the traffic changes. Meanwhile its page counts for neither class.

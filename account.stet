@@ -11,11 +11,14 @@ pub data Figures {
   guaranteed_pages: Size,
   messages: Size,
   free_slots: Int,
+  // Its reservations' unused slots. A ready slot is neither free nor spare.
+  ready_slots: Size = 0,
+  waiting_slots: Size = 0,
   // The most messages that it refused in any one recent window.
   refusals: Size,
   // The most messages that it held at once in any recent window.
   peak_messages: Size,
-  // The slots that it didn't need even then.
+  // The slots that it didn't need even then. Ready slots can take this below 0.
   spare_slots: Int,
   // How many windows have to end before it may donate.
   cooling_windows: Int,
@@ -32,6 +35,9 @@ pub type Account {
   pub readonly guaranteed_pages: Size,
   pub readonly pages: Size,
   pub readonly messages: Size = 0,
+  // The unused slots of its open reservations. How many are ready is worked out from this, so a
+  // slot goes to them at once, however it becomes empty.
+  pub readonly reserved: Size = 0,
   pub readonly cooling_windows: Int = 0,
   pub readonly current: Window = Window {},
   // The windows before the current one, oldest first.
@@ -45,6 +51,7 @@ pub type Account {
   claim @messages <= @pages * @slots_per_page
   claim @messages <= @current.peak_messages <= max_slot_numbers
   claim @worst.peak_messages <= max_slot_numbers
+  claim @reserved <= max_slot_numbers
   claim @history.size >= 1 and @worst == worst_of(@history)
   claim @cooling_windows >= 0 and @pages * @slots_per_page <= max_slot_numbers
   // A class that's cooling never loses a page, and only the end of a window shortens its cooling.
@@ -67,11 +74,31 @@ pub fn Account.new(class: SizeClass, config: Config) -> Account {
   }
 }
 
-pub fn Account.free_slots(self) -> Int { @pages * @slots_per_page - @messages }
+// The slots that hold no message. Each is either ready or free.
+fn Account.empty_slots(self) -> Size { @pages * @slots_per_page - @messages }
+
+pub fn Account.ready_slots(self) -> Size { min(@reserved, @empty_slots()) }
+pub fn Account.waiting_slots(self) -> Size { @reserved - @ready_slots() }
+pub fn Account.free_slots(self) -> Int { @empty_slots() - @ready_slots() }
+
+// The slots that the policy goes by.
+fn Account.unreserved_slots(self) -> Int { @pages * @slots_per_page - @ready_slots() }
+
+pub fn Account.reserve(edit self, count: Size) {
+  proved require @reserved + count <= max_slot_numbers
+
+  @reserved += count
+}
+
+pub fn Account.unreserve(edit self, count: Size) {
+  require count <= @reserved
+
+  @reserved -= count
+}
 
 // Counts a new message, or else counts a refusal and returns false.
 pub fn Account.admit(edit self) -> Bool {
-  claim result == (old @messages < @pages * @slots_per_page)
+  claim result == (old @messages + @reserved < @pages * @slots_per_page)
   claim @messages == old @messages + Int(result)
   claim @current.refusals == old @current.refusals + Int(not result)
   claim @current.peak_messages == max(old @current.peak_messages, @messages)
@@ -105,7 +132,7 @@ pub fn Account.receive_page(edit self, cooling_windows: Size) {
 
 // Whether the class is comfortable enough to lose a page.
 pub fn Account.can_donate(self, headroom_percent: u16) -> Bool {
-  spec slots_left = (@pages - 1) * @slots_per_page
+  spec slots_left = (@pages - 1) * @slots_per_page - @reserved
 
   // Whatever the policy is, it mustn't break a promise.
   claim if result {
@@ -126,7 +153,7 @@ pub fn Account.can_donate(self, headroom_percent: u16) -> Bool {
   @pages > @guaranteed_pages
     and @cooling_windows == 0
     and @recent_refusals() == 0
-    and (@pages - 1) * @slots_per_page >= peak + (peak * headroom_percent).ceil_div(100)
+    and @unreserved_slots() - @slots_per_page >= peak + (peak * headroom_percent).ceil_div(100)
 }
 
 // The page stops counting at once, so new messages can't take the slots that its messages need.
@@ -138,18 +165,19 @@ pub fn Account.donate_page(edit self) {
   @pages -= 1
 }
 
-// A class is starving if this is positive: another window like its worst would see more refusals,
-// and it's below its ceiling.
+// A class is starving if this is positive: a reservation waits, or else another window like its
+// worst would see more refusals, and it's below its ceiling.
 pub fn Account.shortfall(self) -> Int {
   claim result == @slots_short() and (result > 0) == @is_starving()
   claim if @is_turning_messages_away() { result > 0 }
 
   // A retry looks just like a new message, so refusals only count as far as real use backs them.
   ceiling = max(2 * @recent_peak(), @slots_per_page)
-  min(@recent_refusals() - @free_slots(), ceiling - @pages * @slots_per_page)
+  for_refusals = min(@recent_refusals() - @free_slots(), ceiling - @unreserved_slots())
+  @waiting_slots() + max(for_refusals, 0)
 }
 
-pub fn Account.spare_slots(self) -> Int { @pages * @slots_per_page - @recent_peak() }
+pub fn Account.spare_slots(self) -> Int { @unreserved_slots() - @recent_peak() }
 
 pub fn Account.recent_refusals(self) -> Size {
   claim every window in @history + [@current] { window.refusals <= result }
@@ -209,6 +237,8 @@ pub fn Account.figures(self, class: Size) -> Figures {
     guaranteed_pages: @guaranteed_pages,
     messages: @messages,
     free_slots: @free_slots(),
+    ready_slots: @ready_slots(),
+    waiting_slots: @waiting_slots(),
     refusals: @recent_refusals(),
     peak_messages: @recent_peak(),
     spare_slots: @spare_slots(),
@@ -227,8 +257,11 @@ pub spec fn Account.is_described_by(self, figures: Figures) -> Bool {
     and figures.guaranteed_pages == @guaranteed_pages
     and figures.messages == @messages
     and figures.cooling_windows == @cooling_windows
-    and figures.messages + figures.free_slots == @pages * @slots_per_page
-    and figures.peak_messages + figures.spare_slots == @pages * @slots_per_page
+    and figures.messages + figures.ready_slots + figures.free_slots == @pages * @slots_per_page
+    and figures.peak_messages + figures.ready_slots + figures.spare_slots
+      == @pages * @slots_per_page
+    and figures.ready_slots + figures.waiting_slots == @reserved
+    and min(figures.free_slots, figures.waiting_slots) == 0
     and recent.all(window => window.refusals <= figures.refusals)
     and recent.any(window => window.refusals == figures.refusals)
     and recent.all(window => window.peak_messages <= figures.peak_messages)
@@ -237,39 +270,50 @@ pub spec fn Account.is_described_by(self, figures: Figures) -> Bool {
 
 pub spec fn Account.is_starving(self) -> Bool {
   recent = @history + [@current]
-  slots = @pages * @slots_per_page
-  recent.any(window => window.refusals > slots - @messages)
-    and recent.any(window => slots < max(2 * window.peak_messages, @slots_per_page))
+  slots = @ordinary_slots()
+  @is_waiting()
+    or (recent.any(window => window.refusals > slots - @messages)
+      and recent.any(window => slots < max(2 * window.peak_messages, @slots_per_page)))
 }
 
-// It has no pages, or it recently filled more than half of their slots at once.
+// Its pages can't hold both its messages and all that's reserved.
+pub spec fn Account.is_waiting(self) -> Bool { @messages + @reserved > @pages * @slots_per_page }
+
+// The slots that hold a message, or that an ordinary one could take.
+pub spec fn Account.ordinary_slots(self) -> Int {
+  max(@pages * @slots_per_page - @reserved, @messages)
+}
+
+pub spec fn Account.is_full(self) -> Bool { @messages + @reserved >= @pages * @slots_per_page }
+
+// Apart from ready slots, it has none, or it recently filled more than half of them at once.
 pub spec fn Account.has_used_its_pages(self) -> Bool {
-  @pages == 0 or any window in @history + [@current] {
-    window.peak_messages > @pages * @slots_per_page - window.peak_messages
+  @ordinary_slots() == 0 or any window in @history + [@current] {
+    window.peak_messages > @ordinary_slots() - window.peak_messages
   }
 }
 
 // It recently refused a message, and it would refuse the next.
 pub spec fn Account.is_turning_messages_away(self) -> Bool {
-  @messages == @pages * @slots_per_page
-    and any window in @history + [@current] { window.refusals > 0 }
+  @is_full() and any window in @history + [@current] { window.refusals > 0 }
 }
 
 pub spec fn Account.is_comfortable(self, headroom_percent: Int) -> Bool {
   @pages > @guaranteed_pages and @cooling_windows == 0 and every window in @history + [@current] {
     window.refusals == 0
-      and window.peak_messages * (100 + headroom_percent) <= (@pages - 1) * @slots_per_page * 100
+      and window.peak_messages * (100 + headroom_percent)
+        <= (@ordinary_slots() - @slots_per_page) * 100
   }
 }
 
 // What the ledger ranks recipients and donors by.
 pub spec fn Account.slots_short(self) -> Int {
-  slots_wanted = @messages + @recent_refusals()
-  min(slots_wanted, max(2 * @recent_peak(), @slots_per_page)) - @pages * @slots_per_page
+  slots_wanted = min(@messages + @recent_refusals(), max(2 * @recent_peak(), @slots_per_page))
+  max(@reserved + slots_wanted - @pages * @slots_per_page, 0)
 }
 
 pub spec fn Account.spare_pages(self) -> Int {
-  (@pages * @slots_per_page - @recent_peak()) / @slots_per_page
+  (@ordinary_slots() - @recent_peak()) / @slots_per_page
 }
 
 // The account as it would be if the current window ended now.
@@ -287,6 +331,7 @@ pub spec fn Account.in_next_window(self) -> Account {
 pub spec fn Account.is_new(self) -> Bool {
   @pages == @guaranteed_pages
     and @messages == 0
+    and @reserved == 0
     and @cooling_windows == 0
     and every window in @history + [@current] { window == Window {} }
 }
@@ -298,8 +343,9 @@ pub spec fn Account.has_counted_put(
   is_stored: Bool,
   cooling_windows: Int,
 ) -> Bool {
-  took_page = is_stored and before.messages == before.pages * before.slots_per_page
+  took_page = is_stored and before.is_full()
   @messages == before.messages + Int(is_stored)
+    and @reserved == before.reserved
     and @current.refusals == before.current.refusals + Int(not is_stored)
     and @current.peak_messages == max(before.current.peak_messages, @messages)
     and @history == before.history
@@ -309,6 +355,7 @@ pub spec fn Account.has_counted_put(
 
 pub spec fn Account.has_counted_removal(self, before: Account) -> Bool {
   @messages == before.messages - 1
+    and @reserved == before.reserved
     and @current == before.current
     and @history == before.history
     and @pages == before.pages
@@ -323,6 +370,7 @@ pub spec fn Account.has_counted_transfer(
   cooling_windows: Int,
 ) -> Bool {
   @messages == before.messages
+    and @reserved == before.reserved
     and @current == before.current
     and @history == before.history
     and @pages == before.pages - Int(has_donated) + Int(has_received)

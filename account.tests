@@ -28,3 +28,35 @@ test "slots that were needed for a moment aren't spare" {
     account.close_window()
   }
 }
+
+test "an empty slot is ready before it's free, and ordinary messages can't take it" {
+  var account = one_page_account()
+  account.offer(3)
+  account.reserve(2)
+  expect not account.admit()
+  for (ready, waiting, free, spare) in [(1, 1, 0, 0), (2, 0, 0, -1), (2, 0, 1, -1)] {
+    figures = account.figures(0)
+    expect (figures.ready_slots, figures.waiting_slots) == (ready, waiting)
+    expect (figures.free_slots, figures.spare_slots, figures.peak_messages) == (free, spare, 3)
+    account.release()
+  }
+}
+
+test "the ceiling limits the shortfall from refusals, but not from waiting slots" {
+  (reserved, tries, shortfall) =
+    each((100, 0, 96), (100, 1, 97), (100, 1000, 100), (4, 0, 0), (4, 1000, 4), (1, 0, 0))
+  var account = one_page_account()
+  account.reserve(reserved)
+  account.offer(tries)
+  expect account.shortfall() == shortfall
+}
+
+test "a donor keeps its ready slots, and needs no headroom for them" {
+  (reserved, messages, can_donate) = each((4, 0, true), (5, 0, false), (2, 1, true), (3, 1, false))
+  var account = one_page_account()
+  account.receive_page(0)
+  account.close_window()
+  account.reserve(reserved)
+  account.offer(messages)
+  expect account.can_donate(10) == can_donate
+}

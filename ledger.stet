@@ -54,9 +54,8 @@ pub fn Ledger.admit(edit self, class: Size) -> Admission {
 
   // A message is refused only if its class is full and there's no uncut page left.
   spec before = old @accounts[class]
-  claim (result is :refused)
-    == (before.messages == before.pages * before.slots_per_page and old @uncut_pages == 0)
-  claim (result is :admitted) == (before.messages < before.pages * before.slots_per_page)
+  claim (result is :refused) == (before.is_full() and old @uncut_pages == 0)
+  claim (result is :admitted) == not before.is_full()
   claim if result is :admitted_to_uncut_page(page) { page == @page_count - old @uncut_pages }
   claim @uncut_pages == old @uncut_pages - Int(result is :admitted_to_uncut_page(_))
   claim @accounts[class].has_counted_put(before, result is not :refused, @cooling_windows)
@@ -171,8 +170,8 @@ fn Ledger.most_starving(self) -> Size? {
         and every other in 0..best { @accounts[other].slots_short() < largest }
     }
 
-    // Most classes have refused nothing, and skipping them keeps an idle step quick.
-    if account.recent_refusals() == 0 { continue }
+    // Most classes have refused and reserved nothing, and skipping them keeps an idle step quick.
+    if account.recent_refusals() == 0 and account.reserved == 0 { continue }
     if account.shortfall() > largest { (chosen, largest) = (class, account.shortfall()) }
   }
 

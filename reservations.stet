@@ -1,0 +1,54 @@
+// The open reservations, and their order in each class's queue. It knows nothing of pages: the
+// ledger decides how far along a queue the ready slots reach.
+
+import ./config { Positive }
+
+// Refers to slots that were set aside for a batch of messages. Use it only with the allocator that
+// it came from.
+pub type Reservation { entry: Size, serial: u64 }
+
+// Two reservations from one allocator are equal exactly if the same `reserve` returned them.
+Reservation is Equal
+
+// What's left of a reservation. It has ended once it has no unused slots, and then its entry may be
+// reused. Serials only go up, so they tell reservations apart, and give their order.
+pub data Booking { serial: u64 = 0, class: Size = 0, unused: Size = 0 }
+
+pub type Reservations { pub readonly entries: List<Booking>, pub readonly last_serial: u64 = 0 }
+
+pub fn Reservations.new(capacity: Size) -> Reservations {
+  Reservations { entries: List.filled(capacity, Booking {}) }
+}
+
+// Adds a reservation to the back of its class's queue, unless too many are open.
+pub fn Reservations.open(edit self, class: Size, count: Positive) -> Reservation? {
+  entry = try @entries.find_where(booking => booking.unused == 0)
+  @last_serial = @last_serial.checked_add(1) else out_of_reservation_serials()
+  @entries[entry] = Booking { serial: @last_serial, class, unused: count }
+  Reservation { entry, serial: @last_serial }
+}
+
+// This is a function so that a claim can allow for just this panic.
+pub fn out_of_reservation_serials() -> never {
+  panic("an allocator can only ever make 2^64 - 1 reservations")
+}
+
+// Returns none if the reservation has ended.
+pub fn Reservations.find(self, reservation: Reservation) -> Booking? {
+  booking = try @entries.get(reservation.entry)
+  if booking.serial == reservation.serial and booking.unused > 0 { booking } else { none }
+}
+
+// The unused slots of the older reservations in its class.
+pub fn Reservations.slots_ahead_of(self, booking: Booking) -> Int {
+  @entries.sum(other => {
+    if other.class == booking.class and other.serial < booking.serial { other.unused } else { 0 }
+  })
+}
+
+// Ends a reservation, and returns what was left of it, or none if it had already ended.
+pub fn Reservations.cancel(edit self, reservation: Reservation) -> Booking? {
+  booking = try @find(reservation)
+  @entries[reservation.entry].unused = 0
+  booking
+}

@@ -29,6 +29,8 @@ pub data Config {
   // One step copies at most this many bytes, and looks at no more than this many slots.
   step_bytes: Positive = 16 << 10,
   step_slots: Positive = 256,
+  // At most this many reservations are open at once.
+  max_reservations: Size = 16,
 }
 
 pub type ConfigError =

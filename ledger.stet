@@ -1,11 +1,15 @@
 // Decides which class has how many pages, from counts alone.
 
 import ./account { Account, Figures, too_many_refusals }
-import ./config { Config, max_slot_numbers, every_slot_has_a_number }
+import ./config { Config, Positive, max_slot_numbers, every_slot_has_a_number }
+import ./reservations { Reservation, Reservations }
 
 pub type Ledger {
   pub readonly accounts: List<Account>,
+  pub readonly reservations: Reservations,
   pub readonly page_count: Size,
+  // How many pages are guaranteed to no class.
+  unguaranteed_pages: Size,
   // Pages that no class has had yet. These are always the last ones.
   pub readonly uncut_pages: Size,
   // One page at a time is on its way between classes, and meanwhile it counts for neither.
@@ -29,6 +33,22 @@ pub data Plan { donor: Figures, recipient: Figures }
 
 pub type Admission = admitted | admitted_to_uncut_page(Size) | refused
 
+// A reservation's unused slots. A message can be stored in one as soon as it's ready.
+pub data Readiness { ready: Size, waiting: Size }
+
+// Why a reservation was refused.
+pub type ReserveError = too_large | impossible | too_many
+
+ReserveError is Shown {
+  fn text(self) -> Text {
+    match self {
+      :too_large => "the messages would be larger than the largest slot"
+      :impossible => "the class could never have this many slots besides those already reserved"
+      :too_many => "as many reservations are open as max_reservations allows"
+    }
+  }
+}
+
 // Each class starts with its guaranteed pages.
 pub fn Ledger.new(config: Config) -> Ledger {
   proved require config.is_valid()
@@ -42,12 +62,16 @@ pub fn Ledger.new(config: Config) -> Ledger {
   uncut_pages = config.page_count - accounts.sum(account => account.pages)
   Ledger {
     accounts,
+    reservations: Reservations.new(config.max_reservations),
     page_count: config.page_count,
+    unguaranteed_pages: uncut_pages,
     uncut_pages,
     cooling_windows: config.cooling_windows,
     headroom_percent: config.headroom_percent,
   }
 }
+
+pub fn Ledger.first_uncut_page(self) -> Size { @page_count - @uncut_pages }
 
 pub fn Ledger.admit(edit self, class: Size) -> Admission {
   require class < @accounts.size
@@ -79,6 +103,38 @@ pub fn Ledger.release(edit self, class: Size) {
   claim @only_class_changed(old self, class)
 
   @accounts[class].release()
+}
+
+// Opens a reservation, and gives its class the uncut pages that it needs.
+pub fn Ledger.reserve(edit self, class: Size, count: Positive) -> Reservation fails ReserveError {
+  require class < @accounts.size
+
+  edit account = @accounts[class]
+  most_slots = (account.guaranteed_pages + @unguaranteed_pages) * account.slots_per_page
+  if account.reserved + count > most_slots { fail :impossible }
+  reservation = @reservations.open(class, count) else fail :too_many
+
+  account.reserve(count)
+  while account.waiting_slots() > 0 and @uncut_pages > 0 {
+    @uncut_pages -= 1
+    account.receive_page(@cooling_windows)
+  }
+
+  reservation
+}
+
+// A class's ready slots belong to its oldest reservations. Returns none if this one has ended.
+pub fn Ledger.readiness(self, reservation: Reservation) -> Readiness? {
+  booking = try @reservations.find(reservation)
+  left_over = @accounts[booking.class].ready_slots() - @reservations.slots_ahead_of(booking)
+  ready = left_over.clamp(0, booking.unused)
+  Readiness { ready, waiting: booking.unused - ready }
+}
+
+pub fn Ledger.cancel(edit self, reservation: Reservation) -> Bool {
+  booking = @reservations.cancel(reservation) else return false
+  @accounts[booking.class].unreserve(booking.unused)
+  true
 }
 
 pub fn Ledger.close_window(edit self) {

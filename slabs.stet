@@ -8,6 +8,7 @@ import ./account { Account, too_many_refusals }
 import ./class_index { ClassIndex }
 import ./config
 import ./ledger { Ledger, Plan, calls_for_transfer }
+import ./reservations
 import ./store { Backlog, Store, out_of_serials }
 import ./transfer
 
@@ -19,6 +20,9 @@ pub type SizeClass = config.SizeClass
 pub type ConfigError = config.ConfigError
 pub type Figures = account.Figures
 pub type Handle = store.Handle
+pub type Reservation = reservations.Reservation
+pub type Readiness = ledger.Readiness
+pub type ReserveError = ledger.ReserveError
 pub type Transfer = transfer.Transfer
 
 // Why a message wasn't stored. `full` may pass, but `too_large` never will.
@@ -221,6 +225,25 @@ pub fn Allocator.remove(edit self, handle: Handle) -> Bool {
   @ledger.release(class)
   true
 }
+
+// Sets aside `count` slots in the smallest class that fits `message_size`. Those that it can't have
+// at once wait for slots to be freed, or for steps to bring pages.
+pub fn Allocator.reserve(edit self, message_size: Size, count: Positive) -> Reservation
+    fails ReserveError {
+  class = @classes.class_for(message_size) else fail :too_large
+  first_uncut = @ledger.first_uncut_page()
+  reservation = @ledger.reserve(class, count)
+  for page in first_uncut..@ledger.first_uncut_page() { @store.cut(page, class) }
+  reservation
+}
+
+// Says how many of a reservation's slots are ready and waiting, or returns none if it has ended.
+pub fn Allocator.readiness(self, reservation: Reservation) -> Readiness? {
+  @ledger.readiness(reservation)
+}
+
+// Gives up a reservation's unused slots. Returns false if it had already ended.
+pub fn Allocator.cancel(edit self, reservation: Reservation) -> Bool { @ledger.cancel(reservation) }
 
 // Does a little maintenance: ends the window if it's due, and starts or continues a transfer.
 // Call it often. Pages only move between classes here.

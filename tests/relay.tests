@@ -1,7 +1,7 @@
 // A relay whose pages were all cut for texts, and have long been empty. The tests that start from
 // it use only what an importing program can.
 
-import slabs { Allocator, Config, Handle, SizeClass, Transfer }
+import slabs { Allocator, Config, Handle, Reservation, SizeClass, Transfer }
 
 // The smallest class is for texts, and has 64 slots on a page.
 pub const text_size = 64
@@ -13,10 +13,20 @@ pub const photo_class = SizeClass { slot_size: 1024 }
 pub data Relay { memory: Allocator, now: MonotonicTime }
 
 // `others` are the classes that come after the texts'.
-pub fn Relay.new(others: [SizeClass]) -> Relay {
+pub fn relay_config(others: [SizeClass]) -> Config {
   classes = [SizeClass { slot_size: text_size, guaranteed_pages: 4 }] + others
-  memory = Allocator.new(Config { page_size: 4096, page_count: 64, classes })
-  var relay = Relay { memory, now: Clock.monotonic() }
+  Config { page_size: 4096, page_count: 64, classes }
+}
+
+// This one has never held a message, so it still has its uncut pages.
+pub fn Relay.unused(config: Config) -> Relay {
+  Relay { memory: Allocator.new(config), now: Clock.monotonic() }
+}
+
+pub fn Relay.new(others: [SizeClass]) -> Relay { Relay.from_config(relay_config(others)) }
+
+pub fn Relay.from_config(config: Config) -> Relay {
+  var relay = Relay.unused(config)
   relay.remove_all(relay.offer(text_size, 64 * 64))
   relay.wait_until_quiet()
   relay
@@ -55,4 +65,10 @@ pub fn Relay.settle(edit self) -> List<Transfer> {
       :finished(transfer) => transfers.push(transfer)
     }
   }
+}
+
+// "4/2" means that 4 of the reservation's slots are ready, and 2 are waiting.
+pub fn Relay.status(self, reservation: Reservation) -> Text {
+  slots = @memory.readiness(reservation) else return "ended"
+  "{slots.ready}/{slots.waiting}"
 }

@@ -1,0 +1,89 @@
+// Reserving room for a batch of messages, as an importing program does.
+
+import slabs { Config, ReserveError, SizeClass }
+import ./relay { Relay, photo_class, photo_size, relay_config, text_size }
+
+const texts = 0
+const photos = 1
+
+test "ordinary photos can't take ready slots, and their retries draw just one more page" {
+  var relay = Relay.new([photo_class])
+  _ = relay.memory.reserve(photo_size, 8)
+  _ = relay.settle()
+  expect relay.memory.figures(photos).pages == 2
+
+  expect relay.offer(photo_size, 1000).is_empty()
+  _ = relay.settle()
+  figures = relay.memory.figures(photos)
+  expect (figures.pages, figures.ready_slots, figures.free_slots) == (3, 8, 4)
+}
+
+test "a donor keeps the pages that its ready slots need, until they're cancelled" {
+  (count, pages, status) = each((3904, 61, "12/88"), (3905, 62, "8/92"))
+  var relay = Relay.new([photo_class])
+  for_texts = relay.memory.reserve(text_size, count)
+  expect relay.status(for_texts) == "{count}/0"
+  for_photos = relay.memory.reserve(photo_size, 100)
+  _ = relay.settle()
+  expect relay.memory.figures(texts).pages == pages and relay.status(for_photos) == status
+
+  expect relay.memory.cancel(for_texts)
+  _ = relay.settle()
+  expect relay.status(for_photos) == "100/0"
+}
+
+test "a reservation takes uncut pages at once, unless it's refused" {
+  var relay = Relay.unused(relay_config([photo_class]))
+  expect relay.memory.reserve(1025, 1) fails :too_large
+  expect relay.memory.reserve(photo_size, 241) fails :impossible
+  first = relay.memory.reserve(photo_size, 10)
+  expect relay.status(first) == "10/0"
+  figures = relay.memory.figures(photos)
+  expect (figures.pages, figures.free_slots, figures.cooling_windows) == (3, 2, 31)
+
+  expect relay.memory.reserve(photo_size, 231) fails :impossible
+  second = relay.memory.reserve(photo_size, 230)
+  expect relay.status(second) == "230/0"
+  for _ in 0..14 { _ = relay.memory.reserve(text_size, 1) }
+  expect relay.memory.reserve(text_size, 1) fails :too_many
+}
+
+test "a reservation is refused for the first reason that applies, and changes nothing" {
+  var relay = Relay.unused(Config { ..relay_config([photo_class]), max_reservations: 0 })
+  before = relay.memory.figures(photos)
+  expect relay.memory.reserve(1 << 56, 1 << 56) fails :too_large
+  expect relay.memory.reserve(photo_size, 1 << 56) fails :impossible
+  expect relay.memory.reserve(photo_size, 240) fails :too_many
+  expect relay.memory.figures(photos) == before
+
+  // The texts could have their own guaranteed pages as well.
+  expect relay.memory.reserve(0, 4097) fails :impossible
+  expect relay.memory.reserve(0, 4096) fails :too_many
+}
+
+test "waiting slots and refusals add up to one shortfall" {
+  tries = each(1, 2)
+  var relay = Relay.new([SizeClass { slot_size: 256 }, photo_class])
+  _ = relay.memory.reserve(photo_size, 3)
+  _ = relay.offer(200, 4)
+  _ = relay.offer(photo_size, tries)
+  slot_sizes: List<Size> = if tries == 1 { [256, 1024] } else { [1024, 256, 1024] }
+  expect relay.settle().map(transfer => transfer.recipient.slot_size) == slot_sizes
+}
+
+test "reservations can be compared and used as keys" {
+  var relay = Relay.new([photo_class])
+  first = relay.memory.reserve(photo_size, 8)
+  expect relay.memory.cancel(first)
+  second = relay.memory.reserve(photo_size, 8)
+  senders = Map.of_pairs([(first, "shelter"), (second, "clinic")])
+  expect first != second and senders.keys() == [first, second]
+  expect senders.get(first) == "shelter" and senders.get(second) == "clinic"
+}
+
+test "a refused reservation says why" {
+  expect "{ReserveError.too_large}" == "the messages would be larger than the largest slot"
+  expect "{ReserveError.impossible}"
+    == "the class could never have this many slots besides those already reserved"
+  expect "{ReserveError.too_many}" == "as many reservations are open as max_reservations allows"
+}

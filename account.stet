@@ -114,6 +114,15 @@ pub fn Account.admit(edit self) -> Bool {
   true
 }
 
+// Counts a new message that takes a ready slot.
+pub fn Account.admit_reserved(edit self) {
+  proved require @ready_slots() > 0
+
+  @reserved -= 1
+  @messages += 1
+  @current.peak_messages = max(@current.peak_messages, @messages)
+}
+
 pub fn Account.release(edit self) {
   require @messages > 0
 

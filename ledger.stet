@@ -2,7 +2,7 @@
 
 import ./account { Account, Figures, too_many_refusals }
 import ./config { Config, Positive, max_slot_numbers, every_slot_has_a_number }
-import ./reservations { Reservation, Reservations }
+import ./reservations { Booking, Reservation, Reservations }
 
 pub type Ledger {
   pub readonly accounts: List<Account>,
@@ -45,6 +45,19 @@ ReserveError is Shown {
       :too_large => "the messages would be larger than the largest slot"
       :impossible => "the class could never have this many slots besides those already reserved"
       :too_many => "as many reservations are open as max_reservations allows"
+    }
+  }
+}
+
+// Why a message wasn't stored through a reservation. Only `not_ready` may pass.
+pub type ReservedPutError = ended | too_large | not_ready
+
+ReservedPutError is Shown {
+  fn text(self) -> Text {
+    match self {
+      :ended => "the reservation has ended"
+      :too_large => "the message is larger than the reservation's slots"
+      :not_ready => "none of the reservation's slots is ready yet"
     }
   }
 }
@@ -123,12 +136,29 @@ pub fn Ledger.reserve(edit self, class: Size, count: Positive) -> Reservation fa
   reservation
 }
 
-// A class's ready slots belong to its oldest reservations. Returns none if this one has ended.
+// Returns none if the reservation has ended.
 pub fn Ledger.readiness(self, reservation: Reservation) -> Readiness? {
   booking = try @reservations.find(reservation)
-  left_over = @accounts[booking.class].ready_slots() - @reservations.slots_ahead_of(booking)
-  ready = left_over.clamp(0, booking.unused)
+  ready = @ready_slots_of(booking)
   Readiness { ready, waiting: booking.unused - ready }
+}
+
+// A class's ready slots belong to its oldest reservations.
+fn Ledger.ready_slots_of(self, booking: Booking) -> Size {
+  left_over = @accounts[booking.class].ready_slots() - @reservations.slots_ahead_of(booking)
+  left_over.clamp(0, booking.unused)
+}
+
+// Uses up one of a reservation's ready slots for a message of this size, and returns its class.
+pub fn Ledger.admit_reserved(edit self, reservation: Reservation, size: Size) -> Size
+    fails ReservedPutError {
+  booking = @reservations.find(reservation) else fail :ended
+  if size > @accounts[booking.class].slot_size { fail :too_large }
+  if @ready_slots_of(booking) == 0 { fail :not_ready }
+
+  @reservations.use_slot(reservation)
+  @accounts[booking.class].admit_reserved()
+  booking.class
 }
 
 pub fn Ledger.cancel(edit self, reservation: Reservation) -> Bool {

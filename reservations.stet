@@ -46,6 +46,12 @@ pub fn Reservations.slots_ahead_of(self, booking: Booking) -> Int {
   })
 }
 
+pub fn Reservations.use_slot(edit self, reservation: Reservation) {
+  proved require @find(reservation) is not none
+
+  @entries[reservation.entry].unused -= 1
+}
+
 // Ends a reservation, and returns what was left of it, or none if it had already ended.
 pub fn Reservations.cancel(edit self, reservation: Reservation) -> Booking? {
   booking = try @find(reservation)

@@ -23,6 +23,7 @@ pub type Handle = store.Handle
 pub type Reservation = reservations.Reservation
 pub type Readiness = ledger.Readiness
 pub type ReserveError = ledger.ReserveError
+pub type ReservedPutError = ledger.ReservedPutError
 pub type Transfer = transfer.Transfer
 
 // Why a message wasn't stored. `full` may pass, but `too_large` never will.
@@ -92,8 +93,8 @@ pub unique type Allocator {
   claim every at, class in @settings.classes {
     @store.pages.open_pages(at) >= class.guaranteed_pages
   }
-  // Nothing but `put` and `remove` changes what any handle leads to.
-  claim every method except [put, remove] {
+  // Nothing but storing and removing changes what any handle leads to.
+  claim every method except [put, put_reserved, remove] {
     @reads_like(old self) and @store.last_serial == old @store.last_serial
   }
   // Only `step` keeps time or moves pages, and nothing else can set a transfer back.
@@ -240,6 +241,13 @@ pub fn Allocator.reserve(edit self, message_size: Size, count: Positive) -> Rese
 // Says how many of a reservation's slots are ready and waiting, or returns none if it has ended.
 pub fn Allocator.readiness(self, reservation: Reservation) -> Readiness? {
   @ledger.readiness(reservation)
+}
+
+// Copies a message into one of a reservation's ready slots, even if it would fit a smaller class.
+pub fn Allocator.put_reserved(edit self, reservation: Reservation, message: [u8]) -> Handle
+    fails ReservedPutError {
+  class = @ledger.admit_reserved(reservation, message.size)
+  @store.put(class, message)
 }
 
 // Gives up a reservation's unused slots. Returns false if it had already ended.

@@ -1,10 +1,87 @@
 // Reserving room for a batch of messages, as an importing program does.
 
-import slabs { Config, ReserveError, SizeClass }
+import slabs { Config, Handle, ReserveError, ReservedPutError, SizeClass }
 import ./relay { Relay, photo_class, photo_size, relay_config, text_size }
 
 const texts = 0
 const photos = 1
+
+// Messages with different numbers have different bytes.
+fn numbered(number: Int, size: Size) -> Text { "{number}".pad_end(size, '.') }
+
+const photo = numbered(0, photo_size)
+
+test "a batch of 100 photos is stored without one refusal" {
+  var relay = Relay.new([photo_class])
+  batch = relay.memory.reserve(photo_size, 100)
+  expect relay.status(batch) == "0/100"
+  expect relay.memory.put_reserved(batch, photo) fails :not_ready
+  expect relay.memory.figures(photos).refusals == 0
+
+  expect relay.settle().size == 25
+  expect relay.status(batch) == "100/0" and relay.memory.figures(photos).free_slots == 0
+  expect relay.memory.put_reserved(batch, numbered(0, 1025)) fails :too_large
+  messages =
+    [numbered(98, 1024), numbered(99, 10)] + List.filled_by(98, n => numbered(n, photo_size))
+  handles = messages.map(message => relay.memory.put_reserved(batch, message))
+  for n, handle in handles { expect relay.memory.get(handle) == messages[n].bytes }
+  expect relay.memory.figures(photos).messages == 100 and relay.memory.figures(texts).messages == 0
+  expect relay.memory.put_reserved(batch, photo) fails :ended
+  expect relay.status(batch) == "ended" and not relay.memory.cancel(batch)
+}
+
+test "storing fails for the first reason that applies, and counts no refusal" {
+  var relay = Relay.new([photo_class])
+  batch = relay.memory.reserve(photo_size, 1)
+  expect relay.memory.put_reserved(batch, numbered(0, 1025)) fails :too_large
+  expect relay.memory.cancel(batch)
+  expect relay.memory.put_reserved(batch, numbered(0, 1025)) fails :ended
+  expect relay.memory.figures(photos).refusals == 0 and relay.settle().is_empty()
+}
+
+test "slots go to the oldest reservation that waits, however they became free" {
+  var relay = Relay.new([photo_class])
+  older = relay.memory.reserve(photo_size, 6)
+  newer = relay.memory.reserve(photo_size, 5)
+  _ = relay.memory.step(relay.now)
+  expect relay.status(older) == "4/2" and relay.status(newer) == "0/5"
+
+  relay.remove_all([relay.memory.put_reserved(older, photo)])
+  expect relay.status(older) == "4/1" and relay.memory.figures(photos).spare_slots == -1
+  _ = relay.memory.step(relay.now)
+  expect relay.status(older) == "5/0" and relay.status(newer) == "3/2"
+
+  expect relay.memory.cancel(older)
+  expect relay.status(newer) == "5/0" and relay.memory.figures(photos).free_slots == 3
+  expect not relay.memory.cancel(older)
+  expect relay.memory.step(relay.now).progress == :idle
+}
+
+test "a reservation can't take the room for a leaving page's messages" {
+  var relay = Relay.from_config(Config { ..relay_config([photo_class]), step_bytes: 64 })
+  var kept = Map<Handle, Int>()
+  for n, handle in List.filled_by(4096, n => relay.memory.put(numbered(n, text_size))) {
+    if n % 2 == 0 { kept[handle] = n } else { expect relay.memory.remove(handle) }
+  }
+
+  relay.wait_until_quiet()
+  for_photo = relay.memory.reserve(photo_size, 1)
+  expect relay.memory.step(relay.now).progress is :moving(_)
+  for_texts = relay.memory.reserve(text_size, 2000)
+  expect relay.status(for_texts) == "1984/16"
+  for n in 4096..4096 + 1984 {
+    kept[relay.memory.put_reserved(for_texts, numbered(n, text_size))] = n
+  }
+
+  expect relay.memory.put_reserved(for_texts, numbered(0, text_size)) fails :not_ready
+
+  _ = relay.settle()
+  expect relay.status(for_photo) == "1/0" and relay.status(for_texts) == "0/16"
+  expect kept.size == 4032
+  for handle, n in kept {
+    expect relay.memory.get(handle) == numbered(n, text_size).bytes
+  }
+}
 
 test "ordinary photos can't take ready slots, and their retries draw just one more page" {
   var relay = Relay.new([photo_class])
@@ -86,4 +163,10 @@ test "a refused reservation says why" {
   expect "{ReserveError.impossible}"
     == "the class could never have this many slots besides those already reserved"
   expect "{ReserveError.too_many}" == "as many reservations are open as max_reservations allows"
+}
+
+test "so does a message that wasn't stored through one" {
+  expect "{ReservedPutError.ended}" == "the reservation has ended"
+  expect "{ReservedPutError.too_large}" == "the message is larger than the reservation's slots"
+  expect "{ReservedPutError.not_ready}" == "none of the reservation's slots is ready yet"
 }

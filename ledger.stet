@@ -119,13 +119,14 @@ pub fn Ledger.release(edit self, class: Size) {
 }
 
 // Opens a reservation, and gives its class the uncut pages that it needs.
-pub fn Ledger.reserve(edit self, class: Size, count: Positive) -> Reservation fails ReserveError {
+pub fn Ledger.reserve(edit self, class: Size, count: Positive, life_windows: Size) -> Reservation
+    fails ReserveError {
   require class < @accounts.size
 
   edit account = @accounts[class]
   most_slots = (account.guaranteed_pages + @unguaranteed_pages) * account.slots_per_page
   if account.reserved + count > most_slots { fail :impossible }
-  reservation = @reservations.open(class, count) else fail :too_many
+  reservation = @reservations.open(class, count, life_windows) else fail :too_many
 
   account.reserve(count)
   while account.waiting_slots() > 0 and @uncut_pages > 0 {
@@ -172,7 +173,13 @@ pub fn Ledger.close_window(edit self) {
     identical(account, (old @accounts)[class].in_next_window())
   }
 
-  for edit account in @accounts { account.close_window() }
+  for class, edit account in @accounts {
+    // Most classes have reserved nothing, so the reservations needn't be searched for them.
+    if account.reserved > 0 { account.unreserve(@reservations.expiring_slots(class)) }
+    account.close_window()
+  }
+
+  @reservations.close_window()
 }
 
 pub fn Ledger.figures(self, class: Size) -> Figures {

@@ -12,7 +12,13 @@ Reservation is Equal
 
 // What's left of a reservation. It has ended once it has no unused slots, and then its entry may be
 // reused. Serials only go up, so they tell reservations apart, and give their order.
-pub data Booking { serial: u64 = 0, class: Size = 0, unused: Size = 0 }
+pub data Booking {
+  serial: u64 = 0,
+  class: Size = 0,
+  unused: Size = 0,
+  // It lasts for the rest of the current window, and this many more.
+  windows_left: Size = 0,
+}
 
 pub type Reservations { pub readonly entries: List<Booking>, pub readonly last_serial: u64 = 0 }
 
@@ -21,10 +27,21 @@ pub fn Reservations.new(capacity: Size) -> Reservations {
 }
 
 // Adds a reservation to the back of its class's queue, unless too many are open.
-pub fn Reservations.open(edit self, class: Size, count: Positive) -> Reservation? {
+pub fn Reservations.open(
+  edit self,
+  class: Size,
+  count: Positive,
+  life_windows: Size,
+) -> Reservation? {
   entry = try @entries.find_where(booking => booking.unused == 0)
   @last_serial = @last_serial.checked_add(1) else out_of_reservation_serials()
-  @entries[entry] = Booking { serial: @last_serial, class, unused: count }
+  @entries[entry] = Booking {
+    serial: @last_serial,
+    class,
+    unused: count,
+    windows_left: life_windows,
+  }
+
   Reservation { entry, serial: @last_serial }
 }
 
@@ -57,4 +74,17 @@ pub fn Reservations.cancel(edit self, reservation: Reservation) -> Booking? {
   booking = try @find(reservation)
   @entries[reservation.entry].unused = 0
   booking
+}
+
+// The unused slots of a class's reservations that end with the current window.
+pub fn Reservations.expiring_slots(self, class: Size) -> Int {
+  @entries.sum(booking => {
+    if booking.class == class and booking.windows_left == 0 { booking.unused } else { 0 }
+  })
+}
+
+pub fn Reservations.close_window(edit self) {
+  for edit booking in @entries {
+    if booking.windows_left == 0 { booking.unused = 0 } else { booking.windows_left -= 1 }
+  }
 }

@@ -1,11 +1,11 @@
 fn Reservations.add(edit self, class: Size, count: Positive) -> Reservation {
-  @open(class, count) else panic("there's a vacant entry")
+  @open(class, count, life_windows: 0) else panic("there's a vacant entry")
 }
 
 test "an ended reservation isn't mistaken for the next one in its entry" {
   var reservations = Reservations.new(1)
   first = reservations.add(0, 5)
-  expect reservations.open(0, 5) is none
+  expect reservations.open(0, 5, life_windows: 0) is none
   expect reservations.cancel(first)?.unused == 5
 
   second = reservations.add(0, 5)

@@ -228,12 +228,17 @@ pub fn Allocator.remove(edit self, handle: Handle) -> Bool {
 }
 
 // Sets aside `count` slots in the smallest class that fits `message_size`. Those that it can't have
-// at once wait for slots to be freed, or for steps to bring pages.
-pub fn Allocator.reserve(edit self, message_size: Size, count: Positive) -> Reservation
-    fails ReserveError {
+// at once wait for slots to be freed, or for steps to bring pages. The reservation lasts for the
+// rest of the current window, and `life_windows` more.
+pub fn Allocator.reserve(
+  edit self,
+  message_size: Size,
+  count: Positive,
+  life_windows: Size,
+) -> Reservation fails ReserveError {
   class = @classes.class_for(message_size) else fail :too_large
   first_uncut = @ledger.first_uncut_page()
-  reservation = @ledger.reserve(class, count)
+  reservation = @ledger.reserve(class, count, life_windows)
   for page in first_uncut..@ledger.first_uncut_page() { @store.cut(page, class) }
   reservation
 }

@@ -17,12 +17,21 @@ Transfer is Shown {
   fn text(self) -> Text {
     "page {@page} from {@donor.slot_size} B to {@recipient.slot_size} B slots: "
       + "recipient refused {@recipient.refusals} with {@recipient.free_slots} free, "
+      + reserved_text(@recipient)
       + "{@recipient.pages.with_noun("page", "pages")} "
       + "and a recent peak of {@recipient.peak_messages}; "
       + "donor had {@donor.spare_slots} spare at {@donor.slots_per_page} a page, "
+      + reserved_text(@donor)
       + "{@donor.pages} pages with {@donor.guaranteed_pages} guaranteed; "
       + "moved {@messages_moved} of {@messages_on_page} messages, {@bytes_copied} B"
   }
+}
+
+fn reserved_text(class: Figures) -> Text {
+  var text = ""
+  if class.ready_slots > 0 { text.add("{class.ready_slots} ready, ") }
+  if class.waiting_slots > 0 { text.add("{class.waiting_slots} waiting, ") }
+  text
 }
 
 // Whether this is a later report of the same transfer. It's only for claims.

@@ -212,6 +212,19 @@ test "reservations can be compared and used as keys" {
   expect senders.get(first) == "shelter" and senders.get(second) == "clinic"
 }
 
+test "a transfer's line gives both classes' ready and waiting slots, where they aren't 0" {
+  var relay = Relay.new([photo_class])
+  _ = relay.memory.reserve(text_size, 96, life)
+  _ = relay.memory.reserve(photo_size, 7, life)
+  [first, second] = relay.settle() else panic("seven photos take two pages")
+  expect "{first}".contains("refused 0 with 0 free, 7 waiting, 0 pages and")
+  expect "{second}".ends_with(
+    "recipient refused 0 with 0 free, 4 ready, 3 waiting, 1 page and a recent peak of 0; "
+      + "donor had 3936 spare at 64 a page, 96 ready, 63 pages with 4 guaranteed; "
+      + "moved 0 of 0 messages, 0 B"
+  )
+}
+
 test "a refused reservation says why" {
   expect "{ReserveError.too_large}" == "the messages would be larger than the largest slot"
   expect "{ReserveError.impossible}"

@@ -1,6 +1,6 @@
 #!/bin/sh
-# Tries handles from a separate project. Code in this one can compare them whether or not an
-# importer can, so tests/handles.tests only shows that once it's run from outside.
+# Tries handles and reservations from a separate project. Code in this one can compare them whether
+# or not an importer can, so their tests only show that once they're run from outside.
 set -eu
 
 package=$PWD
@@ -10,23 +10,26 @@ cd "$importer"
 stet new . tool empty
 stet add "$package" relay/slabs
 
-for name in relay handles; do
+for name in relay handles batches; do
   sed 's|^import slabs|import relay/slabs|' "$package/tests/$name.tests" > "src/$name.tests"
 done
 stet test src/handles.tests
+stet test src/batches.tests
 
-# An importer can't make up a handle, or alter one.
+# An importer can't make up a handle or a reservation, or alter one.
 expect_refused() {
-  printf 'import relay/slabs { Handle }\n\npub fn misuse(edit handle: Handle) { %s }\n' "$1" \
+  printf 'import relay/slabs { %s }\n\npub fn misuse(edit value: %s) { %s }\n' "$1" "$1" "$2" \
     > src/misuse.stet
   if stet check src/misuse.stet > verdict 2>&1 || ! grep -q 'error: private-field' verdict; then
-    echo "this should be refused for using a private field: $1"
+    echo "this should be refused for using a private field: $2"
     cat verdict
     exit 1
   fi
 }
 
-expect_refused 'handle = Handle { entry: 0, serial: 1 }'
-expect_refused 'handle = Handle { ..handle, serial: 1 }'
-expect_refused 'handle.entry = 0'
-expect_refused 'handle.serial = 1'
+for type in Handle Reservation; do
+  expect_refused $type "value = $type { entry: 0, serial: 1 }"
+  expect_refused $type "value = $type { ..value, serial: 1 }"
+  expect_refused $type 'value.entry = 0'
+  expect_refused $type 'value.serial = 1'
+done

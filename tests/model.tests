@@ -2,7 +2,9 @@
 // allocator's code. It knows nothing of slots, so it has to be told when a transfer has finished.
 
 import random
-import slabs { Allocator, BlockSize, Config, Figures, Handle, SizeClass, Transfer }
+import slabs {
+  Allocator, BlockSize, Config, Figures, Handle, Readiness, Reservation, SizeClass, Transfer,
+}
 
 // A class's whole past is kept, with one item for each window.
 data ModelClass {
@@ -16,7 +18,24 @@ data ModelClass {
   received_in_window: Int? = none,
 }
 
+// What can come of reserving, so that a test can check that the traffic reaches it all.
+type Outcome =
+  | impossible
+  | too_many
+  | took_uncut_page
+  | not_ready
+  | stored_while_donating
+  | used_up
+  | cancelled
+  | expired
+  | drew_page
+  | donated_around_ready_slots
+
 data Message { handle: Handle, class: Int, bytes: List<u8> }
+
+// An open reservation. Unlike the allocator, the model hands each one its slots as they become
+// free.
+data Batch { reservation: Reservation, class: Int, ready: Int = 0, waiting: Int, last_window: Int }
 
 data Model {
   config: Config,
@@ -24,6 +43,10 @@ data Model {
   uncut_pages: Int,
   messages: List<Message> = [],
   removed: List<Handle> = [],
+  // These are in order of age.
+  batches: List<Batch> = [],
+  // Every reservation so far, including those that have ended.
+  reservations: List<Reservation> = [],
   window: Int = 0,
   window_start: MonotonicTime? = none,
   // The donor's and the recipient's figures, while a transfer is under way.
@@ -31,6 +54,7 @@ data Model {
   bytes_copied: Int = 0,
   transfers: Int = 0,
   messages_moved: Int = 0,
+  outcomes: Set<Outcome> = Set(),
 }
 
 fn Model.new(config: Config) -> Model {
@@ -51,6 +75,7 @@ fn Model.figures(self, at: Int) -> Figures {
   slots = class.pages * class.per_page
   peak = class.peaks.last_items(@config.history_windows + 1).max() else 0
   cool_in_window = class.received_in_window.map(window => window + 1 + @config.cooling_windows)
+  ready = @batches.sum(batch => if batch.class == at { batch.ready } else { 0 })
   Figures {
     class: at,
     slot_size: class.slot_size,
@@ -58,10 +83,12 @@ fn Model.figures(self, at: Int) -> Figures {
     pages: class.pages,
     guaranteed_pages: class.guaranteed,
     messages: @held(at),
-    free_slots: slots - @held(at),
+    free_slots: slots - ready - @held(at),
+    ready_slots: ready,
+    waiting_slots: @batches.sum(batch => if batch.class == at { batch.waiting } else { 0 }),
     refusals: class.refusals.last_items(@config.history_windows + 1).max() else 0,
     peak_messages: peak,
-    spare_slots: slots - peak,
+    spare_slots: slots - ready - peak,
     cooling_windows: max((cool_in_window else 0) - @window, 0),
   }
 }
@@ -69,6 +96,15 @@ fn Model.figures(self, at: Int) -> Figures {
 fn Model.receive_page(edit self, class: Int) {
   @classes[class].pages += 1
   @classes[class].received_in_window = @window
+  @hand_out_free_slots()
+}
+
+fn Model.hand_out_free_slots(edit self) {
+  for at in 0..@batches.size {
+    count = min(@batches[at].waiting, @figures(@batches[at].class).free_slots)
+    @batches[at].waiting -= count
+    @batches[at].ready += count
+  }
 }
 
 // Returns whether the message was stored.
@@ -89,10 +125,14 @@ fn Model.put(edit self, edit relay: Allocator, bytes: [u8]) -> Bool {
     @receive_page(class)
   }
 
-  @messages.push(Message { handle: relay.put(bytes), class, bytes })
+  @add_message(relay.put(bytes), class, bytes)
+  true
+}
+
+fn Model.add_message(edit self, handle: Handle, class: Int, bytes: [u8]) {
+  @messages.push(Message { handle, class, bytes })
   @classes[class].held += 1
   @classes[class].peaks[@window] = max(@classes[class].peaks[@window], @held(class))
-  true
 }
 
 fn Model.remove(edit self, edit relay: Allocator, at: Int) {
@@ -101,6 +141,86 @@ fn Model.remove(edit self, edit relay: Allocator, at: Int) {
   expect relay.remove(handle)
   expect not relay.remove(handle)
   @removed.push(handle)
+  @hand_out_free_slots()
+}
+
+fn Model.reserve(edit self, edit relay: Allocator, size: Int, count: Int, life: Int) {
+  class = @classes.find_where(each => size <= each.slot_size) else {
+    expect relay.reserve(size, count, life) fails :too_large
+    return
+  }
+
+  figures = @figures(class)
+  guaranteed_to_others = @classes.sum(each => each.guaranteed) - figures.guaranteed_pages
+  most_slots = (@config.page_count - guaranteed_to_others) * figures.slots_per_page
+  if count + figures.ready_slots + figures.waiting_slots > most_slots {
+    expect relay.reserve(size, count, life) fails :impossible
+    @outcomes.add(:impossible)
+    return
+  }
+
+  if @batches.size == @config.max_reservations {
+    expect relay.reserve(size, count, life) fails :too_many
+    @outcomes.add(:too_many)
+    return
+  }
+
+  reservation = relay.reserve(size, count, life)
+  expect not @reservations.has(reservation)
+  @reservations.push(reservation)
+  @batches.push(Batch { reservation, class, waiting: count, last_window: @window + life })
+  @hand_out_free_slots()
+  while @batches[@batches.size - 1].waiting > 0 and @uncut_pages > 0 {
+    @uncut_pages -= 1
+    @receive_page(class)
+    @outcomes.add(:took_uncut_page)
+  }
+}
+
+fn Model.find_batch(self, reservation: Reservation) -> Int? {
+  @batches.find_where(batch => batch.reservation == reservation)
+}
+
+// Returns whether the message was stored.
+fn Model.put_reserved(
+  edit self,
+  edit relay: Allocator,
+  reservation: Reservation,
+  bytes: [u8],
+) -> Bool {
+  at = @find_batch(reservation) else {
+    expect relay.put_reserved(reservation, bytes) fails :ended
+    return false
+  }
+
+  class = @batches[at].class
+  if bytes.size > @classes[class].slot_size {
+    expect relay.put_reserved(reservation, bytes) fails :too_large
+    return false
+  }
+
+  if @batches[at].ready == 0 {
+    expect relay.put_reserved(reservation, bytes) fails :not_ready
+    @outcomes.add(:not_ready)
+    return false
+  }
+
+  @add_message(relay.put_reserved(reservation, bytes), class, bytes)
+  if @reasons is some((donor, _)) and donor.class == class { @outcomes.add(:stored_while_donating) }
+  @batches[at].ready -= 1
+  if @batches[at].ready + @batches[at].waiting == 0 {
+    _ = @batches.remove(at)
+    @outcomes.add(:used_up)
+  }
+
+  true
+}
+
+fn Model.cancel(edit self, edit relay: Allocator, reservation: Reservation) {
+  expect relay.cancel(reservation) == (@find_batch(reservation) is not none)
+  _ = @batches.remove(@find_batch(reservation) else return)
+  @hand_out_free_slots()
+  @outcomes.add(:cancelled)
 }
 
 fn Model.step(edit self, edit relay: Allocator, now: MonotonicTime) {
@@ -112,6 +232,10 @@ fn Model.step(edit self, edit relay: Allocator, now: MonotonicTime) {
       @classes[at].refusals.push(0)
       @classes[at].peaks.push(@held(at))
     }
+
+    if @batches.any(batch => batch.last_window < @window) { @outcomes.add(:expired) }
+    @batches.retain(batch => batch.last_window >= @window)
+    @hand_out_free_slots()
   }
 
   if @reasons is none { @decide() }
@@ -134,7 +258,8 @@ fn Model.step(edit self, edit relay: Allocator, now: MonotonicTime) {
 
 fn shortfall(class: Figures) -> Int {
   ceiling = max(2 * class.peak_messages, class.slots_per_page)
-  min(class.refusals - class.free_slots, ceiling - class.pages * class.slots_per_page)
+  slots = class.pages * class.slots_per_page - class.ready_slots
+  class.waiting_slots + max(min(class.refusals - class.free_slots, ceiling - slots), 0)
 }
 
 fn Model.decide(edit self) {
@@ -153,6 +278,8 @@ fn Model.decide(edit self) {
     else return
   @reasons = (donor, recipient)
   @classes[donor.class].pages -= 1
+  if recipient.waiting_slots > 0 { @outcomes.add(:drew_page) }
+  if donor.ready_slots > 0 { @outcomes.add(:donated_around_ready_slots) }
 }
 
 fn Model.check_report(self, transfer: Transfer) {
@@ -164,6 +291,12 @@ fn Model.check_report(self, transfer: Transfer) {
 fn Model.compare(self, relay: Allocator) {
   for message in @messages { expect relay.get(message.handle) == message.bytes[..] }
   for handle in @removed.last_items(20) { expect relay.get(handle) is none }
+  for reservation in @reservations {
+    batch = @batches.first_where(each => each.reservation == reservation)
+    expect relay.readiness(reservation)
+      == batch.map(open => Readiness { ready: open.ready, waiting: open.waiting })
+  }
+
   for at in 0..@classes.size {
     expect relay.figures(at) == @figures(at)
     expect @held(at) == @messages.count(message => message.class == at)
@@ -214,9 +347,40 @@ fn config_with_crowded_pages(edit rng: random.Rng, slots: Int) -> Config {
   }
 }
 
+// Makes a reservation, or uses or cancels a recent one, which may have ended.
+fn Model.send_batch_traffic(edit self, edit relay: Allocator, edit rng: random.Rng) {
+  // A donor's batch competes with the messages that it's moving, which seldom happens by chance.
+  if @reasons is some((donor, _)) and rng.below(3) == 0 {
+    count = rng.between(1, @figures(donor.class).free_slots + 2)
+    @reserve(edit relay, donor.slot_size, count, rng.below(10))
+    latest = @reservations.last() else return
+    while @put_reserved(edit relay, latest, rng.bytes(donor.slot_size)) {}
+  }
+
+  class = @classes[rng.below(@classes.size)]
+  size = class.slot_size + Int(rng.below(8) == 0)
+  choice = rng.below(20)
+  if choice < 4 {
+    pages = if choice == 0 { @config.page_count + 1 } else { 1 }
+    @reserve(edit relay, size, rng.between(1, pages * class.per_page), rng.below(10))
+  } else if rng.choice(@reservations.last_items(5)) is some(reservation) {
+    match choice {
+      4 => @cancel(edit relay, reservation)
+      5..=12 => for _ in 0..rng.between(1, 3) {
+        _ = @put_reserved(edit relay, reservation, rng.bytes(rng.between(0, size)))
+      }
+      else => {}
+    }
+  }
+}
+
 // Traffic comes in phases that each favor one class and begin with a clear-out, since evenly random
 // traffic would seldom leave any class comfortable.
-fn run_shifting_traffic(seed: Int, make_config: fn(edit random.Rng) -> Config) -> Model {
+fn run_shifting_traffic(
+  seed: Int,
+  make_config: fn(edit random.Rng) -> Config,
+  has_batches: Bool = false,
+) -> Model {
   var rng = random.new(seed), now = Clock.monotonic()
   config = make_config(edit rng)
   var relay = Allocator.new(config), model = Model.new(config)
@@ -246,6 +410,10 @@ fn run_shifting_traffic(seed: Int, make_config: fn(edit random.Rng) -> Config) -
       }
 
       model.compare(relay)
+      if has_batches {
+        model.send_batch_traffic(edit relay, edit rng)
+        model.compare(relay)
+      }
     }
   }
 
@@ -257,6 +425,13 @@ fn run_shifting_traffic(seed: Int, make_config: fn(edit random.Rng) -> Config) -
   expect model.reasons is none
   for class in config.classes {
     while model.put(edit relay, rng.bytes(class.slot_size)) {}
+  }
+
+  for batch in copy model.batches {
+    size = config.classes[batch.class].slot_size
+    for _ in 0..batch.ready {
+      expect model.put_reserved(edit relay, batch.reservation, rng.bytes(size))
+    }
   }
 
   model.compare(relay)
@@ -279,6 +454,24 @@ test "that traffic really does move pages and messages" {
 
   others = List.filled_by(20, seed => run_shifting_traffic(seed, config_with_any_classes))
   expect others.sum(run => run.transfers) >= 20 and others.sum(run => run.messages_moved) >= 10
+}
+
+fn run_with_batches(seed: Int) -> Model {
+  run_shifting_traffic(seed, (edit rng) => {
+    config = if seed % 4 == 0 { config_with_any_classes(edit rng) } else { random_config(edit rng) }
+    Config { ..config, max_reservations: rng.below(7) }
+  }, has_batches: true)
+}
+
+test "it agrees when batches are reserved among that traffic" (seed: u32) {
+  set_time_limit(120s)
+  _ = run_with_batches(seed)
+}
+
+test "those batches really do meet every outcome" {
+  set_time_limit(120s)
+  runs = List.filled_by(60, seed => run_with_batches(seed))
+  expect Outcome.all.filter(outcome => runs.count(run => run.outcomes.has(outcome)) < 5) == []
 }
 
 test "it agrees with thousands of slots on a page" {

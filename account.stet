@@ -75,11 +75,11 @@ pub fn Account.new(class: SizeClass, config: Config) -> Account {
 }
 
 // The slots that hold no message. Each is either ready or free.
-fn Account.empty_slots(self) -> Size { @pages * @slots_per_page - @messages }
+pub fn Account.empty_slots(self) -> Int { @pages * @slots_per_page - @messages }
 
-pub fn Account.ready_slots(self) -> Size { min(@reserved, @empty_slots()) }
+fn Account.ready_slots(self) -> Size { min(@reserved, @empty_slots()) }
 pub fn Account.waiting_slots(self) -> Size { @reserved - @ready_slots() }
-pub fn Account.free_slots(self) -> Int { @empty_slots() - @ready_slots() }
+pub fn Account.free_slots(self) -> Int { max(@empty_slots() - @reserved, 0) }
 
 // The slots that the policy goes by.
 fn Account.unreserved_slots(self) -> Int { @pages * @slots_per_page - @ready_slots() }

@@ -144,9 +144,9 @@ pub fn Ledger.readiness(self, reservation: Reservation) -> Readiness? {
   Readiness { ready, waiting: booking.unused - ready }
 }
 
-// A class's ready slots belong to its oldest reservations.
+// A class's empty slots go to its oldest reservations first.
 fn Ledger.ready_slots_of(self, booking: Booking) -> Size {
-  left_over = @accounts[booking.class].ready_slots() - @reservations.slots_ahead_of(booking)
+  left_over = @accounts[booking.class].empty_slots() - @reservations.slots_ahead_of(booking)
   left_over.clamp(0, booking.unused)
 }
 

@@ -206,7 +206,7 @@ pub fn Account.close_window(edit self) {
   claim @history == (old @history)[1..] + [old @current]
   claim @current == Window { refusals: 0, peak_messages: @messages }
   claim @cooling_windows == max(old @cooling_windows - 1, 0)
-  claim identical(self, (old self).in_next_window())
+  claim identical(self, (old self).in_next_window(expired_slots: 0))
 
   if @cooling_windows > 0 { @cooling_windows -= 1 }
   last = @history.size - 1
@@ -295,9 +295,10 @@ pub spec fn Account.ordinary_slots(self) -> Int {
 
 pub spec fn Account.is_full(self) -> Bool { @messages + @reserved >= @pages * @slots_per_page }
 
-// Apart from ready slots, it has none, or it recently filled more than half of them at once.
+// Apart from ready slots, it has less than a page of them, or recently filled more than half at
+// once.
 pub spec fn Account.has_used_its_pages(self) -> Bool {
-  @ordinary_slots() == 0 or any window in @history + [@current] {
+  @ordinary_slots() < @slots_per_page or any window in @history + [@current] {
     window.peak_messages > @ordinary_slots() - window.peak_messages
   }
 }
@@ -325,11 +326,14 @@ pub spec fn Account.spare_pages(self) -> Int {
   (@ordinary_slots() - @recent_peak()) / @slots_per_page
 }
 
-// The account as it would be if the current window ended now.
-pub spec fn Account.in_next_window(self) -> Account {
+// The account as it would be if the current window ended now, along with this many reserved slots.
+pub spec fn Account.in_next_window(self, expired_slots: Int) -> Account {
+  require 0 <= expired_slots <= @reserved
+
   history = @history[1..] + [@current]
   Account {
     ..self,
+    reserved: @reserved - expired_slots,
     history,
     worst: worst_of(history),
     current: Window { refusals: 0, peak_messages: @messages },
@@ -369,6 +373,27 @@ pub spec fn Account.has_counted_removal(self, before: Account) -> Bool {
     and @history == before.history
     and @pages == before.pages
     and @cooling_windows == before.cooling_windows
+}
+
+// A reservation takes no more uncut pages than it needs, and taking any makes its class cool.
+pub spec fn Account.has_counted_reservation(
+  self,
+  before: Account,
+  count: Int,
+  pages_taken: Int,
+  cooling_windows: Int,
+) -> Bool {
+  @messages == before.messages
+    and @reserved == before.reserved + count
+    and @current == before.current
+    and @history == before.history
+    and @pages == before.pages + pages_taken
+    and if pages_taken > 0 {
+      @messages + @reserved > (@pages - 1) * @slots_per_page
+        and @cooling_windows == cooling_windows + 1
+    } else {
+      pages_taken == 0 and @cooling_windows == before.cooling_windows
+    }
 }
 
 pub spec fn Account.has_counted_transfer(

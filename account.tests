@@ -43,8 +43,15 @@ test "an empty slot is ready before it's free, and ordinary messages can't take 
 }
 
 test "the ceiling limits the shortfall from refusals, but not from waiting slots" {
-  (reserved, tries, shortfall) =
-    each((100, 0, 96), (100, 1, 97), (100, 1000, 100), (4, 0, 0), (4, 1000, 4), (1, 0, 0))
+  (reserved, tries, shortfall) = each(
+    (100, 0, 96),
+    (100, 1, 97),
+    (100, 1000, 100),
+    (4, 0, 0),
+    (4, 1000, 4),
+    (1, 0, 0),
+    (1, 1000, 3),
+  )
   var account = one_page_account()
   account.reserve(reserved)
   account.offer(tries)

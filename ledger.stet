@@ -21,6 +21,14 @@ pub type Ledger {
   claim @accounts.sum(account => account.pages) + @uncut_pages + Int(@plan is not none)
     == @page_count
   claim @uncut_pages <= @page_count
+  claim @accounts.sum(account => account.guaranteed_pages) + @unguaranteed_pages == @page_count
+  // Only open reservations hold slots, or wait for them.
+  claim every class, account in @accounts { account.reserved == @reservations.unused_in(class) }
+  claim every booking in @reservations.entries {
+    booking.unused == 0 or booking.class < @accounts.size
+  }
+  // No reservation waits while a page is uncut.
+  claim @uncut_pages == 0 or every account in @accounts { not account.is_waiting() }
   claim every account in @accounts { @page_count * account.slots_per_page <= max_slot_numbers }
   claim every account in @accounts { account.cooling_windows <= @cooling_windows + 1 }
   claim if @plan is some(plan) {
@@ -123,6 +131,19 @@ pub fn Ledger.reserve(edit self, class: Size, count: Positive, life_windows: Siz
     fails ReserveError {
   require class < @accounts.size
 
+  spec before = old @accounts[class]
+  claim if succeeds {
+    @only_class_changed(old self, class)
+      and @accounts[class].has_counted_reservation(
+        before,
+        count,
+        old @uncut_pages - @uncut_pages,
+        @cooling_windows,
+      )
+  } else {
+    identical(self, old self)
+  }
+
   edit account = @accounts[class]
   most_slots = (account.guaranteed_pages + @unguaranteed_pages) * account.slots_per_page
   if account.reserved + count > most_slots { fail :impossible }
@@ -130,6 +151,13 @@ pub fn Ledger.reserve(edit self, class: Size, count: Positive, life_windows: Siz
 
   account.reserve(count)
   while account.waiting_slots() > 0 and @uncut_pages > 0 {
+    invariant account.has_counted_reservation(
+      before,
+      count,
+      old @uncut_pages - @uncut_pages,
+      @cooling_windows,
+    )
+
     @uncut_pages -= 1
     account.receive_page(@cooling_windows)
   }
@@ -170,7 +198,7 @@ pub fn Ledger.cancel(edit self, reservation: Reservation) -> Bool {
 
 pub fn Ledger.close_window(edit self) {
   claim @accounts.size == old @accounts.size and every class, account in @accounts {
-    identical(account, (old @accounts)[class].in_next_window())
+    identical(account, (old self).account_in_next_window(class))
   }
 
   for class, edit account in @accounts {
@@ -202,7 +230,7 @@ pub fn Ledger.begin_transfer(edit self) -> Plan? {
     plan.donor == (old self).figures(plan.donor.class)
       and plan.recipient == (old self).figures(plan.recipient.class)
       and before[plan.donor.class].is_comfortable(@headroom_percent)
-      and plan.recipient.refusals > plan.recipient.free_slots
+      and (plan.recipient.waiting_slots > 0 or plan.recipient.refusals > plan.recipient.free_slots)
       and plan.donor.class != plan.recipient.class
   }
 
@@ -308,6 +336,7 @@ pub spec fn Ledger.has_settings_in(self, config: Config) -> Bool {
   @page_count == config.page_count
     and @cooling_windows == config.cooling_windows
     and @headroom_percent == config.headroom_percent
+    and @reservations.entries.size == config.max_reservations
     and @accounts.size == config.classes.size
     and every class, account in @accounts {
       account.slot_size == config.classes[class].slot_size
@@ -321,6 +350,7 @@ pub spec fn Ledger.has_settings_of(self, before: Ledger) -> Bool {
   @page_count == before.page_count
     and @cooling_windows == before.cooling_windows
     and @headroom_percent == before.headroom_percent
+    and @reservations.entries.size == before.reservations.entries.size
     and @accounts.size == before.accounts.size
     and every class, account in @accounts {
       account.slot_size == before.accounts[class].slot_size
@@ -334,6 +364,12 @@ pub spec fn Ledger.only_class_changed(self, before: Ledger, changed: Int) -> Boo
   @accounts.size == before.accounts.size and every class, account in @accounts {
     class == changed or identical(account, before.accounts[class])
   }
+}
+
+pub spec fn Ledger.account_in_next_window(self, class: Int) -> Account {
+  require 0 <= class < @accounts.size
+
+  @accounts[class].in_next_window(@reservations.expiring_in(class))
 }
 
 pub spec fn calls_for_transfer(accounts: [Account], headroom_percent: Int) -> Bool {

@@ -1,7 +1,9 @@
 // The open reservations, and their order in each class's queue. It knows nothing of pages: the
 // ledger decides how far along a queue the ready slots reach.
 
-import ./config { Positive }
+part terms/reservations
+
+import ./config { Positive, max_slot_numbers }
 
 // Refers to slots that were set aside for a batch of messages. Use it only with the allocator that
 // it came from.
@@ -21,8 +23,13 @@ pub data Booking {
 }
 
 pub type Reservations { pub readonly entries: List<Booking>, pub readonly last_serial: u64 = 0 }
+  claim every method { @entries.size == old @entries.size }
 
 pub fn Reservations.new(capacity: Size) -> Reservations {
+  claim result.entries.size == capacity and result.last_serial == 0
+  claim every booking in result.entries { booking.unused == 0 }
+  claim every class: Size { result.unused_in(class) == 0 }
+
   Reservations { entries: List.filled(capacity, Booking {}) }
 }
 
@@ -33,6 +40,11 @@ pub fn Reservations.open(
   count: Positive,
   life_windows: Size,
 ) -> Reservation? {
+  claim every each: Size {
+    @unused_in(each)
+      == (old self).unused_in(each) + if result is not none and each == class { count } else { 0 }
+  }
+
   entry = try @entries.find_where(booking => booking.unused == 0)
   @last_serial = @last_serial.checked_add(1) else out_of_reservation_serials()
   @entries[entry] = Booking {
@@ -52,6 +64,8 @@ pub fn out_of_reservation_serials() -> never {
 
 // Returns none if the reservation has ended.
 pub fn Reservations.find(self, reservation: Reservation) -> Booking? {
+  claim result == @booking(reservation)
+
   booking = try @entries.get(reservation.entry)
   if booking.serial == reservation.serial and booking.unused > 0 { booking } else { none }
 }
@@ -64,13 +78,24 @@ pub fn Reservations.slots_ahead_of(self, booking: Booking) -> Int {
 }
 
 pub fn Reservations.use_slot(edit self, reservation: Reservation) {
-  proved require @find(reservation) is not none
+  proved require @booking(reservation) is not none
+  claim every class: Size {
+    @unused_in(class)
+      == (old self).unused_in(class) - Int((old self).booking(reservation)?.class == class)
+  }
 
   @entries[reservation.entry].unused -= 1
 }
 
 // Ends a reservation, and returns what was left of it, or none if it had already ended.
 pub fn Reservations.cancel(edit self, reservation: Reservation) -> Booking? {
+  claim result == (old self).booking(reservation)
+  claim every class: Size {
+    @unused_in(class)
+      == (old self).unused_in(class)
+        - if result is some(ended) and ended.class == class { ended.unused } else { 0 }
+  }
+
   booking = try @find(reservation)
   @entries[reservation.entry].unused = 0
   booking
@@ -78,12 +103,21 @@ pub fn Reservations.cancel(edit self, reservation: Reservation) -> Booking? {
 
 // The unused slots of a class's reservations that end with the current window.
 pub fn Reservations.expiring_slots(self, class: Size) -> Int {
+  proved require @unused_in(class) <= max_slot_numbers
+  claim never panics
+  claim result == @expiring_in(class)
+
   @entries.sum(booking => {
     if booking.class == class and booking.windows_left == 0 { booking.unused } else { 0 }
   })
 }
 
 pub fn Reservations.close_window(edit self) {
+  claim @entries == (old @entries).map(booking => booking.in_next_window())
+  claim every class: Size {
+    @unused_in(class) == (old self).unused_in(class) - (old self).expiring_in(class)
+  }
+
   for edit booking in @entries {
     if booking.windows_left == 0 { booking.unused = 0 } else { booking.windows_left -= 1 }
   }

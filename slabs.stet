@@ -172,9 +172,12 @@ pub fn Allocator.put(edit self, message: [u8]) -> Handle fails Refusal {
   // Only a message that's stored uses up a serial, so they last for 2^64 - 1 messages.
   claim @store.last_serial == old @store.last_serial + Int(succeeds)
 
-  // It's refused only for want of a real slot, and either way just its own class counts it.
+  // It's refused only for want of a real slot that isn't reserved, and either way just its own
+  // class counts it.
   claim if (old @settings).class_for(message.size) is some(class) {
-    succeeds == ((old @store).room(class) > 0 or old @ledger.uncut_pages > 0)
+    succeeds
+        == ((old @store).room(class) > (old @ledger).reservations.unused_in(class)
+          or old @ledger.uncut_pages > 0)
       and (if succeeds { @store.message(result)?.class == class } else { fails :full })
       and @ledger.only_class_changed(old @ledger, class)
       and @ledger.accounts[class].has_counted_put(
@@ -239,7 +242,7 @@ pub fn Allocator.reserve(
   class = @classes.class_for(message_size) else fail :too_large
   first_uncut = @ledger.first_uncut_page()
   reservation = @ledger.reserve(class, count, life_windows)
-  for page in first_uncut..@ledger.first_uncut_page() { @store.cut(page, class) }
+  @store.cut_range(first_uncut, @ledger.first_uncut_page(), class)
   reservation
 }
 
@@ -298,7 +301,7 @@ pub fn Allocator.step(edit self, now: MonotonicTime) -> Step {
 
   // Whatever the policy is, refusals alone can't pile up pages in a class that isn't using them.
   claim if old @in_progress is none and result.progress.transfer() is some(report) {
-    due[report.recipient.class].has_used_its_pages()
+    due[report.recipient.class].is_waiting() or due[report.recipient.class].has_used_its_pages()
   }
 
   // Nor is a class left to refuse messages while another has a page to spare.
@@ -364,6 +367,13 @@ pub fn Allocator.step(edit self, now: MonotonicTime) -> Step {
     @store.pages.open_pages(class) == account.pages + Int(class == current.recipient.class)
   }
 
+  prove every class, account in @ledger.accounts {
+    @store.room(class)
+      == account.pages * account.slots_per_page
+        - account.messages
+        + if class == current.recipient.class { account.slots_per_page } else { 0 }
+  }
+
   @ledger.finish_transfer()
   progress = Progress.finished(current)
   @in_progress = none
@@ -427,7 +437,9 @@ pub fn Allocator.figures(self, class: Size) -> Figures {
   claim never panics
   claim result.class == class and @ledger.accounts[class].is_described_by(result)
   claim result.pages == @store.pages.open_pages(class)
-  claim result.messages == @store.messages_in(class) and result.free_slots == @store.room(class)
+  claim result.messages == @store.messages_in(class)
+  claim result.free_slots + result.ready_slots == @store.room(class)
+  claim result.ready_slots + result.waiting_slots == @ledger.reservations.unused_in(class)
 
   @ledger.figures(class)
 }

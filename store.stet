@@ -112,6 +112,19 @@ pub fn Store.cut(edit self, page: Size, class: Size) {
   @pages.cut(u32(page), class)
 }
 
+pub fn Store.cut_range(edit self, first: Size, end: Size, class: Size) {
+  proved require first <= end <= @pages.page_count() and class < @pages.class_count()
+  proved require every page in first..end { @pages.state_of(page) == :uncut }
+  claim never panics
+  claim @has_cut(old self, first, end, class)
+
+  for page in first..end {
+    invariant @has_cut(old self, first, page, class)
+
+    @cut(page, class)
+  }
+}
+
 pub fn Store.put(edit self, class: Size, message: [u8]) -> Handle {
   // A larger message would overwrite its neighbor.
   require message.size <= @pages.slot_size(class)

@@ -30,7 +30,7 @@ spec fn Allocator.accounts_at(self, now: MonotonicTime) -> List<Account> {
   claim result.size == @ledger.accounts.size
 
   if @is_window_over(now) {
-    @ledger.accounts.map(account => account.in_next_window())
+    range_list(0, @ledger.accounts.size).map(class => @ledger.account_in_next_window(class))
   } else {
     @ledger.accounts
   }

@@ -46,6 +46,23 @@ pub spec fn Store.has_gained(self, before: Store, page: Int, class: Int) -> Bool
     }
 }
 
+// The pages in `first..end` have been cut for a class, and nothing else has changed.
+pub spec fn Store.has_cut(self, before: Store, first: Int, end: Int, class: Int) -> Bool {
+  @pages.has_sizes_of(before.pages)
+    and @messages == before.messages
+    and @has_same_evacuation(before)
+    and @backlog().is_within(before.backlog())
+    and (every page in 0..@pages.page_count() {
+      @pages.state_of(page)
+        == if first <= page < end { :open(class) } else { before.pages.state_of(page) }
+    })
+    and every each in 0..@pages.class_count() {
+      gained = if each == class { end - first } else { 0 }
+      @pages.open_pages(each) == before.pages.open_pages(each) + gained
+        and @room(each) == before.room(each) + gained * @pages.slots_per_page(each)
+    }
+}
+
 pub spec fn Store.has_same_evacuation(self, before: Store) -> Bool {
   @evacuation == before.evacuation
 }

@@ -98,6 +98,15 @@ test "ordinary photos can't take ready slots, and their retries draw just one mo
   expect (figures.pages, figures.ready_slots, figures.free_slots) == (3, 8, 4)
 }
 
+test "retries draw a page while ready slots leave a class less than a page of others" {
+  var relay = Relay.new([photo_class])
+  _ = relay.memory.reserve(photo_size, 6, life)
+  expect relay.offer(photo_size, 1000).is_empty()
+  _ = relay.settle()
+  figures = relay.memory.figures(photos)
+  expect (figures.pages, figures.ready_slots, figures.free_slots) == (3, 6, 6)
+}
+
 test "a donor keeps the pages that its ready slots need, until they're cancelled" {
   (count, pages, status) = each((3904, 61, "12/88"), (3905, 62, "8/92"))
   var relay = Relay.new([photo_class])

@@ -396,6 +396,22 @@ pub spec fn Account.has_counted_reservation(
     }
 }
 
+// Some reserved slots have been given up, or else used by new messages.
+pub spec fn Account.has_counted_unreserving(
+  self,
+  before: Account,
+  slots: Int,
+  new_messages: Int,
+) -> Bool {
+  @messages == before.messages + new_messages
+    and @reserved == before.reserved - slots
+    and @current.refusals == before.current.refusals
+    and @current.peak_messages == max(before.current.peak_messages, @messages)
+    and @history == before.history
+    and @pages == before.pages
+    and @cooling_windows == before.cooling_windows
+}
+
 pub spec fn Account.has_counted_transfer(
   self,
   before: Account,

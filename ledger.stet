@@ -2,7 +2,7 @@
 
 import ./account { Account, Figures, too_many_refusals }
 import ./config { Config, Positive, max_slot_numbers, every_slot_has_a_number }
-import ./reservations { Booking, Reservation, Reservations }
+import ./reservations { Booking, Reservation, Reservations, out_of_reservation_serials }
 
 pub type Ledger {
   pub readonly accounts: List<Account>,
@@ -77,6 +77,7 @@ pub fn Ledger.new(config: Config) -> Ledger {
   claim result.uncut_pages
     == config.page_count - config.classes.sum(class => class.guaranteed_pages)
   claim every account in result.accounts { account.is_new() }
+  claim result.reservations.last_serial == 0 and result.reservations.open_count() == 0
 
   proof every_slot_has_a_number(config)
   accounts = config.classes.map(class => Account.new(class, config))
@@ -132,6 +133,17 @@ pub fn Ledger.reserve(edit self, class: Size, count: Positive, life_windows: Siz
   require class < @accounts.size
 
   spec before = old @accounts[class]
+  claim never panics except [out_of_reservation_serials]
+  claim before out_of_reservation_serials() { old @reservations.last_serial == u64.max_value() }
+  claim terminates
+  claim if before.reserved + count > (old self).most_slots(class) {
+    fails :impossible
+  } else if (old @reservations).open_count() == @reservations.entries.size {
+    fails :too_many
+  } else {
+    succeeds and @reservations.has_opened(old @reservations, result, class, count, life_windows)
+  }
+
   claim if succeeds {
     @only_class_changed(old self, class)
       and @accounts[class].has_counted_reservation(
@@ -167,6 +179,15 @@ pub fn Ledger.reserve(edit self, class: Size, count: Positive, life_windows: Siz
 
 // Returns none if the reservation has ended.
 pub fn Ledger.readiness(self, reservation: Reservation) -> Readiness? {
+  claim never panics
+  claim if @reservations.booking(reservation) is some(open) {
+    result is some(slots)
+      and slots.ready == @ready_for(reservation)
+      and slots.ready + slots.waiting == open.unused
+  } else {
+    result is none
+  }
+
   booking = try @reservations.find(reservation)
   ready = @ready_slots_of(booking)
   Readiness { ready, waiting: booking.unused - ready }
@@ -174,6 +195,8 @@ pub fn Ledger.readiness(self, reservation: Reservation) -> Readiness? {
 
 // A class's empty slots go to its oldest reservations first.
 fn Ledger.ready_slots_of(self, booking: Booking) -> Size {
+  proved require booking.class < @accounts.size
+
   left_over = @accounts[booking.class].empty_slots() - @reservations.slots_ahead_of(booking)
   left_over.clamp(0, booking.unused)
 }
@@ -181,6 +204,16 @@ fn Ledger.ready_slots_of(self, booking: Booking) -> Size {
 // Uses up one of a reservation's ready slots for a message of this size, and returns its class.
 pub fn Ledger.admit_reserved(edit self, reservation: Reservation, size: Size) -> Size
     fails ReservedPutError {
+  claim never panics
+  claim if (old self).reason_to_refuse(reservation, size) is some(reason) {
+    fails error and error == reason and identical(self, old self)
+  } else {
+    succeeds
+      and (old @reservations).booking(reservation)?.class == result
+      and @reservations.has_used_slot(old @reservations, reservation)
+      and @has_unreserved(old self, result, slots: 1, new_messages: 1)
+  }
+
   booking = @reservations.find(reservation) else fail :ended
   if size > @accounts[booking.class].slot_size { fail :too_large }
   if @ready_slots_of(booking) == 0 { fail :not_ready }
@@ -191,12 +224,23 @@ pub fn Ledger.admit_reserved(edit self, reservation: Reservation, size: Size) ->
 }
 
 pub fn Ledger.cancel(edit self, reservation: Reservation) -> Bool {
+  claim never panics
+  claim @reservations.booking(reservation) is none
+  claim if (old @reservations).booking(reservation) is some(ended) {
+    result
+      and @reservations.only_changed(old @reservations, reservation)
+      and @has_unreserved(old self, ended.class, slots: ended.unused, new_messages: 0)
+  } else {
+    not result and identical(self, old self)
+  }
+
   booking = @reservations.cancel(reservation) else return false
   @accounts[booking.class].unreserve(booking.unused)
   true
 }
 
 pub fn Ledger.close_window(edit self) {
+  claim @reservations.has_aged(old @reservations)
   claim @accounts.size == old @accounts.size and every class, account in @accounts {
     identical(account, (old self).account_in_next_window(class))
   }
@@ -364,6 +408,46 @@ pub spec fn Ledger.only_class_changed(self, before: Ledger, changed: Int) -> Boo
   @accounts.size == before.accounts.size and every class, account in @accounts {
     class == changed or identical(account, before.accounts[class])
   }
+}
+
+pub spec fn Ledger.has_unreserved(
+  self,
+  before: Ledger,
+  class: Size,
+  slots: Int,
+  new_messages: Int,
+) -> Bool {
+  class < @accounts.size
+    and @only_class_changed(before, class)
+    and @accounts[class].has_counted_unreserving(before.accounts[class], slots, new_messages)
+}
+
+// The slots that a class would have with every page that isn't guaranteed to another.
+pub spec fn Ledger.most_slots(self, class: Int) -> Int {
+  require 0 <= class < @accounts.size
+
+  for_others =
+    @accounts.sum(account => account.guaranteed_pages) - @accounts[class].guaranteed_pages
+  (@page_count - for_others) * @accounts[class].slots_per_page
+}
+
+// A reservation has whatever empty slots the older ones in its class leave, up to its own count.
+pub spec fn Ledger.ready_for(self, reservation: Reservation) -> Int {
+  booking = @reservations.booking(reservation) else return 0
+  account = @accounts[booking.class]
+  taken = account.messages + @reservations.unused_before(booking.class, booking.serial)
+  min(max(account.pages * account.slots_per_page - taken, 0), booking.unused)
+}
+
+// Why a message of this size can't be stored through a reservation, or none if it can.
+pub spec fn Ledger.reason_to_refuse(
+  self,
+  reservation: Reservation,
+  size: Int,
+) -> ReservedPutError? {
+  booking = @reservations.booking(reservation) else return :ended
+  if size > @accounts[booking.class].slot_size { return :too_large }
+  if @ready_for(reservation) == 0 { :not_ready } else { none }
 }
 
 pub spec fn Ledger.account_in_next_window(self, class: Int) -> Account {

@@ -23,6 +23,7 @@ pub data Booking {
 }
 
 pub type Reservations { pub readonly entries: List<Booking>, pub readonly last_serial: u64 = 0 }
+  claim every booking in @entries { booking.serial <= @last_serial }
   claim every method { @entries.size == old @entries.size }
 
 pub fn Reservations.new(capacity: Size) -> Reservations {
@@ -40,6 +41,14 @@ pub fn Reservations.open(
   count: Positive,
   life_windows: Size,
 ) -> Reservation? {
+  claim never panics except [out_of_reservation_serials]
+  claim (result is none) == ((old self).open_count() == old @entries.size)
+  claim if result is some(reservation) {
+    @has_opened(old self, reservation, class, count, life_windows)
+  } else {
+    identical(self, old self)
+  }
+
   claim every each: Size {
     @unused_in(each)
       == (old self).unused_in(each) + if result is not none and each == class { count } else { 0 }
@@ -72,6 +81,10 @@ pub fn Reservations.find(self, reservation: Reservation) -> Booking? {
 
 // The unused slots of the older reservations in its class.
 pub fn Reservations.slots_ahead_of(self, booking: Booking) -> Int {
+  proved require @unused_in(booking.class) <= max_slot_numbers
+  claim never panics
+  claim result == @unused_before(booking.class, booking.serial)
+
   @entries.sum(other => {
     if other.class == booking.class and other.serial < booking.serial { other.unused } else { 0 }
   })
@@ -79,6 +92,8 @@ pub fn Reservations.slots_ahead_of(self, booking: Booking) -> Int {
 
 pub fn Reservations.use_slot(edit self, reservation: Reservation) {
   proved require @booking(reservation) is not none
+  claim never panics
+  claim @has_used_slot(old self, reservation)
   claim every class: Size {
     @unused_in(class)
       == (old self).unused_in(class) - Int((old self).booking(reservation)?.class == class)
@@ -90,6 +105,8 @@ pub fn Reservations.use_slot(edit self, reservation: Reservation) {
 // Ends a reservation, and returns what was left of it, or none if it had already ended.
 pub fn Reservations.cancel(edit self, reservation: Reservation) -> Booking? {
   claim result == (old self).booking(reservation)
+  claim @booking(reservation) is none and @only_changed(old self, reservation)
+  claim if result is none { identical(self, old self) }
   claim every class: Size {
     @unused_in(class)
       == (old self).unused_in(class)
@@ -113,7 +130,7 @@ pub fn Reservations.expiring_slots(self, class: Size) -> Int {
 }
 
 pub fn Reservations.close_window(edit self) {
-  claim @entries == (old @entries).map(booking => booking.in_next_window())
+  claim @has_aged(old self)
   claim every class: Size {
     @unused_in(class) == (old self).unused_in(class) - (old self).expiring_in(class)
   }

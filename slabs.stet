@@ -8,7 +8,7 @@ import ./account { Account, too_many_refusals }
 import ./class_index { ClassIndex }
 import ./config
 import ./ledger { Ledger, Plan, calls_for_transfer }
-import ./reservations
+import ./reservations { Booking, out_of_reservation_serials }
 import ./store { Backlog, Store, out_of_serials }
 import ./transfer
 
@@ -106,6 +106,13 @@ pub unique type Allocator {
   }
   claim every pub method except [step] { 0 <= @steps_left() <= (old self).steps_left() }
   claim every method { @settings == old @settings }
+  // Nothing else opens, uses or ends a reservation.
+  claim every pub method except [reserve, put_reserved, cancel, step] {
+    identical(@ledger.reservations, old @ledger.reservations)
+  }
+  claim every method except [reserve] {
+    @ledger.reservations.last_serial == old @ledger.reservations.last_serial
+  }
 
 // Reserves all the memory that the allocator will ever use.
 pub fn Allocator.new(settings: Config) -> Allocator fails ConfigError {
@@ -118,6 +125,10 @@ pub fn Allocator.new(settings: Config) -> Allocator fails ConfigError {
   claim if succeeds { result.ledger.accounts.all(account => account.is_new()) }
   claim if succeeds {
     result.store.last_serial == 0 and every handle: Handle { result.contents(handle) is none }
+  }
+
+  claim if succeeds {
+    result.ledger.reservations.last_serial == 0 and result.ledger.reservations.open_count() == 0
   }
 
   settings.validate()
@@ -159,15 +170,7 @@ pub fn Allocator.put(edit self, message: [u8]) -> Handle fails Refusal {
   }
 
   // The message gets a handle that has never been given out, and no other handle is affected.
-  claim if succeeds {
-    @contents(result) == message
-      and @has_issued(result)
-      and not (old self).has_issued(result)
-      and (old self).contents(result) is none
-      and @reads_like_except(old self, result)
-  } else {
-    @reads_like(old self)
-  }
+  claim if succeeds { @has_stored(old self, message, result) } else { @reads_like(old self) }
 
   // Only a message that's stored uses up a serial, so they last for 2^64 - 1 messages.
   claim @store.last_serial == old @store.last_serial + Int(succeeds)
@@ -239,27 +242,113 @@ pub fn Allocator.reserve(
   count: Positive,
   life_windows: Size,
 ) -> Reservation fails ReserveError {
+  spec earlier = old @ledger.reservations
+  claim never allocates
+  claim terminates
+  claim never panics except [out_of_reservation_serials]
+  claim before out_of_reservation_serials() { earlier.last_serial == u64.max_value() }
+
+  // It's refused for the first reason that applies, and then nothing changes.
+  claim if fails { identical(self, old self) }
+  claim if (old @settings).class_for(message_size) is some(class) {
+    if earlier.unused_in(class) + count > (old @ledger).most_slots(class) {
+      fails :impossible
+    } else if earlier.open_count() == @settings.max_reservations {
+      fails :too_many
+    } else {
+      succeeds and @ledger.reservations.has_opened(earlier, result, class, count, life_windows)
+    }
+  } else {
+    fails :too_large
+  }
+
+  // Just its own class counts it, and takes the uncut pages that it needs.
+  claim if succeeds and (old @settings).class_for(message_size) is some(class) {
+    @ledger.only_class_changed(old @ledger, class)
+      and @ledger.accounts[class].has_counted_reservation(
+        (old @ledger).accounts[class],
+        count,
+        old @ledger.uncut_pages - @ledger.uncut_pages,
+        @settings.cooling_windows,
+      )
+  }
+
   class = @classes.class_for(message_size) else fail :too_large
   first_uncut = @ledger.first_uncut_page()
   reservation = @ledger.reserve(class, count, life_windows)
   @store.cut_range(first_uncut, @ledger.first_uncut_page(), class)
+
+  // The store has gained just the slots that the ledger counted.
+  spec taken = old @ledger.uncut_pages - @ledger.uncut_pages
+  spec account = @ledger.accounts[class]
+  prove account.slots_per_page == @store.pages.slots_per_page(class)
+  prove @store.room(class) == (old @store).room(class) + taken * account.slots_per_page
+  prove (old @store).room(class)
+    == (account.pages - taken) * account.slots_per_page - account.messages
+  prove @store.room(class) == account.pages * account.slots_per_page - account.messages
   reservation
 }
 
 // Says how many of a reservation's slots are ready and waiting, or returns none if it has ended.
 pub fn Allocator.readiness(self, reservation: Reservation) -> Readiness? {
+  claim never allocates
+  claim never panics
+  claim terminates
+  claim if @booking(reservation) is some(booking) {
+    result is some(slots)
+      and slots.ready == @ready_for(reservation)
+      and slots.ready + slots.waiting == booking.unused
+  } else {
+    result is none
+  }
+
   @ledger.readiness(reservation)
 }
 
 // Copies a message into one of a reservation's ready slots, even if it would fit a smaller class.
 pub fn Allocator.put_reserved(edit self, reservation: Reservation, message: [u8]) -> Handle
     fails ReservedPutError {
+  claim never allocates
+  claim terminates
+  claim never panics except [out_of_serials]
+  claim before out_of_serials() { old @store.last_serial == u64.max_value() }
+  claim @store.last_serial == old @store.last_serial + Int(succeeds)
+
+  // It fails for the first reason that applies, and then nothing changes.
+  claim if (old @ledger).reason_to_refuse(reservation, message.size) is some(reason) {
+    fails error and error == reason and identical(self, old self)
+  } else {
+    succeeds and @has_stored(old self, message, result)
+  }
+
+  // The message takes one of this reservation's slots, in the reservation's class.
+  claim if succeeds {
+    (old self).booking(reservation) is some(booking)
+      and @store.message(result)?.class == booking.class
+      and @ledger.reservations.has_used_slot(old @ledger.reservations, reservation)
+      and @ledger.has_unreserved(old @ledger, booking.class, slots: 1, new_messages: 1)
+  }
+
   class = @ledger.admit_reserved(reservation, message.size)
   @store.put(class, message)
 }
 
 // Gives up a reservation's unused slots. Returns false if it had already ended.
-pub fn Allocator.cancel(edit self, reservation: Reservation) -> Bool { @ledger.cancel(reservation) }
+pub fn Allocator.cancel(edit self, reservation: Reservation) -> Bool {
+  claim never allocates
+  claim never panics
+  claim terminates
+  claim @booking(reservation) is none
+  claim if (old self).booking(reservation) is some(booking) {
+    result
+      and @ledger.reservations.only_changed(old @ledger.reservations, reservation)
+      and @ledger.has_unreserved(old @ledger, booking.class, slots: booking.unused, new_messages: 0)
+  } else {
+    not result and identical(self, old self)
+  }
+
+  @ledger.cancel(reservation)
+}
 
 // Does a little maintenance: ends the window if it's due, and starts or continues a transfer.
 // Call it often. Pages only move between classes here.
@@ -285,6 +374,8 @@ pub fn Allocator.step(edit self, now: MonotonicTime) -> Step {
       cooling_windows: @settings.cooling_windows,
     )
   }
+
+  claim @has_aged_reservations(old self, now)
 
   // So no number of steps can hurry a class's cooling.
   claim every time: MonotonicTime { now > time or @keeps_cooling(old self, time) }
@@ -421,6 +512,7 @@ fn Allocator.begin_transfer(edit self) {
 fn Allocator.keep_time(edit self, now: MonotonicTime) {
   claim @window_start == (old self).window_start_at(now)
   claim identical(@ledger.accounts, (old self).accounts_at(now))
+  claim @has_aged_reservations(old self, now)
   claim every time: MonotonicTime { now > time or @keeps_cooling(old self, time) }
 
   if @window_start is some(start) {

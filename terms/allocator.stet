@@ -7,6 +7,25 @@ pub spec fn Allocator.contents(self, handle: Handle) -> [u8]? { @store.message(h
 
 pub spec fn Allocator.has_issued(self, handle: Handle) -> Bool { @store.has_issued(handle) }
 
+// What's left of a reservation, or none if it isn't open.
+internal spec fn Allocator.booking(self, reservation: Reservation) -> Booking? {
+  @ledger.reservations.booking(reservation)
+}
+
+// The ready count that `readiness` gives, or 0 if the reservation has ended.
+pub spec fn Allocator.ready_for(self, reservation: Reservation) -> Int {
+  @ledger.ready_for(reservation)
+}
+
+// The message has a handle that had never been given out, and no other handle is affected.
+spec fn Allocator.has_stored(self, before: Allocator, message: [u8], handle: Handle) -> Bool {
+  @contents(handle) == message
+    and @has_issued(handle)
+    and not before.has_issued(handle)
+    and before.contents(handle) is none
+    and @reads_like_except(before, handle)
+}
+
 spec fn Allocator.reads_like(self, before: Allocator) -> Bool {
   every handle: Handle { @store.message(handle) == before.store.message(handle) }
 }
@@ -33,6 +52,15 @@ spec fn Allocator.accounts_at(self, now: MonotonicTime) -> List<Account> {
     range_list(0, @ledger.accounts.size).map(class => @ledger.account_in_next_window(class))
   } else {
     @ledger.accounts
+  }
+}
+
+// Reservations only age, or expire, when a window ends.
+spec fn Allocator.has_aged_reservations(self, before: Allocator, now: MonotonicTime) -> Bool {
+  if before.is_window_over(now) {
+    @ledger.reservations.has_aged(before.ledger.reservations)
+  } else {
+    identical(@ledger.reservations, before.ledger.reservations)
   }
 }
 

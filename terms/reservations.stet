@@ -29,10 +29,64 @@ pub spec fn Reservations.expiring_in(self, class: Int) -> Int {
   @entries.sum(booking => if booking.windows_left == 0 { booking.unused_in(class) } else { 0 })
 }
 
-spec fn Booking.in_next_window(self) -> Booking {
-  if @windows_left == 0 {
-    Booking { ..self, unused: 0 }
+// The unused slots of a class's reservations that were made before the one with this serial.
+pub spec fn Reservations.unused_before(self, class: Int, serial: Int) -> Int {
+  claim 0 <= result <= @unused_in(class)
+
+  @entries.sum(booking => if booking.serial < serial { booking.unused_in(class) } else { 0 })
+}
+
+pub spec fn Reservations.open_count(self) -> Int { @entries.count(booking => booking.unused > 0) }
+
+pub spec fn Reservations.has_issued(self, reservation: Reservation) -> Bool {
+  reservation.serial <= @last_serial
+}
+
+pub spec fn Reservations.only_changed(self, before: Reservations, changed: Reservation) -> Bool {
+  every other: Reservation { other == changed or @booking(other) == before.booking(other) }
+}
+
+// The reservation is the newest, and has never been given out before.
+pub spec fn Reservations.has_opened(
+  self,
+  before: Reservations,
+  reservation: Reservation,
+  class: Int,
+  count: Int,
+  life_windows: Int,
+) -> Bool {
+  @booking(reservation) is some(booking)
+    and booking.serial == @last_serial
+    and @last_serial == before.last_serial + 1
+    and booking.class == class
+    and booking.unused == count
+    and booking.windows_left == life_windows
+    and @only_changed(before, reservation)
+}
+
+// The reservation has one slot fewer, and has ended if that was its last.
+pub spec fn Reservations.has_used_slot(
+  self,
+  before: Reservations,
+  reservation: Reservation,
+) -> Bool {
+  earlier = before.booking(reservation) else return false
+  left = if earlier.unused > 1 {
+    some(Booking { ..earlier, unused: earlier.unused - 1 })
   } else {
-    Booking { ..self, windows_left: @windows_left - 1 }
+    none
+  }
+
+  @booking(reservation) == left and @only_changed(before, reservation)
+}
+
+// Each reservation has one window fewer, and has ended if that was its last.
+pub spec fn Reservations.has_aged(self, before: Reservations) -> Bool {
+  every reservation: Reservation {
+    if before.booking(reservation) is some(earlier) and earlier.windows_left > 0 {
+      @booking(reservation) == Booking { ..earlier, windows_left: earlier.windows_left - 1 }
+    } else {
+      @booking(reservation) is none
+    }
   }
 }

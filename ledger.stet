@@ -2,7 +2,9 @@
 
 import ./account { Account, Figures, too_many_refusals }
 import ./config { Config, Positive, max_slot_numbers, every_slot_has_a_number }
-import ./reservations { Booking, Reservation, Reservations, out_of_reservation_serials }
+import ./reservations {
+  Booking, Reservation, Reservations, out_of_reservation_serials, queues_are_in_order,
+}
 
 pub type Ledger {
   pub readonly accounts: List<Account>,
@@ -35,6 +37,7 @@ pub type Ledger {
     plan.donor.class < @accounts.size and plan.recipient.class < @accounts.size
   }
   claim every method { @has_settings_of(old self) }
+  claim every method except [admit_reserved] { @keeps_ready_slots(old self) }
 
 // The two classes' figures at the moment when a transfer was decided.
 pub data Plan { donor: Figures, recipient: Figures }
@@ -108,6 +111,7 @@ pub fn Ledger.admit(edit self, class: Size) -> Admission {
   claim @only_class_changed(old self, class)
   claim never panics except [too_many_refusals]
 
+  proof queues_are_in_order(@reservations)
   edit account = @accounts[class]
   var admission = Admission.admitted
   if account.free_slots() == 0 and @uncut_pages > 0 {
@@ -188,6 +192,13 @@ pub fn Ledger.readiness(self, reservation: Reservation) -> Readiness? {
     result is none
   }
 
+  claim if @reservations.booking(reservation) is some(open)
+      and result is some(slots)
+      and slots.waiting > 0 {
+    @accounts[open.class].is_waiting()
+  }
+
+  proof queues_are_in_order(@reservations)
   booking = try @reservations.find(reservation)
   ready = @ready_slots_of(booking)
   Readiness { ready, waiting: booking.unused - ready }
@@ -214,6 +225,11 @@ pub fn Ledger.admit_reserved(edit self, reservation: Reservation, size: Size) ->
       and @has_unreserved(old self, result, slots: 1, new_messages: 1)
   }
 
+  claim every each: Reservation {
+    @ready_for(each) == (old self).ready_for(each) - Int(succeeds and each == reservation)
+  }
+
+  proof queues_are_in_order(@reservations)
   booking = @reservations.find(reservation) else fail :ended
   if size > @accounts[booking.class].slot_size { fail :too_large }
   if @ready_slots_of(booking) == 0 { fail :not_ready }
@@ -294,6 +310,7 @@ pub fn Ledger.begin_transfer(edit self) -> Plan? {
     }
   }
 
+  proof queues_are_in_order(@reservations)
   recipient = try @most_starving()
   donor = try @most_comfortable()
   @plan = Plan { donor: @figures(donor), recipient: @figures(recipient) }
@@ -437,6 +454,15 @@ pub spec fn Ledger.ready_for(self, reservation: Reservation) -> Int {
   account = @accounts[booking.class]
   taken = account.messages + @reservations.unused_before(booking.class, booking.serial)
   min(max(account.pages * account.slots_per_page - taken, 0), booking.unused)
+}
+
+// No reservation that's still open has lost a ready slot.
+pub spec fn Ledger.keeps_ready_slots(self, before: Ledger) -> Bool {
+  opaque
+  every reservation: Reservation {
+    @reservations.booking(reservation) is none
+      or @ready_for(reservation) >= before.ready_for(reservation)
+  }
 }
 
 // Why a message of this size can't be stored through a reservation, or none if it can.

@@ -1,7 +1,7 @@
 // The open reservations, and their order in each class's queue. It knows nothing of pages: the
 // ledger decides how far along a queue the ready slots reach.
 
-part terms/reservations
+part proofs/reservations, terms/reservations
 
 import ./config { Positive, max_slot_numbers }
 
@@ -24,6 +24,12 @@ pub data Booking {
 
 pub type Reservations { pub readonly entries: List<Booking>, pub readonly last_serial: u64 = 0 }
   claim every booking in @entries { booking.serial <= @last_serial }
+  // No two open reservations have the same place in a queue.
+  claim every later, booking in @entries {
+    booking.unused == 0 or every earlier in 0..later {
+      @entries[earlier].unused == 0 or @entries[earlier].serial != booking.serial
+    }
+  }
   claim every method { @entries.size == old @entries.size }
 
 pub fn Reservations.new(capacity: Size) -> Reservations {
@@ -47,6 +53,14 @@ pub fn Reservations.open(
     @has_opened(old self, reservation, class, count, life_windows)
   } else {
     identical(self, old self)
+  }
+
+  // It goes behind every other.
+  claim every each: Size {
+    every serial: u64 {
+      serial > old @last_serial
+        or @unused_before(each, serial) == (old self).unused_before(each, serial)
+    }
   }
 
   claim every each: Size {
@@ -95,6 +109,13 @@ pub fn Reservations.use_slot(edit self, reservation: Reservation) {
   claim never panics
   claim @has_used_slot(old self, reservation)
   claim every class: Size {
+    every serial: u64 {
+      is_ahead = (old self).booking(reservation)?.class == class and reservation.serial < serial
+      @unused_before(class, serial) == (old self).unused_before(class, serial) - Int(is_ahead)
+    }
+  }
+
+  claim every class: Size {
     @unused_in(class)
       == (old self).unused_in(class) - Int((old self).booking(reservation)?.class == class)
   }
@@ -107,6 +128,7 @@ pub fn Reservations.cancel(edit self, reservation: Reservation) -> Booking? {
   claim result == (old self).booking(reservation)
   claim @booking(reservation) is none and @only_changed(old self, reservation)
   claim if result is none { identical(self, old self) }
+  claim @sets_none_back(old self)
   claim every class: Size {
     @unused_in(class)
       == (old self).unused_in(class)
@@ -131,6 +153,7 @@ pub fn Reservations.expiring_slots(self, class: Size) -> Int {
 
 pub fn Reservations.close_window(edit self) {
   claim @has_aged(old self)
+  claim @sets_none_back(old self)
   claim every class: Size {
     @unused_in(class) == (old self).unused_in(class) - (old self).expiring_in(class)
   }

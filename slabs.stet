@@ -106,6 +106,8 @@ pub unique type Allocator {
   }
   claim every pub method except [step] { 0 <= @steps_left() <= (old self).steps_left() }
   claim every method { @settings == old @settings }
+  // A ready slot stays its reservation's until it's used, or the reservation ends.
+  claim every method except [put_reserved] { @ledger.keeps_ready_slots(old @ledger) }
   // Nothing else opens, uses or ends a reservation.
   claim every pub method except [reserve, put_reserved, cancel, step] {
     identical(@ledger.reservations, old @ledger.reservations)
@@ -302,6 +304,12 @@ pub fn Allocator.readiness(self, reservation: Reservation) -> Readiness? {
     result is none
   }
 
+  // No reservation waits while its class has a free slot or a page is uncut.
+  claim if result is some(slots) and slots.waiting > 0 and @booking(reservation) is some(booking) {
+    @figures(booking.class).free_slots == 0
+      and every page in 0..@settings.page_count { @store.pages.state_of(page) != :uncut }
+  }
+
   @ledger.readiness(reservation)
 }
 
@@ -327,6 +335,10 @@ pub fn Allocator.put_reserved(edit self, reservation: Reservation, message: [u8]
       and @store.message(result)?.class == booking.class
       and @ledger.reservations.has_used_slot(old @ledger.reservations, reservation)
       and @ledger.has_unreserved(old @ledger, booking.class, slots: 1, new_messages: 1)
+  }
+
+  claim every each: Reservation {
+    @ready_for(each) == (old self).ready_for(each) - Int(succeeds and each == reservation)
   }
 
   class = @ledger.admit_reserved(reservation, message.size)
@@ -395,8 +407,15 @@ pub fn Allocator.step(edit self, now: MonotonicTime) -> Step {
     due[report.recipient.class].is_waiting() or due[report.recipient.class].has_used_its_pages()
   }
 
-  // Nor is a class left to refuse messages while another has a page to spare.
-  claim if result.progress is :idle and due.any(account => account.is_turning_messages_away()) {
+  // The only reservations that count toward a transfer are those that are still open.
+  claim if old @in_progress is none and result.progress.transfer() is some(report) {
+    report.recipient.ready_slots + report.recipient.waiting_slots
+      == @ledger.reservations.unused_in(report.recipient.class)
+  }
+
+  // No class is left to refuse messages, or to wait, while another has a page to spare.
+  claim if result.progress is :idle
+      and due.any(account => account.is_turning_messages_away() or account.is_waiting()) {
     not due.any(account => account.is_comfortable(@settings.headroom_percent))
   }
 

@@ -90,3 +90,12 @@ pub spec fn Reservations.has_aged(self, before: Reservations) -> Bool {
     }
   }
 }
+
+// No place in a queue has more slots ahead of it than it had.
+pub spec fn Reservations.sets_none_back(self, before: Reservations) -> Bool {
+  every class: Size {
+    every serial: u64 {
+      @unused_before(class, serial) <= before.unused_before(class, serial)
+    }
+  }
+}

@@ -1,10 +1,18 @@
 // Laws about several calls. This file is only here for its proofs, and nothing imports it.
 
 import ./ledger { Ledger }
-import ./slabs { Allocator, Handle, Transfer }
+import ./slabs { Allocator, Handle, Positive, Reservation, Transfer }
+
+pub data Batch { message_size: Size, count: Positive, life_windows: Size }
 
 // Everything that a caller can do to an allocator.
-pub type Call = put(List<u8>) | remove(Handle) | step(MonotonicTime)
+pub type Call =
+  | put(List<u8>)
+  | remove(Handle)
+  | step(MonotonicTime)
+  | reserve(Batch)
+  | put_reserved(Reservation, List<u8>)
+  | cancel(Reservation)
 
 fn make_call(edit relay: Allocator, call: Call) {
   claim relay.settings == old relay.settings
@@ -24,19 +32,58 @@ fn make_call(edit relay: Allocator, call: Call) {
     (call is :step(now) and now > until) or relay.keeps_cooling(old relay, until)
   }
 
+  claim every reservation: Reservation {
+    if (old relay).has_ended(reservation) { relay.has_ended(reservation) }
+  }
+
+  claim every reservation: Reservation {
+    if (old relay).booking(reservation) is some(earlier) and not relay.has_ended(reservation) {
+      relay.booking(reservation)?.class == earlier.class
+        and relay.ready_for(reservation)
+          >= (old relay).ready_for(reservation) - Int(call.stores_through(reservation))
+    }
+  }
+
   match call {
     :put(message) => _ = relay.put(message) catch _ { return }
     :remove(handle) => _ = relay.remove(handle)
     :step(now) => _ = relay.step(now)
+    :reserve(batch) => _ = reserve(edit relay, batch) catch _ { return }
+    :put_reserved(reservation, message) => _ = relay.put_reserved(reservation, message) catch _ {
+      return
+    }
+    :cancel(reservation) => _ = relay.cancel(reservation)
+  }
+}
+
+fn reserve(edit relay: Allocator, batch: Batch) -> Reservation {
+  relay.reserve(batch.message_size, batch.count, batch.life_windows)
+}
+
+spec fn Call.stores_through(self, reservation: Reservation) -> Bool {
+  self is :put_reserved(used, _) and used == reservation
+}
+
+// Stores a message in either way.
+fn put(edit relay: Allocator, message: [u8], through: Reservation?) -> Handle {
+  if through is some(reservation) {
+    relay.put_reserved(reservation, message)
+  } else {
+    relay.put(message)
   }
 }
 
 // Whatever calls follow, a handle leads to its own message, byte for byte, until it's removed.
 // After that it never leads to anything. Returns whether that was so.
-pub fn put_then_carry_on(edit relay: Allocator, message: [u8], calls: [Call]) -> Bool {
+pub fn put_then_carry_on(
+  edit relay: Allocator,
+  message: [u8],
+  through: Reservation?,
+  calls: [Call],
+) -> Bool {
   claim if succeeds { result }
 
-  handle = relay.put(message)
+  handle = put(edit relay, message, through)
   for at, call in calls {
     invariant relay.has_issued(handle)
     invariant relay.contents(handle)
@@ -48,19 +95,82 @@ pub fn put_then_carry_on(edit relay: Allocator, message: [u8], calls: [Call]) ->
   if calls.has(:remove(handle)) { relay.get(handle) is none } else { relay.get(handle) == message }
 }
 
-// Two `put`s never return equal handles, whatever the messages are and whatever calls come between.
+// Two messages never get equal handles, however they're stored and whatever calls come between.
 // Returns whether they differed.
-pub fn put_twice(edit relay: Allocator, first: [u8], calls: [Call], second: [u8]) -> Bool {
+pub fn put_twice(
+  edit relay: Allocator,
+  first: [u8],
+  calls: [Call],
+  second: [u8],
+  through: (Reservation?, Reservation?),
+) -> Bool {
   claim if succeeds { result }
 
-  earlier = relay.put(first)
+  earlier = put(edit relay, first, through.0)
   for call in calls {
     invariant relay.has_issued(earlier)
 
     make_call(edit relay, call)
   }
 
-  relay.put(second) != earlier
+  put(edit relay, second, through.1) != earlier
+}
+
+// Whatever calls come first, a message that fits is stored in a ready slot that they didn't use,
+// unless the reservation has ended. Returns false if it's refused.
+pub fn carry_on_then_put_reserved(
+  edit relay: Allocator,
+  reservation: Reservation,
+  calls: [Call],
+  message: [u8],
+) -> Bool {
+  proved require relay.fits(reservation, message)
+  proved require calls.count(call => call.stores_through(reservation))
+    < relay.ready_for(reservation)
+  claim result
+
+  for at, call in calls {
+    invariant relay.has_ended(reservation)
+      or (relay.fits(reservation, message)
+        and calls[at..].count(later => later.stores_through(reservation))
+          < relay.ready_for(reservation))
+
+    make_call(edit relay, call)
+  }
+
+  if relay.readiness(reservation) is none { return true }
+  handle = relay.put_reserved(reservation, message) catch _ { return false }
+  relay.get(handle) == message
+}
+
+// Once a reservation has ended, no call brings it back. Returns false if one does.
+pub fn end_then_carry_on(edit relay: Allocator, batch: Batch, calls: [Call]) -> Bool {
+  claim if succeeds { result }
+
+  reservation = reserve(edit relay, batch)
+  for call in calls {
+    invariant relay.has_ended(reservation) or relay.booking(reservation) is not none
+
+    had_ended = relay.readiness(reservation) is none
+    make_call(edit relay, call)
+    if had_ended and relay.readiness(reservation) is not none { return false }
+  }
+
+  true
+}
+
+// Two reservations are never equal, whatever calls come between. Returns whether they differed.
+pub fn reserve_twice(edit relay: Allocator, first: Batch, calls: [Call], second: Batch) -> Bool {
+  claim if succeeds { result }
+
+  earlier = reserve(edit relay, first)
+  for call in calls {
+    invariant relay.has_ended(earlier) or relay.booking(earlier) is not none
+
+    make_call(edit relay, call)
+  }
+
+  reserve(edit relay, second) != earlier
 }
 
 // For `cooling_windows` times `window` by the caller's clock, no call takes a page from a
@@ -119,7 +229,15 @@ pub fn count_steps_to_finish(
 }
 
 // Everything that an allocator can ask of its ledger.
-pub type Event = put(Size) | remove(Size) | close_window | begin_transfer | finish_transfer
+pub type Event =
+  | put(Size)
+  | remove(Size)
+  | close_window
+  | begin_transfer
+  | finish_transfer
+  | reserve(Size, Batch)
+  | put_reserved(Reservation, Size)
+  | cancel(Reservation)
 
 // After a transfer, its recipient loses no page until the rest of that window and `cooling_windows`
 // more have ended, whatever the traffic does.
@@ -143,6 +261,13 @@ pub fn finish_then_carry_on(edit ledger: Ledger, events: [Event]) {
       :close_window => ledger.close_window()
       :begin_transfer => _ = ledger.begin_transfer()
       :finish_transfer => ledger.finish_transfer()
+      :reserve(other, batch) => _ = ledger.reserve(other, batch.count, batch.life_windows) catch _ {
+        continue
+      }
+      :put_reserved(reservation, size) => _ = ledger.admit_reserved(reservation, size) catch _ {
+        continue
+      }
+      :cancel(reservation) => _ = ledger.cancel(reservation)
     }
   }
 }

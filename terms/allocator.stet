@@ -12,6 +12,16 @@ internal spec fn Allocator.booking(self, reservation: Reservation) -> Booking? {
   @ledger.reservations.booking(reservation)
 }
 
+pub spec fn Allocator.has_ended(self, reservation: Reservation) -> Bool {
+  @ledger.reservations.has_issued(reservation) and @booking(reservation) is none
+}
+
+// The reservation is open, and its slots are large enough for the message.
+pub spec fn Allocator.fits(self, reservation: Reservation, message: [u8]) -> Bool {
+  @booking(reservation) is some(booking)
+    and message.size <= @settings.classes[booking.class].slot_size
+}
+
 // The ready count that `readiness` gives, or 0 if the reservation has ended.
 pub spec fn Allocator.ready_for(self, reservation: Reservation) -> Int {
   @ledger.ready_for(reservation)

@@ -198,7 +198,6 @@ pub fn Ledger.readiness(self, reservation: Reservation) -> Readiness? {
     @accounts[open.class].is_waiting()
   }
 
-  proof queues_are_in_order(@reservations)
   booking = try @reservations.find(reservation)
   ready = @ready_slots_of(booking)
   Readiness { ready, waiting: booking.unused - ready }

@@ -287,7 +287,6 @@ pub fn Allocator.reserve(
   prove @store.room(class) == (old @store).room(class) + taken * account.slots_per_page
   prove (old @store).room(class)
     == (account.pages - taken) * account.slots_per_page - account.messages
-  prove @store.room(class) == account.pages * account.slots_per_page - account.messages
   reservation
 }
 

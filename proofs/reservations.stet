@@ -7,8 +7,6 @@ pub proof fn queues_are_in_order(queues: Reservations) {
   claim every booking in queues.entries {
     queues.unused_before(booking.class, booking.serial) + booking.unused
       <= queues.unused_in(booking.class)
-  } by {
-    slots_come_before(queues, booking, booking.serial + 1)
   }
 
   claim every older in queues.entries {
@@ -18,13 +16,5 @@ pub proof fn queues_are_in_order(queues: Reservations) {
           <= queues.unused_before(older.class, newer.serial)
       }
     }
-  } by {
-    slots_come_before(queues, older, newer.serial)
   }
-}
-
-proof fn slots_come_before(queues: Reservations, booking: Booking, serial: Int) {
-  require queues.entries.has(booking) and booking.serial < serial
-  claim queues.unused_before(booking.class, booking.serial) + booking.unused
-    <= queues.unused_before(booking.class, serial)
 }

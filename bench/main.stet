@@ -55,6 +55,15 @@ fn main() {
     20_000_000
   })
 
+  timed("put_reserved and remove, in batches", () => {
+    for _ in 0..10_000 {
+      batch = relay.reserve(buffer.size, 1000, life_windows: 0)
+      for _ in 0..1000 { _ = relay.remove(relay.put_reserved(batch, buffer)) }
+    }
+
+    10_000_000
+  })
+
   timed("put, until memory is full", () => {
     loop {
       texts.push(put_text(edit relay, edit buffer, u64(texts.size)) catch :full { break })

@@ -33,26 +33,78 @@ demo/main.stet plays a relay's day, from texts to photos and back. Build it with
 | `put(bytes)` | Copies a message into the smallest class that it fits. Fails with `:full` or `:too_large`. |
 | `get(handle)` | Returns the message without copying it, or none if it was removed. |
 | `remove(handle)` | Frees its slot. Returns false if it was already removed. |
+| `reserve(message_size, count, life_windows)` | Sets aside slots for a batch, in the smallest class that fits. Fails with `:too_large`, `:impossible` or `:too_many`. |
+| `readiness(reservation)` | Returns how many of its slots are `ready` and `waiting`, or none if it has ended. |
+| `put_reserved(reservation, bytes)` | Copies a message into one of its ready slots. Fails with `:ended`, `:too_large` or `:not_ready`. |
+| `cancel(reservation)` | Gives up its unused slots. Returns false if it had already ended. |
 | `step(now)` | Does a little maintenance, and reports `:idle`, `:moving(transfer)` or `:finished(transfer)`. |
-| `figures(class)` | Returns a class's pages, messages, recent refusals, spare slots and cooling. Classes are numbered from 0 to `class_count() - 1`. |
+| `figures(class)` | Returns a class's pages, messages, recent refusals, cooling, and its free, ready, waiting and spare slots. Classes are numbered from 0 to `class_count() - 1`. |
 
 A `Transfer` has the page, both classes' figures from the moment it was decided, and how much was moved. An allocator has one owner and no locks.
 
-You can compare handles, and use them as keys in a Map or a Set. Two from one allocator are equal exactly if the same `put` returned them, even after a move, a removal or the reuse of a slot. You can't make one up or alter one. Use a handle only with the allocator that it came from.
+You can compare handles, and use them as keys in a Map or a Set. Two from one allocator are equal exactly if the same call returned them, even after a move, a removal or the reuse of a slot. You can't make one up or alter one. Use a handle only with the allocator that it came from.
+
+## Reserving room for a batch
+When a sender announces a batch, reserve its slots, and steps will bring the pages before any message is refused.
+
+```stet
+import relay/slabs { Allocator, Config, SizeClass }
+
+fn main() {
+  var memory = Allocator.new(Config {
+    page_count: 64,
+    classes: [SizeClass { slot_size: 256, guaranteed_pages: 4 }, SizeClass { slot_size: 256 << 10 }],
+  })
+
+  // A sender announces up to 100 photos. Hold room for them for about a minute.
+  batch = memory.reserve(250_000, 100, life_windows: 60)
+
+  // Carry on stepping until there's room for them all.
+  loop {
+    _ = memory.step(Clock.monotonic())
+    slots = memory.readiness(batch) else {
+      Log.line("there was no room in time")
+      return
+    }
+
+    if slots.waiting == 0 { break }
+  }
+
+  // Tell the sender to go ahead. Only 90 photos come, so give the other slots back.
+  handles = List.filled_by(90, n => memory.put_reserved(batch, List.filled(250_000, u8(n))))
+  _ = memory.cancel(batch)
+
+  // Deliver them like any other messages.
+  for handle in handles {
+    if memory.get(handle) is some(photo) { Console.print("delivered {photo.size} bytes") }
+    _ = memory.remove(handle)
+  }
+}
+```
+
+- **Each unused slot is ready or waiting.** A class's free slots go at once to its waiting reservations, oldest first. A new one that still waits takes the uncut pages that it needs, which starts cooling, and steps find the rest. If nobody can donate, it waits.
+- **You can use a ready slot while others wait.** It takes any message that fits, even one that would fit a smaller class. `put` never takes a ready slot.
+- **A reservation ends** when you use its last slot or cancel it, or when the current window and `life_windows` more have ended. Its ready slots become free, its messages stay, and a transfer that's under way still finishes.
+- **It's `:impossible`** if its count, plus the class's ready and waiting slots, wouldn't fit on all the pages that aren't guaranteed to other classes. It's `:too_many` if `max_reservations` are open.
+- **A call that fails** gives the first reason that applies, in the order of the table above. `reserve` and `put_reserved` then change nothing, and count no refusal.
+
+Like handles, reservations can be compared and used as keys, can't be made up, and are only for the allocator that they came from.
+
+**A class refuses ordinary messages while a reservation of its own waits,** since every slot that's freed goes to the reservation, even on its guaranteed pages. If nobody can donate, that may last for the reservation's whole life. So keep lives short, and cancel a reservation that you no longer need.
 
 ## When a page moves
-Each class starts with its guaranteed pages, and the rest go uncut to whichever class fills up first. After that, pages move one at a time. *Recent* windows are the current one and the `history_windows` before it.
+Each class starts with its guaranteed pages, and the rest go uncut to whichever class needs them first. After that, pages move one at a time. *Recent* windows are the current one and the `history_windows` before it. These rules leave a class's ready slots out of its slots, and they don't raise its peak.
 - **A class's ceiling** is twice its recent peak of messages, or one page's slots if that's more.
-- **Its shortfall** is its worst recent window's refusals less its free slots, or its ceiling less all its slots, whichever is smaller.
+- **Its shortfall** is its waiting slots, plus what its refusals call for, if that's above 0. That is its worst recent window's refusals less its free slots, or its ceiling less its slots, whichever is smaller.
 - **It's starving** while its shortfall is above 0. The largest shortfall is served first.
 - **A class can donate** if it has more than its guaranteed pages, isn't cooling, refused nothing recently, and could hold its recent peak plus `headroom_percent` without the page. The one with the most pages to spare goes first.
 - **It gives up its emptiest page,** or one that's within a sixteenth of a page of that. Room for that page's messages is set aside at once.
 
-The ceiling only decides whether a transfer begins, so the last page may take a class past it. It takes no page away, and doesn't limit guaranteed or uncut pages.
+The ceiling only decides whether a transfer begins, so the last page may take a class past it. It takes no page away, and doesn't limit guaranteed or uncut pages, or those that reservations draw.
 
 **Retries can draw pages up to the ceiling.** A retry looks just like a new message, so every `:full` counts as a refusal. However often you retry, a class that has held nothing lately gets one page. But one retried message can double the pages of a class that's full, say from 5 to 10, and they stay until it has cooled. The refusals go on counting while they're recent, so the class also grows if its peak rises in that time. To draw no more than you need, retry once a window, or as soon as `figures(class).free_slots` is above 0.
 
-**A sudden burst takes several rounds to provide for.** A class has to fill its new pages to earn more, so it only doubles each time, though its messages needn't stay until the next step. With no pages and 4 slots on each, bursts of 100 photos have 100, 96, 92, 84, 68 and 36 refused, and the seventh fits. Give a class `guaranteed_pages` if it can't wait.
+**A sudden burst takes several rounds to provide for.** A class has to fill its new pages to earn more, so it only doubles each time, though its messages needn't stay until the next step. With no pages and 4 slots on each, bursts of 100 photos have 100, 96, 92, 84, 68 and 36 refused, and the seventh fits. If it can't wait, reserve room for it, or give its class `guaranteed_pages`.
 
 | Setting | Default | Meaning |
 |-|-|-|
@@ -63,19 +115,29 @@ The ceiling only decides whether a transfer begins, so the last page may take a 
 | `headroom_percent` | 10 | The margin that a donor keeps above its recent peak. |
 | `step_bytes` | 16 KiB | The most message bytes that one step copies. A larger message is copied over several steps. |
 | `step_slots` | 256 | The most slots that one step looks at. |
+| `max_reservations` | 16 | The most reservations that can be open at once. |
 
 ## Speed and memory
-`new` reserves the pages, and 20 to 24 bytes of bookkeeping for each slot that they'd hold if all were cut to the smallest size. The system supplies that memory as it's first touched. No other call's work grows with the number of pages or messages. A step looks at every class, and one that ends a window goes through their whole history. With 13 classes, that took 15 µs for 3,600 `history_windows` and 0.6 ms for 86,400, so use a longer `window` to remember more.
+`new` reserves the pages, and 20 to 24 bytes of bookkeeping for each slot that they'd hold if all were cut to the smallest size. The system supplies that memory as it's first touched. No other call's work grows with the number of pages or messages, except that `reserve` cuts each uncut page that it takes. A step looks at every class, and one that ends a window goes through their whole history. With 13 classes, that took 15 µs for 3,600 `history_windows` and 0.6 ms for 86,400, so use a longer `window` to remember more.
 
-bench/main.stet fills 1 GiB with 5.8 million texts, and then shifts 642 pages to photos. On one x86-64 core, a `put` and a `remove` together took 22 ns in the cache, and a `get` or a `remove` at random took about 75 ns. An idle step took 20 ns, and a copying step 11 µs, with 99% under 25 µs.
+`reserve`, `readiness`, `put_reserved` and a step that ends a window go through a table of `max_reservations` entries, so don't set that far higher than you need. Such a step goes through it again for each class that has a reservation.
+
+bench/main.stet fills 1 GiB with 5.8 million texts, and then shifts 642 pages to photos. On one x86-64 core, a `put` and a `remove` together took 22 ns in the cache, and a `get` or a `remove` at random took about 75 ns. An idle step took 20 ns, and a copying step 11 µs, with 99% under 25 µs. With `put_reserved` in place of `put`, that first pair takes about half as long again.
 
 ## What's proved
 These hold for any config that `new` accepts and any order of calls. They're about the real pages, slots and bytes.
 
 **Messages**
 - A handle leads to its own message, byte for byte, until you remove it, however often it's moved. After that it never leads to anything.
-- No two calls of `put` return equal handles.
-- `put` stores a message in the smallest class that it fits. It fails with `:full` exactly if that class has no slot left and no page is uncut, and with `:too_large` exactly if no class fits.
+- No two messages get equal handles, whether `put` or `put_reserved` stored them.
+- `put` stores a message in the smallest class that it fits. It fails with `:full` exactly if that class has no free slot and no page is uncut, and with `:too_large` exactly if no class fits.
+
+**Reservations**
+- A ready slot stays yours until you use it or its reservation ends, and a message that fits it is always stored, whatever else is stored, reserved or moved.
+- No reservation waits while its class has a free slot or a page is uncut. Slots go to the oldest first, and `reserve` takes no more uncut pages than it needs.
+- A reservation ends exactly when its last slot is used, it's cancelled or its last window ends. After that it holds no slot, counts toward no new transfer, and never comes back.
+- No two calls of `reserve` return equal reservations.
+- `reserve` and `put_reserved` fail exactly as described above, and then change nothing.
 
 **Pages**
 - No class falls below its guaranteed pages, and no page is lost or counted twice.
@@ -85,30 +147,30 @@ These hold for any config that `new` accepts and any order of calls. They're abo
 
 **Transfers**
 - When no transfer is under way, a step begins one exactly if some class is starving and some class can donate. It picks the classes and the page as described above.
-- However often you retry, no transfer begins to a class that already has slots up to its ceiling.
-- A class that refused a message recently, and is still full, is starving. No step is idle while there's such a class and another can donate.
-- Every figure is true, both in a `Transfer` and from `figures`. Each `put`, refusal and `remove` is counted once, for its own class and window.
+- However often you retry, no transfer begins to a class that already has slots up to its ceiling, apart from ready ones, unless a reservation of its own waits.
+- A class that refused a message recently, and is still full, is starving, and so is one whose reservation waits. No step is idle while there's such a class and another can donate.
+- Every figure is true, both in a `Transfer` and from `figures`. Each stored message, refusal and removal is counted once, for its own class and window.
 - A step copies just the message bytes that it reports, and no more than `step_bytes`. It looks at no more than `step_slots` of the leaving page's slots.
 - Whatever the traffic does, a transfer takes at most `page_size / step_bytes + slots_per_page / step_slots + 1` steps. With the defaults and 256-byte slots, that's 81.
 
 **Calls**
 - `new` never panics, even on a bad config. It can still run out of memory, which ends the program.
-- `put`, `get`, `remove` and `step` always end, and never allocate.
-- They never panic, unless `put` is asked to store its 2^64th message, or to count more than 2^56 refusals for one class in one window.
+- `put`, `get`, `remove`, `step` and the four calls for reservations always end, and never allocate.
+- They never panic, unless they're asked to store a 2^64th message, to make a 2^64th reservation, or to count more than 2^56 refusals for one class in one window.
 
 The claims on each call are in slabs.stet, and terms/ defines their words. proved.stet has the laws about many calls, and proofs/ has what only the proofs need. A project that imports this one checks some of them again, which adds about half a minute to its first `stet prove`.
 
 ## Where the proofs stop
-- They're about one allocator. Nothing detects a handle from another, which may equal one of this allocator's, and so read or remove an unrelated message.
+- They're about one allocator. Nothing detects a handle from another, which may equal one of this allocator's, and so read or remove an unrelated message. A reservation from another may likewise use or cancel an unrelated one.
 - They believe the times that you pass to `step`, and a transfer only advances while you call it. After a time that's a day ahead, no window ends for a day.
 - The message bytes that a step copies are those that arena.stet tallies, since no other module can write to the pages. The tally is proved to cover every byte that changes. If that module wrote the same bytes twice and tallied them once, no proof would notice.
 
 ## What's only tested
 - Which error `new` gives for a bad config, and just where its limit on slots falls.
 - That new messages go to a class's fullest pages, so that the others can drain.
-- That another project can compare handles and use them as keys, but can't make or alter one (test/importer.sh).
+- That another project can compare handles and reservations and use them as keys, but can't make or alter one (test/importer.sh).
 - The wording of refusals and transfers.
 
 Speed and memory are only measured.
 
-The rules are also tested against a plain model (tests/model.tests), which shares no code with the allocator or its claims. It runs shifting traffic on 1 to 12 classes and on pages of up to 4,097 slots, and runs the default settings with up to 87,381 slots on a page.
+The rules are also tested against a plain model (tests/model.tests), which shares no code with the allocator or its claims. It runs shifting traffic on 1 to 12 classes, with and without reservations. Without them, it also runs pages of up to 4,097 slots, and the default settings with up to 87,381 slots on a page.

@@ -1,22 +1,24 @@
 # Notes
 
 ## Open questions about the spec
-None.
+- May an urgent transfer take a page from a class that's cooling? The ticket on urgency picks the donor from "the classes with more than their guaranteed pages" and doesn't mention cooling, but SPEC.md and rule 5 say that such a class can't donate. For now it can't: the next best class donates, or the step is idle. So an urgent reservation can still wait, or expire, while a cooling class has free pages.
 
 ## Rules that must always hold
 1. A message that was accepted reads back byte for byte until I remove it, however often it's moved.
 2. In the allocator that it came from, a handle never leads to someone else's message.
 3. No class ever has fewer pages than I guaranteed it.
 4. A class only gives up a page if it has room for everything on it, and new messages can't take that room.
-5. A class that just received a page doesn't give one up until its cooling period ends.
+5. A class that just received a page doesn't give one up until its cooling period ends, even for an urgent reservation.
 6. A maintenance step never copies more of my messages than I allowed. I choose how little with `step_bytes`, which covers only messages, and not bookkeeping.
 7. A starving class gets a page if another can spare one, and each transfer comes with the true figures that justified it.
 8. However often I retry, no transfer begins to a class that already has slots up to its ceiling, unless a reservation of its own waits. The ceiling is twice its recent peak, or one page's slots if that's more, and ready slots don't count toward it.
-9. A class that has just refused a message, and still has no free slot, is starving, and gets a page if another can spare one. Starving classes take their turns by shortfall.
+9. A class that has just refused a message, and still has no free slot, is starving, and gets a page if another can spare one. Starving classes take their turns for such pages by shortfall.
 10. Handles of different messages in one allocator are never equal. A handle from another allocator isn't detected, and may equal one of this allocator's.
 11. A ready slot stays mine until I use it or its reservation ends, and a message that fits it is always stored, whatever else is stored, reserved or moved.
 12. No reservation waits while its class has a free slot or a page is uncut.
 13. An ended reservation holds no slot, begins no transfer, and is never mistaken for a later one. A reservation from another allocator isn't detected.
+14. An urgent transfer begins only while an urgent reservation of its recipient has a waiting slot, and no class can spare a page by the ordinary rules.
+15. If I never reserve urgently, urgency changes none of my calls or their answers, and they're about as fast.
 
 ## Other rules that a user would notice
 - An ordinary message never spills into a larger class, even if its own is full. A message may be empty, and it can't be edited in place.
@@ -26,8 +28,8 @@ None.
 - A transfer's line leaves out each ready or waiting count that's 0, even if the class's other count isn't.
 - The first step starts the first window, and a reservation made before it belongs to that window. A long gap between steps is one long window, so history, cooling and reservations' lives only advance while steps are being made. A time that's earlier than the last one ends no window.
 - Cooling starts when the page arrives, and starts again with each further page. Taking an uncut page starts it too.
-- If every class is busy, nothing moves. A page is never taken from a class that needed it lately, however badly another one starves.
-- A transfer that has begun always finishes, even if the traffic changes. Meanwhile its page counts for neither class.
+- Only an urgent transfer takes a page from a class that needed it lately. Otherwise, if every class is busy, nothing moves, however badly one starves.
+- A transfer that has begun always finishes, even if the traffic changes. Meanwhile its page counts for neither class. An urgent one is reported as urgent to the end, even if its reservation ends first.
 - Ties between recipients, or between donors, go to the class with smaller slots.
 - Slots are numbered in 31 bits, so `new` rejects a config whose page count (or 1, if that's 0), times a page's smallest slots rounded up to a power of two, is over 2^31.
 - `new` rejects pages that add up to over 2^56 bytes. Short of that, asking for more memory than the system will reserve ends the program, like any other allocation.

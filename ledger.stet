@@ -132,8 +132,13 @@ pub fn Ledger.release(edit self, class: Size) {
 }
 
 // Opens a reservation, and gives its class the uncut pages that it needs.
-pub fn Ledger.reserve(edit self, class: Size, count: Positive, life_windows: Size) -> Reservation
-    fails ReserveError {
+pub fn Ledger.reserve(
+  edit self,
+  class: Size,
+  count: Positive,
+  life_windows: Size,
+  is_urgent: Bool = false,
+) -> Reservation fails ReserveError {
   require class < @accounts.size
 
   spec before = old @accounts[class]
@@ -145,7 +150,8 @@ pub fn Ledger.reserve(edit self, class: Size, count: Positive, life_windows: Siz
   } else if (old @reservations).open_count() == @reservations.entries.size {
     fails :too_many
   } else {
-    succeeds and @reservations.has_opened(old @reservations, result, class, count, life_windows)
+    succeeds
+      and @reservations.has_opened(old @reservations, result, class, count, life_windows, is_urgent)
   }
 
   claim if succeeds {
@@ -163,7 +169,7 @@ pub fn Ledger.reserve(edit self, class: Size, count: Positive, life_windows: Siz
   edit account = @accounts[class]
   most_slots = (account.guaranteed_pages + @unguaranteed_pages) * account.slots_per_page
   if account.reserved + count > most_slots { fail :impossible }
-  reservation = @reservations.open(class, count, life_windows) else fail :too_many
+  reservation = @reservations.open(class, count, life_windows, is_urgent) else fail :too_many
 
   account.reserve(count)
   while account.waiting_slots() > 0 and @uncut_pages > 0 {

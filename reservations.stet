@@ -20,9 +20,16 @@ pub data Booking {
   unused: Size = 0,
   // It lasts for the rest of the current window, and this many more.
   windows_left: Size = 0,
+  is_urgent: Bool = false,
 }
 
-pub type Reservations { pub readonly entries: List<Booking>, pub readonly last_serial: u64 = 0 }
+pub type Reservations {
+  pub readonly entries: List<Booking>,
+  pub readonly last_serial: u64 = 0,
+  // How many open reservations are urgent, so that a step needn't search to find that none is.
+  pub readonly urgent_count: Size = 0,
+}
+  claim @urgent_count == @entries.count(booking => booking.is_urgent and booking.unused > 0)
   claim every booking in @entries { booking.serial <= @last_serial }
   // No two open reservations have the same place in a queue.
   claim every later, booking in @entries {
@@ -46,11 +53,12 @@ pub fn Reservations.open(
   class: Size,
   count: Positive,
   life_windows: Size,
+  is_urgent: Bool = false,
 ) -> Reservation? {
   claim never panics except [out_of_reservation_serials]
   claim (result is none) == ((old self).open_count() == old @entries.size)
   claim if result is some(reservation) {
-    @has_opened(old self, reservation, class, count, life_windows)
+    @has_opened(old self, reservation, class, count, life_windows, is_urgent)
   } else {
     identical(self, old self)
   }
@@ -75,8 +83,10 @@ pub fn Reservations.open(
     class,
     unused: count,
     windows_left: life_windows,
+    is_urgent,
   }
 
+  if is_urgent { @urgent_count += 1 }
   Reservation { entry, serial: @last_serial }
 }
 
@@ -104,6 +114,21 @@ pub fn Reservations.slots_ahead_of(self, booking: Booking) -> Int {
   })
 }
 
+// Whether an urgent reservation has a slot that isn't among the first `slots` of its class's queue.
+pub fn Reservations.has_urgent_past(self, class: Size, slots: Int) -> Bool {
+  proved require @unused_in(class) <= max_slot_numbers
+  claim never panics
+
+  // If any has, then the newest has.
+  var newest = Booking {}
+  for booking in @entries {
+    if not booking.is_urgent or booking.unused == 0 or booking.class != class { continue }
+    if booking.serial >= newest.serial { newest = booking }
+  }
+
+  newest.is_urgent and @slots_ahead_of(newest) + newest.unused > slots
+}
+
 pub fn Reservations.use_slot(edit self, reservation: Reservation) {
   proved require @booking(reservation) is not none
   claim never panics
@@ -120,7 +145,9 @@ pub fn Reservations.use_slot(edit self, reservation: Reservation) {
       == (old self).unused_in(class) - Int((old self).booking(reservation)?.class == class)
   }
 
-  @entries[reservation.entry].unused -= 1
+  edit booking = @entries[reservation.entry]
+  booking.unused -= 1
+  if booking.is_urgent and booking.unused == 0 { @urgent_count -= 1 }
 }
 
 // Ends a reservation, and returns what was left of it, or none if it had already ended.
@@ -137,6 +164,7 @@ pub fn Reservations.cancel(edit self, reservation: Reservation) -> Booking? {
 
   booking = try @find(reservation)
   @entries[reservation.entry].unused = 0
+  if booking.is_urgent { @urgent_count -= 1 }
   booking
 }
 
@@ -160,5 +188,9 @@ pub fn Reservations.close_window(edit self) {
 
   for edit booking in @entries {
     if booking.windows_left == 0 { booking.unused = 0 } else { booking.windows_left -= 1 }
+  }
+
+  if @urgent_count > 0 {
+    @urgent_count = @entries.count(booking => booking.is_urgent and booking.unused > 0)
   }
 }

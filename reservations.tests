@@ -25,3 +25,45 @@ test "each class's queue is in order of age, whichever entries it's in" {
     expect reservations.find(reservation).map(found => reservations.slots_ahead_of(found)) == ahead
   }
 }
+
+fn Reservations.add_urgent(edit self, class: Size, count: Positive, life: Size = 0) -> Reservation {
+  @open(class, count, life, is_urgent: true) else panic("there's a vacant entry")
+}
+
+test "urgency reaches to the end of a class's newest urgent reservation that's still open" {
+  var reservations = Reservations.new(5)
+  gone = reservations.add(0, 1000)
+  _ = reservations.add_urgent(0, 2)
+  _ = reservations.add(0, 10)
+  _ = reservations.cancel(gone)
+  newest = reservations.add_urgent(0, 3)
+  _ = reservations.add(0, 50)
+  _ = reservations.add_urgent(1, 100)
+  expect reservations.has_urgent_past(0, 14) and not reservations.has_urgent_past(0, 15)
+  expect not reservations.has_urgent_past(2, 0)
+
+  _ = reservations.cancel(newest)
+  expect reservations.has_urgent_past(0, 1) and not reservations.has_urgent_past(0, 2)
+}
+
+test "an urgent reservation is counted until it's used up, cancelled or expired" {
+  var reservations = Reservations.new(4)
+  used = reservations.add_urgent(0, 2)
+  cancelled = reservations.add_urgent(0, 2)
+  _ = reservations.add_urgent(0, 2, life: 1)
+  _ = reservations.cancel(reservations.add(0, 2))
+  for count in [3, 2] {
+    reservations.use_slot(used)
+    expect reservations.urgent_count == count
+  }
+
+  for _ in 0..2 {
+    _ = reservations.cancel(cancelled)
+    expect reservations.urgent_count == 1
+  }
+
+  for count in [1, 0] {
+    reservations.close_window()
+    expect reservations.urgent_count == count
+  }
+}

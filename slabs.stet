@@ -243,6 +243,7 @@ pub fn Allocator.reserve(
   message_size: Size,
   count: Positive,
   life_windows: Size,
+  is_urgent: Bool = false,
 ) -> Reservation fails ReserveError {
   spec earlier = old @ledger.reservations
   claim never allocates
@@ -258,7 +259,8 @@ pub fn Allocator.reserve(
     } else if earlier.open_count() == @settings.max_reservations {
       fails :too_many
     } else {
-      succeeds and @ledger.reservations.has_opened(earlier, result, class, count, life_windows)
+      succeeds
+        and @ledger.reservations.has_opened(earlier, result, class, count, life_windows, is_urgent)
     }
   } else {
     fails :too_large
@@ -277,7 +279,7 @@ pub fn Allocator.reserve(
 
   class = @classes.class_for(message_size) else fail :too_large
   first_uncut = @ledger.first_uncut_page()
-  reservation = @ledger.reserve(class, count, life_windows)
+  reservation = @ledger.reserve(class, count, life_windows, is_urgent)
   @store.cut_range(first_uncut, @ledger.first_uncut_page(), class)
 
   // The store has gained just the slots that the ledger counted.

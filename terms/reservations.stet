@@ -54,6 +54,7 @@ pub spec fn Reservations.has_opened(
   class: Int,
   count: Int,
   life_windows: Int,
+  is_urgent: Bool,
 ) -> Bool {
   @booking(reservation) is some(booking)
     and booking.serial == @last_serial
@@ -61,6 +62,7 @@ pub spec fn Reservations.has_opened(
     and booking.class == class
     and booking.unused == count
     and booking.windows_left == life_windows
+    and booking.is_urgent == is_urgent
     and @only_changed(before, reservation)
 }
 

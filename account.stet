@@ -165,10 +165,16 @@ pub fn Account.can_donate(self, headroom_percent: u16) -> Bool {
     and @unreserved_slots() - @slots_per_page >= peak + (peak * headroom_percent).ceil_div(100)
 }
 
+// How many whole pages its free slots add up to, or 0 if it mustn't lose a page. Urgency sets aside
+// a class's recent traffic, but not its guarantee or its cooling.
+pub fn Account.urgent_offer(self) -> Int {
+  if @pages == @guaranteed_pages or @cooling_windows > 0 { return 0 }
+  @free_slots() / @slots_per_page
+}
+
 // The page stops counting at once, so new messages can't take the slots that its messages need.
 pub fn Account.donate_page(edit self) {
-  // Any headroom would be at least this strict.
-  proved require @is_comfortable(0)
+  proved require @has_page_free()
   claim @pages == old @pages - 1
 
   @pages -= 1
@@ -314,6 +320,13 @@ pub spec fn Account.is_comfortable(self, headroom_percent: Int) -> Bool {
       and window.peak_messages * (100 + headroom_percent)
         <= (@ordinary_slots() - @slots_per_page) * 100
   }
+}
+
+// It could lose a page right now, and break no promise.
+pub spec fn Account.has_page_free(self) -> Bool {
+  @pages > @guaranteed_pages
+    and @cooling_windows == 0
+    and @messages + @reserved <= (@pages - 1) * @slots_per_page
 }
 
 // What the ledger ranks recipients and donors by.

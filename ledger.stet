@@ -40,7 +40,7 @@ pub type Ledger {
   claim every method except [admit_reserved] { @keeps_ready_slots(old self) }
 
 // The two classes' figures at the moment when a transfer was decided.
-pub data Plan { donor: Figures, recipient: Figures }
+pub data Plan { donor: Figures, recipient: Figures, is_urgent: Bool = false }
 
 pub type Admission = admitted | admitted_to_uncut_page(Size) | refused
 
@@ -282,7 +282,8 @@ pub fn Ledger.figures(self, class: Size) -> Figures {
   @accounts[class].figures(class)
 }
 
-// Takes a page from the most comfortable class for the most starving one, if there are both.
+// Takes a page from the most comfortable class for the most starving one, if there are both. If no
+// class is comfortable, an urgent reservation may still draw a page.
 pub fn Ledger.begin_transfer(edit self) -> Plan? {
   require @plan is none
 
@@ -316,11 +317,23 @@ pub fn Ledger.begin_transfer(edit self) -> Plan? {
   }
 
   proof queues_are_in_order(@reservations)
+  plan = @ordinary_plan() else try @urgent_plan()
+  @plan = plan
+  @accounts[plan.donor.class].donate_page()
+  plan
+}
+
+fn Ledger.ordinary_plan(self) -> Plan? {
   recipient = try @most_starving()
   donor = try @most_comfortable()
-  @plan = Plan { donor: @figures(donor), recipient: @figures(recipient) }
-  @accounts[donor].donate_page()
-  @plan
+  Plan { donor: @figures(donor), recipient: @figures(recipient) }
+}
+
+fn Ledger.urgent_plan(self) -> Plan? {
+  if @reservations.urgent_count == 0 { return none }
+  donor = try @most_free()
+  recipient = try @most_urgent()
+  Plan { donor: @figures(donor), recipient: @figures(recipient), is_urgent: true }
 }
 
 // Gives the page to its recipient, whose cooling period starts now.
@@ -394,6 +407,26 @@ fn Ledger.most_comfortable(self) -> Size? {
   }
 
   chosen
+}
+
+// Picks the class that's short of the most slots, of those where an urgent reservation waits. A tie
+// goes to the smaller class.
+fn Ledger.most_urgent(self) -> Size? {
+  var chosen: Size? = none, largest = 0
+  for class, account in @accounts {
+    if account.waiting_slots() == 0 or account.shortfall() <= largest { continue }
+    if @reservations.has_urgent_past(class, account.empty_slots()) {
+      (chosen, largest) = (class, account.shortfall())
+    }
+  }
+
+  chosen
+}
+
+// Picks the urgent donor with the most whole pages free. A tie goes to the smaller class.
+fn Ledger.most_free(self) -> Size? {
+  class = try @accounts.find_max_by(account => account.urgent_offer())
+  if @accounts[class].urgent_offer() > 0 { class } else { none }
 }
 
 // The claims are written in terms of these, which are never compiled.

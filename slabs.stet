@@ -237,7 +237,8 @@ pub fn Allocator.remove(edit self, handle: Handle) -> Bool {
 
 // Sets aside `count` slots in the smallest class that fits `message_size`. Those that it can't have
 // at once wait for slots to be freed, or for steps to bring pages. The reservation lasts for the
-// rest of the current window, and `life_windows` more.
+// rest of the current window, and `life_windows` more. An urgent one may draw pages that are free
+// right now, even if their class needed them lately.
 pub fn Allocator.reserve(
   edit self,
   message_size: Size,
@@ -523,6 +524,7 @@ fn Allocator.begin_transfer(edit self) {
     page,
     donor: plan.donor,
     recipient: plan.recipient,
+    is_urgent: plan.is_urgent,
     messages_on_page: @store.messages_on(page),
   }
 }

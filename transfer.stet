@@ -11,6 +11,8 @@ pub data Transfer {
   // The work so far. A message that's removed before its turn doesn't have to be moved.
   messages_moved: Size = 0,
   bytes_copied: Size = 0,
+  // No class had a page to spare, so an urgent reservation drew one that was only free just then.
+  is_urgent: Bool = false,
 }
 
 Transfer is Shown {

@@ -10,11 +10,12 @@ cd "$importer"
 stet new . tool empty
 stet add "$package" relay/slabs
 
-for name in relay handles batches; do
+for name in relay handles batches urgency; do
   sed 's|^import slabs|import relay/slabs|' "$package/tests/$name.tests" > "src/$name.tests"
 done
 stet test src/handles.tests
 stet test src/batches.tests
+stet test src/urgency.tests
 
 # An importer can't make up a handle or a reservation, or alter one.
 expect_refused() {

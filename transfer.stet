@@ -26,6 +26,7 @@ Transfer is Shown {
       + reserved_text(@donor)
       + "{@donor.pages} pages with {@donor.guaranteed_pages} guaranteed; "
       + "moved {@messages_moved} of {@messages_on_page} messages, {@bytes_copied} B"
+      + if @is_urgent { "; urgent, donor had {@donor.free_slots} free" } else { "" }
   }
 }
 

@@ -203,3 +203,22 @@ test "a donor gets its pages back once the recipient has cooled, but only if a s
     if is_full_at_steps { relay.remove_all(stored) }
   }
 }
+
+test "an urgent transfer's line ends with the free slots that its donor had" {
+  var relay = just_emptied([photo_class])
+  _ = reserve_urgently(edit relay, photo_size, 8)
+  [first, second] = relay.settle() else panic("eight photos take two pages")
+  expect "{first}".ends_with("; urgent, donor had 4096 free")
+  expect "{second}".ends_with(
+    "donor had -64 spare at 64 a page, 63 pages with 4 guaranteed; "
+      + "moved 0 of 0 messages, 0 B; urgent, donor had 4032 free"
+  )
+}
+
+test "that count leaves out the donor's ready slots and messages" {
+  var relay = just_emptied([photo_class])
+  _ = relay.memory.reserve(text_size, 4000, life)
+  _ = relay.offer(text_size, 6)
+  _ = reserve_urgently(edit relay, photo_size, 1)
+  expect "{relay.settle()[0]}".ends_with("; urgent, donor had 90 free")
+}

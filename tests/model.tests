@@ -31,11 +31,28 @@ type Outcome =
   | drew_page
   | donated_around_ready_slots
 
+// Likewise for reserving urgently.
+type UrgentOutcome =
+  | drew_page
+  | moved_messages
+  | took_from_refusing_class
+  | passed_larger_shortfall
+  | passed_cooling_class
+  | chose_between_recipients
+  | chose_between_donors
+
 data Message { handle: Handle, class: Int, bytes: List<u8> }
 
 // An open reservation. Unlike the allocator, the model hands each one its slots as they become
 // free.
-data Batch { reservation: Reservation, class: Int, ready: Int = 0, waiting: Int, last_window: Int }
+data Batch {
+  reservation: Reservation,
+  class: Int,
+  ready: Int = 0,
+  waiting: Int,
+  last_window: Int,
+  is_urgent: Bool,
+}
 
 data Model {
   config: Config,
@@ -51,10 +68,12 @@ data Model {
   window_start: MonotonicTime? = none,
   // The donor's and the recipient's figures, while a transfer is under way.
   reasons: (Figures, Figures)? = none,
+  is_transfer_urgent: Bool = false,
   bytes_copied: Int = 0,
   transfers: Int = 0,
   messages_moved: Int = 0,
   outcomes: Set<Outcome> = Set(),
+  urgent_outcomes: Set<UrgentOutcome> = Set(),
 }
 
 fn Model.new(config: Config) -> Model {
@@ -144,9 +163,16 @@ fn Model.remove(edit self, edit relay: Allocator, at: Int) {
   @hand_out_free_slots()
 }
 
-fn Model.reserve(edit self, edit relay: Allocator, size: Int, count: Int, life: Int) {
+fn Model.reserve(
+  edit self,
+  edit relay: Allocator,
+  size: Int,
+  count: Int,
+  life: Int,
+  is_urgent: Bool,
+) {
   class = @classes.find_where(each => size <= each.slot_size) else {
-    expect relay.reserve(size, count, life) fails :too_large
+    expect relay.reserve(size, count, life, is_urgent) fails :too_large
     return
   }
 
@@ -154,21 +180,28 @@ fn Model.reserve(edit self, edit relay: Allocator, size: Int, count: Int, life: 
   guaranteed_to_others = @classes.sum(each => each.guaranteed) - figures.guaranteed_pages
   most_slots = (@config.page_count - guaranteed_to_others) * figures.slots_per_page
   if count + figures.ready_slots + figures.waiting_slots > most_slots {
-    expect relay.reserve(size, count, life) fails :impossible
+    expect relay.reserve(size, count, life, is_urgent) fails :impossible
     @outcomes.add(:impossible)
     return
   }
 
   if @batches.size == @config.max_reservations {
-    expect relay.reserve(size, count, life) fails :too_many
+    expect relay.reserve(size, count, life, is_urgent) fails :too_many
     @outcomes.add(:too_many)
     return
   }
 
-  reservation = relay.reserve(size, count, life)
+  reservation = relay.reserve(size, count, life, is_urgent)
   expect not @reservations.has(reservation)
   @reservations.push(reservation)
-  @batches.push(Batch { reservation, class, waiting: count, last_window: @window + life })
+  @batches.push(Batch {
+    reservation,
+    class,
+    waiting: count,
+    last_window: @window + life,
+    is_urgent,
+  })
+
   @hand_out_free_slots()
   while @batches[@batches.size - 1].waiting > 0 and @uncut_pages > 0 {
     @uncut_pages -= 1
@@ -239,6 +272,7 @@ fn Model.step(edit self, edit relay: Allocator, now: MonotonicTime) {
   }
 
   if @reasons is none { @decide() }
+  if @reasons is none { @decide_urgently() }
   step = relay.step(now)
   expect step.bytes_copied <= @config.step_bytes
   @bytes_copied += step.bytes_copied
@@ -248,7 +282,12 @@ fn Model.step(edit self, edit relay: Allocator, now: MonotonicTime) {
     :finished(transfer) => {
       @check_report(transfer)
       @receive_page(transfer.recipient.class)
+      if transfer.is_urgent and transfer.messages_moved > 0 {
+        @urgent_outcomes.add(:moved_messages)
+      }
+
       @reasons = none
+      @is_transfer_urgent = false
       @bytes_copied = 0
       @transfers += 1
       @messages_moved += transfer.messages_moved
@@ -282,7 +321,38 @@ fn Model.decide(edit self) {
   if donor.ready_slots > 0 { @outcomes.add(:donated_around_ready_slots) }
 }
 
+fn Model.decide_urgently(edit self) {
+  all = List.filled_by(@classes.size, at => @figures(at))
+  urgent = all.filter(
+    class => @batches.any(
+      batch => batch.class == class.class and batch.is_urgent and batch.waiting > 0
+    )
+  )
+
+  recipient = urgent.min_by(class => (-shortfall(class), class.class)) else return
+  roomy = all.filter(
+    class => class.pages > class.guaranteed_pages and class.free_slots >= class.slots_per_page
+  )
+
+  cooled = roomy.filter(class => class.cooling_windows == 0)
+  if cooled.size < roomy.size { @urgent_outcomes.add(:passed_cooling_class) }
+  donor =
+    cooled.min_by(class => (-(class.free_slots / class.slots_per_page), class.class)) else return
+  @reasons = (donor, recipient)
+  @is_transfer_urgent = true
+  @classes[donor.class].pages -= 1
+
+  @urgent_outcomes.add(:drew_page)
+  if donor.refusals > 0 { @urgent_outcomes.add(:took_from_refusing_class) }
+  if urgent.size > 1 { @urgent_outcomes.add(:chose_between_recipients) }
+  if cooled.size > 1 { @urgent_outcomes.add(:chose_between_donors) }
+  if all.any(class => shortfall(class) > shortfall(recipient)) {
+    @urgent_outcomes.add(:passed_larger_shortfall)
+  }
+}
+
 fn Model.check_report(self, transfer: Transfer) {
+  expect transfer.is_urgent == @is_transfer_urgent
   expect @reasons == (transfer.donor, transfer.recipient)
   expect transfer.bytes_copied == @bytes_copied
   expect transfer.messages_moved <= transfer.messages_on_page < transfer.donor.slots_per_page
@@ -348,11 +418,16 @@ fn config_with_crowded_pages(edit rng: random.Rng, slots: Int) -> Config {
 }
 
 // Makes a reservation, or uses or cancels a recent one, which may have ended.
-fn Model.send_batch_traffic(edit self, edit relay: Allocator, edit rng: random.Rng) {
+fn Model.send_batch_traffic(
+  edit self,
+  edit relay: Allocator,
+  edit rng: random.Rng,
+  is_urgent: Bool,
+) {
   // A donor's batch competes with the messages that it's moving, which seldom happens by chance.
   if @reasons is some((donor, _)) and rng.below(3) == 0 {
     count = rng.between(1, @figures(donor.class).free_slots + 2)
-    @reserve(edit relay, donor.slot_size, count, rng.below(10))
+    @reserve(edit relay, donor.slot_size, count, rng.below(10), is_urgent)
     latest = @reservations.last() else return
     while @put_reserved(edit relay, latest, rng.bytes(donor.slot_size)) {}
   }
@@ -362,7 +437,7 @@ fn Model.send_batch_traffic(edit self, edit relay: Allocator, edit rng: random.R
   choice = rng.below(20)
   if choice < 4 {
     pages = if choice == 0 { @config.page_count + 1 } else { 1 }
-    @reserve(edit relay, size, rng.between(1, pages * class.per_page), rng.below(10))
+    @reserve(edit relay, size, rng.between(1, pages * class.per_page), rng.below(10), is_urgent)
   } else if rng.choice(@reservations.last_items(5)) is some(reservation) {
     match choice {
       4 => @cancel(edit relay, reservation)
@@ -380,6 +455,7 @@ fn run_shifting_traffic(
   seed: Int,
   make_config: fn(edit random.Rng) -> Config,
   has_batches: Bool = false,
+  has_urgency: Bool = false,
 ) -> Model {
   var rng = random.new(seed), now = Clock.monotonic()
   config = make_config(edit rng)
@@ -411,7 +487,8 @@ fn run_shifting_traffic(
 
       model.compare(relay)
       if has_batches {
-        model.send_batch_traffic(edit relay, edit rng)
+        is_urgent = has_urgency and rng.below(2) == 0
+        model.send_batch_traffic(edit relay, edit rng, is_urgent)
         model.compare(relay)
       }
     }
@@ -456,11 +533,21 @@ test "that traffic really does move pages and messages" {
   expect others.sum(run => run.transfers) >= 20 and others.sum(run => run.messages_moved) >= 10
 }
 
-fn run_with_batches(seed: Int) -> Model {
-  run_shifting_traffic(seed, (edit rng) => {
-    config = if seed % 4 == 0 { config_with_any_classes(edit rng) } else { random_config(edit rng) }
-    Config { ..config, max_reservations: rng.below(7) }
-  }, has_batches: true)
+fn run_with_batches(seed: Int, has_urgency: Bool = false) -> Model {
+  run_shifting_traffic(
+    seed,
+    (edit rng) => {
+      config = if seed % 4 == 0 {
+        config_with_any_classes(edit rng)
+      } else {
+        random_config(edit rng)
+      }
+
+      Config { ..config, max_reservations: rng.below(7) }
+    },
+    has_batches: true,
+    has_urgency: has_urgency,
+  )
 }
 
 test "it agrees when batches are reserved among that traffic" (seed: u32) {
@@ -472,6 +559,17 @@ test "those batches really do meet every outcome" {
   set_time_limit(120s)
   runs = List.filled_by(60, seed => run_with_batches(seed))
   expect Outcome.all.filter(outcome => runs.count(run => run.outcomes.has(outcome)) < 5) == []
+}
+
+test "it agrees when some of the batches are urgent" (seed: u32) {
+  set_time_limit(120s)
+  _ = run_with_batches(seed, has_urgency: true)
+}
+
+test "those urgent batches really do meet every outcome" {
+  set_time_limit(120s)
+  runs = List.filled_by(150, seed => run_with_batches(seed, has_urgency: true).urgent_outcomes)
+  expect UrgentOutcome.all.filter(outcome => runs.count(run => run.has(outcome)) < 5) == []
 }
 
 test "it agrees with thousands of slots on a page" {

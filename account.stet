@@ -168,6 +168,9 @@ pub fn Account.can_donate(self, headroom_percent: u16) -> Bool {
 // How many whole pages its free slots add up to, or 0 if it mustn't lose a page. Urgency sets aside
 // a class's recent traffic, but not its guarantee or its cooling.
 pub fn Account.urgent_offer(self) -> Int {
+  claim (result > 0) == @has_page_free()
+  claim result == if @has_page_free() { @free_pages() } else { 0 }
+
   if @pages == @guaranteed_pages or @cooling_windows > 0 { return 0 }
   @free_slots() / @slots_per_page
 }
@@ -338,6 +341,8 @@ pub spec fn Account.slots_short(self) -> Int {
 pub spec fn Account.spare_pages(self) -> Int {
   (@ordinary_slots() - @recent_peak()) / @slots_per_page
 }
+
+pub spec fn Account.free_pages(self) -> Int { (@ordinary_slots() - @messages) / @slots_per_page }
 
 // The account as it would be if the current window ended now, along with this many reserved slots.
 pub spec fn Account.in_next_window(self, expired_slots: Int) -> Account {

@@ -290,17 +290,24 @@ pub fn Ledger.begin_transfer(edit self) -> Plan? {
   spec before = old @accounts
   claim never panics
   claim @plan == result
-  claim (result is not none) == calls_for_transfer(before, @headroom_percent)
+  claim (result is not none)
+    == (calls_for_transfer(before, @headroom_percent)
+      or calls_for_urgent_transfer(before, @reservations))
 
   claim if result is some(plan) {
     plan.donor == (old self).figures(plan.donor.class)
       and plan.recipient == (old self).figures(plan.recipient.class)
-      and before[plan.donor.class].is_comfortable(@headroom_percent)
+      and before[plan.donor.class].has_page_free()
+      and (plan.is_urgent or before[plan.donor.class].is_comfortable(@headroom_percent))
       and (plan.recipient.waiting_slots > 0 or plan.recipient.refusals > plan.recipient.free_slots)
       and plan.donor.class != plan.recipient.class
   }
 
-  claim if result is some(plan) { plan.is_justified(before, @headroom_percent) }
+  claim if result is some(plan) { plan.is_justified(before, @reservations, @headroom_percent) }
+
+  claim if result is some(plan) {
+    before[plan.recipient.class].is_waiting() or before[plan.recipient.class].has_used_its_pages()
+  }
 
   // The donor loses one page, and no other class is touched.
   claim @accounts.size == before.size and every class, account in @accounts {
@@ -412,8 +419,28 @@ fn Ledger.most_comfortable(self) -> Size? {
 // Picks the class that's short of the most slots, of those where an urgent reservation waits. A tie
 // goes to the smaller class.
 fn Ledger.most_urgent(self) -> Size? {
+  claim if result is some(class) {
+    is_most_urgent(@accounts, @reservations, class) and @accounts[class].is_waiting()
+  } else {
+    every class in 0..@accounts.size { not waits_urgently(@accounts, @reservations, class) }
+  }
+
+  proof queues_are_in_order(@reservations)
   var chosen: Size? = none, largest = 0
   for class, account in @accounts {
+    invariant chosen is not none or largest == 0
+    invariant every other in 0..class {
+      if waits_urgently(@accounts, @reservations, other) {
+        chosen is some(best) and outranks(largest, best, @accounts[other].slots_short(), other)
+      }
+    }
+
+    invariant if chosen is some(best) {
+      best < class
+        and largest == @accounts[best].slots_short()
+        and waits_urgently(@accounts, @reservations, best)
+    }
+
     if account.waiting_slots() == 0 or account.shortfall() <= largest { continue }
     if @reservations.has_urgent_past(class, account.empty_slots()) {
       (chosen, largest) = (class, account.shortfall())
@@ -425,6 +452,9 @@ fn Ledger.most_urgent(self) -> Size? {
 
 // Picks the urgent donor with the most whole pages free. A tie goes to the smaller class.
 fn Ledger.most_free(self) -> Size? {
+  claim (result is not none) == @accounts.any(account => account.has_page_free())
+  claim if result is some(class) { is_best_urgent_donor(@accounts, class) }
+
   class = try @accounts.find_max_by(account => account.urgent_offer())
   if @accounts[class].urgent_offer() > 0 { class } else { none }
 }
@@ -525,10 +555,35 @@ pub spec fn calls_for_transfer(accounts: [Account], headroom_percent: Int) -> Bo
     and accounts.any(account => account.is_comfortable(headroom_percent))
 }
 
+pub spec fn calls_for_urgent_transfer(accounts: [Account], queues: Reservations) -> Bool {
+  opaque
+  accounts.any(account => account.has_page_free())
+    and any class in 0..accounts.size { waits_urgently(accounts, queues, class) }
+}
+
+spec fn waits_urgently(accounts: [Account], queues: Reservations, class: Int) -> Bool {
+  account = accounts.get(class) else return false
+  queues.waits_urgently(class, account.pages * account.slots_per_page - account.messages)
+}
+
 // The plan is between the two classes that the policy picks, and it has their true figures.
-pub spec fn Plan.is_justified(self, accounts: [Account], headroom_percent: Int) -> Bool {
-  is_neediest(accounts, @recipient.class)
-    and is_best_donor(accounts, @donor.class, headroom_percent)
+pub spec fn Plan.is_justified(
+  self,
+  accounts: [Account],
+  queues: Reservations,
+  headroom_percent: Int,
+) -> Bool {
+  opaque
+  has_right_classes = if @is_urgent {
+    not accounts.any(account => account.is_comfortable(headroom_percent))
+      and is_most_urgent(accounts, queues, @recipient.class)
+      and is_best_urgent_donor(accounts, @donor.class)
+  } else {
+    is_neediest(accounts, @recipient.class)
+      and is_best_donor(accounts, @donor.class, headroom_percent)
+  }
+
+  has_right_classes
     and accounts[@recipient.class].is_described_by(@recipient)
     and accounts[@donor.class].is_described_by(@donor)
 }
@@ -547,6 +602,22 @@ spec fn is_best_donor(accounts: [Account], class: Size, headroom_percent: Int) -
         outranks(accounts[class].spare_pages(), class, account.spare_pages(), other)
       }
     }
+}
+
+spec fn is_most_urgent(accounts: [Account], queues: Reservations, class: Size) -> Bool {
+  waits_urgently(accounts, queues, class) and every other, account in accounts {
+    if waits_urgently(accounts, queues, other) {
+      outranks(accounts[class].slots_short(), class, account.slots_short(), other)
+    }
+  }
+}
+
+spec fn is_best_urgent_donor(accounts: [Account], class: Size) -> Bool {
+  class < accounts.size and accounts[class].has_page_free() and every other, account in accounts {
+    if account.has_page_free() {
+      outranks(accounts[class].free_pages(), class, account.free_pages(), other)
+    }
+  }
 }
 
 spec fn outranks(score: Int, class: Int, other_score: Int, other: Int) -> Bool {

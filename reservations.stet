@@ -118,14 +118,21 @@ pub fn Reservations.slots_ahead_of(self, booking: Booking) -> Int {
 pub fn Reservations.has_urgent_past(self, class: Size, slots: Int) -> Bool {
   proved require @unused_in(class) <= max_slot_numbers
   claim never panics
+  claim result == @waits_urgently(class, slots)
 
   // If any has, then the newest has.
   var newest = Booking {}
-  for booking in @entries {
+  for at, booking in @entries {
+    invariant newest == (Booking {}) or (newest.is_urgent_in(class) and @entries.has(newest))
+    invariant every earlier in @entries[..at] {
+      if earlier.is_urgent_in(class) { newest.is_urgent and earlier.serial <= newest.serial }
+    }
+
     if not booking.is_urgent or booking.unused == 0 or booking.class != class { continue }
     if booking.serial >= newest.serial { newest = booking }
   }
 
+  proof queues_are_in_order(self)
   newest.is_urgent and @slots_ahead_of(newest) + newest.unused > slots
 }
 

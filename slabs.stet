@@ -7,7 +7,7 @@ part proofs/allocator, terms/allocator
 import ./account { Account, too_many_refusals }
 import ./class_index { ClassIndex }
 import ./config
-import ./ledger { Ledger, Plan, calls_for_transfer }
+import ./ledger { Ledger, Plan, calls_for_transfer, calls_for_urgent_transfer }
 import ./reservations { Booking, out_of_reservation_serials }
 import ./store { Backlog, Store, out_of_serials }
 import ./transfer
@@ -79,6 +79,7 @@ pub unique type Allocator {
     @ledger.plan is some(plan)
       and plan.donor == current.donor
       and plan.recipient == current.recipient
+      and plan.is_urgent == current.is_urgent
       and @store.leaving_page() == current.page
       and current.page < @ledger.page_count
       and @store.pages.state_of(current.page) == :withdrawn(current.donor.class)
@@ -396,12 +397,14 @@ pub fn Allocator.step(edit self, now: MonotonicTime) -> Step {
 
   // A transfer begins whenever one is called for, and is reported until it has finished.
   claim if old @in_progress is none {
-    (result.progress is not :idle) == calls_for_transfer(due, @settings.headroom_percent)
+    (result.progress is not :idle)
+      == (calls_for_transfer(due, @settings.headroom_percent)
+        or calls_for_urgent_transfer(due, @ledger.reservations))
   }
 
   claim if old @in_progress is none and result.progress.transfer() is some(report) {
-    reasons = Plan { donor: report.donor, recipient: report.recipient }
-    reasons.is_justified(due, @settings.headroom_percent)
+    reasons = Plan { donor: report.donor, recipient: report.recipient, is_urgent: report.is_urgent }
+    reasons.is_justified(due, @ledger.reservations, @settings.headroom_percent)
   }
 
   // Whatever the policy is, refusals alone can't pile up pages in a class that isn't using them.
@@ -496,7 +499,9 @@ pub fn Allocator.step(edit self, now: MonotonicTime) -> Step {
 fn Allocator.begin_transfer(edit self) {
   proved require @in_progress is none
   spec before = old @ledger.accounts
-  claim (@in_progress is not none) == calls_for_transfer(before, @settings.headroom_percent)
+  claim (@in_progress is not none)
+    == (calls_for_transfer(before, @settings.headroom_percent)
+      or calls_for_urgent_transfer(before, @ledger.reservations))
   claim every time: MonotonicTime { @keeps_cooling(old self, time) }
   claim @store.arena.written == old @store.arena.written
   claim if @in_progress is some(report) {
@@ -508,7 +513,17 @@ fn Allocator.begin_transfer(edit self) {
       and @store.backlog().bytes <= @settings.page_size
   }
 
-  claim if @ledger.plan is some(plan) { plan.is_justified(before, @settings.headroom_percent) }
+  claim if @in_progress is some(report) {
+    recipient = before[report.recipient.class]
+    (recipient.is_waiting() or recipient.has_used_its_pages())
+      and report.recipient.ready_slots + report.recipient.waiting_slots
+        == @ledger.reservations.unused_in(report.recipient.class)
+  }
+
+  claim if @ledger.plan is some(plan) {
+    plan.is_justified(before, @ledger.reservations, @settings.headroom_percent)
+  }
+
   claim every class, account in @ledger.accounts {
     account.has_counted_transfer(
       before[class],

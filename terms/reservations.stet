@@ -36,6 +36,16 @@ pub spec fn Reservations.unused_before(self, class: Int, serial: Int) -> Int {
   @entries.sum(booking => if booking.serial < serial { booking.unused_in(class) } else { 0 })
 }
 
+// An urgent reservation of the class has a waiting slot, if the class has this many empty ones.
+pub spec fn Reservations.waits_urgently(self, class: Int, empty_slots: Int) -> Bool {
+  any booking in @entries {
+    booking.is_urgent_in(class)
+      and @unused_before(class, booking.serial) + booking.unused > empty_slots
+  }
+}
+
+spec fn Booking.is_urgent_in(self, class: Int) -> Bool { @is_urgent and @unused_in(class) > 0 }
+
 pub spec fn Reservations.open_count(self) -> Int { @entries.count(booking => booking.unused > 0) }
 
 pub spec fn Reservations.has_issued(self, reservation: Reservation) -> Bool {

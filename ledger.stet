@@ -3,7 +3,8 @@
 import ./account { Account, Figures, too_many_refusals }
 import ./config { Config, Positive, max_slot_numbers, every_slot_has_a_number }
 import ./reservations {
-  Booking, Reservation, Reservations, out_of_reservation_serials, queues_are_in_order,
+  Booking, Reservation, Reservations, every_booking_has_a_reservation, out_of_reservation_serials,
+  queues_are_in_order,
 }
 
 pub type Ledger {
@@ -309,6 +310,14 @@ pub fn Ledger.begin_transfer(edit self) -> Plan? {
     before[plan.recipient.class].is_waiting() or before[plan.recipient.class].has_used_its_pages()
   }
 
+  claim if result is some(plan) and plan.is_urgent {
+    any reservation: Reservation { (old self).urgent_need(reservation) == plan.recipient.class }
+  }
+
+  claim if result is none and @accounts.any(account => account.has_page_free()) {
+    every reservation: Reservation { @urgent_need(reservation) is none }
+  }
+
   // The donor loses one page, and no other class is touched.
   claim @accounts.size == before.size and every class, account in @accounts {
     if result is some(plan) and class == plan.donor.class {
@@ -324,6 +333,7 @@ pub fn Ledger.begin_transfer(edit self) -> Plan? {
   }
 
   proof queues_are_in_order(@reservations)
+  proof every_booking_has_a_reservation(@reservations)
   plan = @ordinary_plan() else try @urgent_plan()
   @plan = plan
   @accounts[plan.donor.class].donate_page()
@@ -522,6 +532,12 @@ pub spec fn Ledger.ready_for(self, reservation: Reservation) -> Int {
   account = @accounts[booking.class]
   taken = account.messages + @reservations.unused_before(booking.class, booking.serial)
   min(max(account.pages * account.slots_per_page - taken, 0), booking.unused)
+}
+
+// The reservation's class, if it's urgent and has a waiting slot.
+pub spec fn Ledger.urgent_need(self, reservation: Reservation) -> Size? {
+  booking = try @reservations.booking(reservation)
+  if booking.is_urgent and @ready_for(reservation) < booking.unused { booking.class } else { none }
 }
 
 // No reservation that's still open has lost a ready slot.

@@ -1,9 +1,9 @@
 // Laws about several calls. This file is only here for its proofs, and nothing imports it.
 
 import ./ledger { Ledger }
-import ./slabs { Allocator, Handle, Positive, Reservation, Transfer }
+import ./slabs { Allocator, Config, Handle, Positive, Reservation, Transfer }
 
-pub data Batch { message_size: Size, count: Positive, life_windows: Size }
+pub data Batch { message_size: Size, count: Positive, life_windows: Size, is_urgent: Bool }
 
 // Everything that a caller can do to an allocator.
 pub type Call =
@@ -25,6 +25,7 @@ fn make_call(edit relay: Allocator, call: Call) {
 
   claim if call is not :step(_) {
     relay.is_moving() == (old relay).is_moving()
+      and relay.is_moving_urgently() == (old relay).is_moving_urgently()
       and 0 <= relay.steps_left() <= (old relay).steps_left()
   }
 
@@ -39,9 +40,14 @@ fn make_call(edit relay: Allocator, call: Call) {
   claim every reservation: Reservation {
     if (old relay).booking(reservation) is some(earlier) and not relay.has_ended(reservation) {
       relay.booking(reservation)?.class == earlier.class
+        and relay.is_urgent(reservation) == earlier.is_urgent
         and relay.ready_for(reservation)
           >= (old relay).ready_for(reservation) - Int(call.stores_through(reservation))
     }
+  }
+
+  claim every reservation: Reservation {
+    if relay.is_urgent(reservation) { (old relay).is_urgent(reservation) or call.is_urgent() }
   }
 
   match call {
@@ -57,12 +63,14 @@ fn make_call(edit relay: Allocator, call: Call) {
 }
 
 fn reserve(edit relay: Allocator, batch: Batch) -> Reservation {
-  relay.reserve(batch.message_size, batch.count, batch.life_windows)
+  relay.reserve(batch.message_size, batch.count, batch.life_windows, batch.is_urgent)
 }
 
 spec fn Call.stores_through(self, reservation: Reservation) -> Bool {
   self is :put_reserved(used, _) and used == reservation
 }
+
+spec fn Call.is_urgent(self) -> Bool { self is :reserve(batch) and batch.is_urgent }
 
 // Stores a message in either way.
 fn put(edit relay: Allocator, message: [u8], through: Reservation?) -> Handle {
@@ -173,6 +181,49 @@ pub fn reserve_twice(edit relay: Allocator, first: Batch, calls: [Call], second:
   reserve(edit relay, second) != earlier
 }
 
+// A program that never reserves urgently never sees an urgent transfer. Returns false if it does.
+pub fn carry_on_without_urgency(settings: Config, calls: [Call]) -> Bool {
+  proved require not calls.any(call => call.is_urgent())
+  claim if succeeds { result }
+
+  var relay = Allocator.new(settings)
+  for call in calls {
+    invariant not relay.is_moving_urgently()
+    invariant every reservation: Reservation { not relay.is_urgent(reservation) }
+
+    if call is :step(now) {
+      match relay.step(now).progress {
+        :moving(transfer) | :finished(transfer) if transfer.is_urgent => return false
+        else => {}
+      }
+    } else {
+      make_call(edit relay, call)
+    }
+  }
+
+  true
+}
+
+// No step is idle while an urgent reservation waits, and a class that may lose a page has a page's
+// worth of free slots. Returns false if one is.
+pub fn step_while_urgent(
+  edit relay: Allocator,
+  now: MonotonicTime,
+  reservation: Reservation,
+  class: Size,
+) -> Bool {
+  proved require relay.is_urgent(reservation) and class < relay.class_count()
+  claim result
+
+  if relay.step(now).progress is not :idle { return true }
+  slots = relay.readiness(reservation) else return true
+  other = relay.figures(class)
+  slots.waiting == 0
+    or other.pages == other.guaranteed_pages
+    or other.cooling_windows > 0
+    or other.free_slots < other.slots_per_page
+}
+
 // For `cooling_windows` times `window` by the caller's clock, no call takes a page from a
 // transfer's recipient, however many steps are made. Returns false if one does.
 pub fn step_then_carry_on(
@@ -261,8 +312,10 @@ pub fn finish_then_carry_on(edit ledger: Ledger, events: [Event]) {
       :close_window => ledger.close_window()
       :begin_transfer => _ = ledger.begin_transfer()
       :finish_transfer => ledger.finish_transfer()
-      :reserve(other, batch) => _ = ledger.reserve(other, batch.count, batch.life_windows) catch _ {
-        continue
+      :reserve(other, batch) => {
+        _ = ledger.reserve(other, batch.count, batch.life_windows, batch.is_urgent) catch _ {
+          continue
+        }
       }
       :put_reserved(reservation, size) => _ = ledger.admit_reserved(reservation, size) catch _ {
         continue

@@ -313,6 +313,10 @@ pub fn Allocator.readiness(self, reservation: Reservation) -> Readiness? {
       and every page in 0..@settings.page_count { @store.pages.state_of(page) != :uncut }
   }
 
+  // The waiting that calls for an urgent transfer is just what's reported here.
+  claim (@ledger.urgent_need(reservation) is not none)
+    == (@is_urgent(reservation) and result is some(slots) and slots.waiting > 0)
+
   @ledger.readiness(reservation)
 }
 
@@ -424,6 +428,20 @@ pub fn Allocator.step(edit self, now: MonotonicTime) -> Step {
     not due.any(account => account.is_comfortable(@settings.headroom_percent))
   }
 
+  // An urgent transfer only begins for an urgent reservation that was waiting, and hasn't expired.
+  claim if old @in_progress is none
+      and result.progress.transfer() is some(report)
+      and report.is_urgent {
+    any reservation: Reservation {
+      (old @ledger).urgent_need(reservation) == report.recipient.class and @is_urgent(reservation)
+    }
+  }
+
+  // No urgent reservation is left to wait while a class that may lose a page has one's worth free.
+  claim if result.progress is :idle and @ledger.accounts.any(account => account.has_page_free()) {
+    every reservation: Reservation { @ledger.urgent_need(reservation) is none }
+  }
+
   claim if old @in_progress is some(earlier) {
     result.progress.transfer() is some(report) and report.continues(earlier)
   }
@@ -518,6 +536,16 @@ fn Allocator.begin_transfer(edit self) {
     (recipient.is_waiting() or recipient.has_used_its_pages())
       and report.recipient.ready_slots + report.recipient.waiting_slots
         == @ledger.reservations.unused_in(report.recipient.class)
+  }
+
+  claim if @in_progress is some(report) and report.is_urgent {
+    any reservation: Reservation {
+      (old @ledger).urgent_need(reservation) == report.recipient.class
+    }
+  }
+
+  claim if @in_progress is none and @ledger.accounts.any(account => account.has_page_free()) {
+    every reservation: Reservation { @ledger.urgent_need(reservation) is none }
   }
 
   claim if @ledger.plan is some(plan) {

@@ -18,3 +18,13 @@ pub proof fn queues_are_in_order(queues: Reservations) {
     }
   }
 }
+
+pub proof fn every_booking_has_a_reservation(queues: Reservations) {
+  claim every booking in queues.entries {
+    booking.unused == 0 or any reservation: Reservation { queues.booking(reservation) == booking }
+  }
+
+  prove every entry, booking in queues.entries {
+    booking.unused == 0 or queues.booking(Reservation { entry, serial: booking.serial }) == booking
+  }
+}

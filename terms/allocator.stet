@@ -16,6 +16,11 @@ pub spec fn Allocator.has_ended(self, reservation: Reservation) -> Bool {
   @ledger.reservations.has_issued(reservation) and @booking(reservation) is none
 }
 
+// The reservation is open, and was made urgently.
+pub spec fn Allocator.is_urgent(self, reservation: Reservation) -> Bool {
+  @booking(reservation) is some(booking) and booking.is_urgent
+}
+
 // The reservation is open, and its slots are large enough for the message.
 pub spec fn Allocator.fits(self, reservation: Reservation, message: [u8]) -> Bool {
   @booking(reservation) is some(booking)
@@ -105,6 +110,10 @@ spec fn Allocator.is_donor_page(self, report: Transfer) -> Bool {
 }
 
 pub spec fn Allocator.is_moving(self) -> Bool { @in_progress is not none }
+
+pub spec fn Allocator.is_moving_urgently(self) -> Bool {
+  @in_progress is some(current) and current.is_urgent
+}
 
 // The most steps that can report a transfer as moving, in all and from now on.
 pub spec fn Allocator.step_limit(self, report: Transfer) -> Int {

@@ -273,6 +273,11 @@ pub fn Ledger.close_window(edit self) {
     account.close_window()
   }
 
+  // The accounts have already let go of the slots that are about to expire.
+  prove every class, account in @accounts {
+    account.reserved == @reservations.unused_in(class) - @reservations.expiring_in(class)
+  }
+
   @reservations.close_window()
 }
 

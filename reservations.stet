@@ -109,6 +109,8 @@ pub fn Reservations.slots_ahead_of(self, booking: Booking) -> Int {
   claim never panics
   claim result == @unused_before(booking.class, booking.serial)
 
+  // The sum can't overflow, since it's part of the class's total.
+  prove @unused_before(booking.class, booking.serial) <= max_slot_numbers
   @entries.sum(other => {
     if other.class == booking.class and other.serial < booking.serial { other.unused } else { 0 }
   })

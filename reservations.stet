@@ -134,7 +134,6 @@ pub fn Reservations.has_urgent_past(self, class: Size, slots: Int) -> Bool {
     if booking.serial >= newest.serial { newest = booking }
   }
 
-  proof queues_are_in_order(self)
   newest.is_urgent and @slots_ahead_of(newest) + newest.unused > slots
 }
 

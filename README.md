@@ -33,14 +33,14 @@ demo/main.stet plays a relay's day, from texts to photos and back. Build it with
 | `put(bytes)` | Copies a message into the smallest class that it fits. Fails with `:full` or `:too_large`. |
 | `get(handle)` | Returns the message without copying it, or none if it was removed. |
 | `remove(handle)` | Frees its slot. Returns false if it was already removed. |
-| `reserve(message_size, count, life_windows)` | Sets aside slots for a batch, in the smallest class that fits. Fails with `:too_large`, `:impossible` or `:too_many`. |
+| `reserve(message_size, count, life_windows, is_urgent = false)` | Sets aside slots for a batch, in the smallest class that fits. Fails with `:too_large`, `:impossible` or `:too_many`. |
 | `readiness(reservation)` | Returns how many of its slots are `ready` and `waiting`, or none if it has ended. |
 | `put_reserved(reservation, bytes)` | Copies a message into one of its ready slots. Fails with `:ended`, `:too_large` or `:not_ready`. |
 | `cancel(reservation)` | Gives up its unused slots. Returns false if it had already ended. |
 | `step(now)` | Does a little maintenance, and reports `:idle`, `:moving(transfer)` or `:finished(transfer)`. |
 | `figures(class)` | Returns a class's pages, messages, recent refusals, cooling, and its free, ready, waiting and spare slots. Classes are numbered from 0 to `class_count() - 1`. |
 
-A `Transfer` has the page, both classes' figures from the moment it was decided, and how much was moved. An allocator has one owner and no locks.
+A `Transfer` has the page, both classes' figures from the moment it was decided, how much was moved, and whether it `is_urgent`. An allocator has one owner and no locks.
 
 You can compare handles, and use them as keys in a Map or a Set. Two from one allocator are equal exactly if the same call returned them, even after a move, a removal or the reuse of a slot. You can't make one up or alter one. Use a handle only with the allocator that it came from.
 
@@ -92,12 +92,31 @@ Like handles, reservations can be compared and used as keys, can't be made up, a
 
 **A class refuses ordinary messages while a reservation of its own waits,** since every slot that's freed goes to the reservation, even on its guaranteed pages. If nobody can donate, that may last for the reservation's whole life. So keep lives short, and cancel a reservation that you no longer need.
 
+## Urgent batches
+If texts fill the memory for a moment every few seconds, they never have a page to spare, and a reservation for photos waits until it expires. If you'd rather have the photos, reserve them urgently:
+
+```stet
+batch = memory.reserve(250_000, 8, life_windows: 60, is_urgent: true)
+```
+
+When an urgent reservation has a waiting slot, and no class can donate by the ordinary rules in the next section, a step begins an *urgent transfer*.
+- **The recipient** has the largest shortfall of the classes where an urgent reservation waits.
+- **The donor** has the most whole pages' worth of free slots right now, whatever its recent traffic, and keeps no headroom. It needs at least one page's worth, and more than its guaranteed pages, and it mustn't be cooling. If there's no such class, the step is idle.
+- **Ties** go to the class with smaller slots.
+- **Its line** ends with "; urgent, donor had N free".
+
+In all else it's an ordinary reservation. It gets no earlier turn at a page that's spare, and slots still go to a class's oldest reservations first, so it also draws pages for those ahead of it. It can still expire, even beside free pages, if their class is cooling.
+
+**Urgency can cost the other classes messages.** Nothing that they've stored is lost, and nor is a ready slot, but one batch can take them down to their guaranteed pages, or leave them with no free slot. Their next burst is then partly or wholly refused, and their next reservation may wait. A donor keeps its recent peak, so its `spare_slots` may go below 0.
+
+**The pages don't come back by themselves.** The recipient keeps them at least until it has cooled, even if you cancel, and then the donor has to be starving at a step. A class whose bursts have gone by each step may never be, since its free slots outweigh its refusals, so part of every burst goes on being refused. To get the pages back, step while that class is full, or reserve room for its burst. To protect a class from urgency, give it `guaranteed_pages`.
+
 ## When a page moves
 Each class starts with its guaranteed pages, and the rest go uncut to whichever class needs them first. After that, pages move one at a time. *Recent* windows are the current one and the `history_windows` before it. These rules leave a class's ready slots out of its slots, and they don't raise its peak.
 - **A class's ceiling** is twice its recent peak of messages, or one page's slots if that's more.
 - **Its shortfall** is its waiting slots, plus what its refusals call for, if that's above 0. That is its worst recent window's refusals less its free slots, or its ceiling less its slots, whichever is smaller.
 - **It's starving** while its shortfall is above 0. The largest shortfall is served first.
-- **A class can donate** if it has more than its guaranteed pages, isn't cooling, refused nothing recently, and could hold its recent peak plus `headroom_percent` without the page. The one with the most pages to spare goes first.
+- **A class can donate** in an ordinary transfer if it has more than its guaranteed pages, isn't cooling, refused nothing recently, and could hold its recent peak plus `headroom_percent` without the page. The one with the most pages to spare goes first.
 - **It gives up its emptiest page,** or one that's within a sixteenth of a page of that. Room for that page's messages is set aside at once.
 
 The ceiling only decides whether a transfer begins, so the last page may take a class past it. It takes no page away, and doesn't limit guaranteed or uncut pages, or those that reservations draw.
@@ -120,7 +139,7 @@ The ceiling only decides whether a transfer begins, so the last page may take a 
 ## Speed and memory
 `new` reserves the pages, and 20 to 24 bytes of bookkeeping for each slot that they'd hold if all were cut to the smallest size. The system supplies that memory as it's first touched. No other call's work grows with the number of pages or messages, except that `reserve` cuts each uncut page that it takes. A step looks at every class, and one that ends a window goes through their whole history. With 13 classes, that took 15 µs for 3,600 `history_windows` and 0.6 ms for 86,400, so use a longer `window` to remember more.
 
-`reserve`, `readiness`, `put_reserved` and a step that ends a window go through a table of `max_reservations` entries, so don't set that far higher than you need. Such a step goes through it again for each class that has a reservation.
+`reserve`, `readiness`, `put_reserved` and a step that ends a window go through a table of `max_reservations` entries, so don't set that far higher than you need. Such a step goes through it again for each class that has a reservation, and once more if an urgent one is open. While one is, a step that finds only an urgent donor goes through it up to twice for each class that waits. That took 2 µs for one class and 1,000 entries.
 
 bench/main.stet fills 1 GiB with 5.8 million texts, and then shifts 642 pages to photos. On one x86-64 core, a `put` and a `remove` together took 22 ns in the cache, and a `get` or a `remove` at random took about 75 ns. An idle step took 20 ns, and a copying step 11 µs, with 99% under 25 µs. With `put_reserved` in place of `put`, that first pair takes about half as long again.
 
@@ -146,7 +165,9 @@ These hold for any config that `new` accepts and any order of calls. They're abo
 - A class that receives a page loses none until its cooling windows have ended. After a transfer, that's at least `cooling_windows` times `window` by the times that you pass to `step`, however often you call it.
 
 **Transfers**
-- When no transfer is under way, a step begins one exactly if some class is starving and some class can donate. It picks the classes and the page as described above.
+- When no transfer is under way, a step begins an ordinary one exactly if some class is starving and some class can donate. It picks the classes and the page as described above.
+- Failing that, it begins an urgent one exactly if an urgent reservation has a waiting slot, and some class has a page's worth of free slots, is above its guarantee and isn't cooling. The page goes to a class where such a reservation waits, and the classes and the page are again picked as described.
+- A program that never reserves urgently never sees an urgent transfer.
 - However often you retry, no transfer begins to a class that already has slots up to its ceiling, apart from ready ones, unless a reservation of its own waits.
 - A class that refused a message recently, and is still full, is starving, and so is one whose reservation waits. No step is idle while there's such a class and another can donate.
 - Every figure is true, both in a `Transfer` and from `figures`. Each stored message, refusal and removal is counted once, for its own class and window.
@@ -173,4 +194,4 @@ The claims on each call are in slabs.stet, and terms/ defines their words. prove
 
 Speed and memory are only measured.
 
-The rules are also tested against a plain model (tests/model.tests), which shares no code with the allocator or its claims. It runs shifting traffic on 1 to 12 classes, with and without reservations. Without them, it also runs pages of up to 4,097 slots, and the default settings with up to 87,381 slots on a page.
+The rules are also tested against a plain model (tests/model.tests), which shares no code with the allocator or its claims. It runs shifting traffic on 1 to 12 classes, with and without reservations, both ordinary and urgent. Without them, it also runs pages of up to 4,097 slots, and the default settings with up to 87,381 slots on a page.

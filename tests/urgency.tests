@@ -222,3 +222,13 @@ test "that count leaves out the donor's ready slots and messages" {
   _ = reserve_urgently(edit relay, photo_size, 1)
   expect "{relay.settle()[0]}".ends_with("; urgent, donor had 90 free")
 }
+
+test "a donor can also get its pages back by reserving room for its burst" {
+  var relay = just_emptied([photo_class])
+  for_photos = reserve_urgently(edit relay, photo_size, 8)
+  _ = relay.settle()
+  expect relay.memory.cancel(for_photos)
+  relay.wait_until_quiet()
+  for_texts = relay.memory.reserve(text_size, 4096, life)
+  expect relay.settle().size == 2 and relay.status(for_texts) == "4096/0"
+}

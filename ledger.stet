@@ -85,6 +85,10 @@ pub fn Ledger.new(config: Config) -> Ledger {
 
   proof every_slot_has_a_number(config)
   accounts = config.classes.map(class => Account.new(class, config))
+
+  // An importer's proof needs this step, even if this package's own doesn't.
+  prove accounts.sum(account => account.pages)
+    == config.classes.sum(class => class.guaranteed_pages)
   uncut_pages = config.page_count - accounts.sum(account => account.pages)
   Ledger {
     accounts,

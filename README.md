@@ -168,23 +168,26 @@ These hold for any config that `new` accepts and any order of calls. They're abo
 - When no transfer is under way, a step begins an ordinary one exactly if some class is starving and some class can donate. It picks the classes and the page as described above.
 - Failing that, it begins an urgent one exactly if an urgent reservation has a waiting slot, and some class has a page's worth of free slots, is above its guarantee and isn't cooling. The page goes to a class where such a reservation waits, and the classes and the page are again picked as described.
 - A program that never reserves urgently never sees an urgent transfer.
-- However often you retry, no transfer begins to a class that already has slots up to its ceiling, apart from ready ones, unless a reservation of its own waits.
-- A class that refused a message recently, and is still full, is starving, and so is one whose reservation waits. No step is idle while there's such a class and another can donate.
+- However often you retry, no transfer begins to a class that has reached its ceiling, unless a reservation of its own waits. Ready slots don't count toward the ceiling.
+- A class is starving if its reservation waits, or if it refused a message recently and is still full when you step. No step is idle while there's such a class and another can donate.
 - Every figure is true, both in a `Transfer` and from `figures`. Each stored message, refusal and removal is counted once, for its own class and window.
 - A step copies just the message bytes that it reports, and no more than `step_bytes`. It looks at no more than `step_slots` of the leaving page's slots.
-- Whatever the traffic does, a transfer takes at most `page_size / step_bytes + slots_per_page / step_slots + 1` steps. With the defaults and 256-byte slots, that's 81.
+- Whatever the traffic does, a transfer takes at most `page_size / step_bytes + slots_per_page / step_slots + 1` steps, by the donor's `slots_per_page`. With the defaults and a donor of 256-byte slots, that's 81.
 
 **Calls**
-- `new` never panics, even on a bad config. It can still run out of memory, which ends the program.
+- `new` never panics, even if the settings don't fit together. It can still run out of memory, which ends the program.
 - `put`, `get`, `remove`, `step` and the four calls for reservations always end, and never allocate.
-- They never panic, unless they're asked to store a 2^64th message, to make a 2^64th reservation, or to count more than 2^56 refusals for one class in one window.
+- Those calls never panic, unless they're asked to store a 2^64th message, to make a 2^64th reservation, or to count more than 2^56 refusals for one class in one window.
+
+**A number that's out of range does panic,** in your own code, as you pass it or put it in a config. So check numbers that come from a sender or a file. A batch's `count`, `page_size`, `slot_size`, `history_windows`, `step_bytes` and `step_slots` have to be at least 1. No size or count may be negative or over 2^56, and a page or a slot has to be under 4 GiB. `figures` panics for a class that doesn't exist.
 
 The claims on each call are in slabs.stet, and terms/ defines their words. proved.stet has the laws about many calls, and proofs/ has what only the proofs need. A project that imports this one checks some of them again, which adds about half a minute to its first `stet prove`.
 
 ## Where the proofs stop
+- They show that pages move by the rules above, and not that every class ends up with enough. A class whose bursts have gone by each step can go on refusing part of every burst, while another has pages to spare. Any reservation, even an urgent one, can expire while pages go to classes with larger shortfalls.
 - They're about one allocator. Nothing detects a handle from another, which may equal one of this allocator's, and so read or remove an unrelated message. A reservation from another may likewise use or cancel an unrelated one.
 - They believe the times that you pass to `step`, and a transfer only advances while you call it. After a time that's a day ahead, no window ends for a day.
-- The message bytes that a step copies are those that arena.stet tallies, since no other module can write to the pages. The tally is proved to cover every byte that changes. If that module wrote the same bytes twice and tallied them once, no proof would notice.
+- A step's count of copied bytes is proved to cover every byte that it changes in the pages. If it copied the same bytes twice and counted them once, no proof would notice.
 
 ## What's only tested
 - Which error `new` gives for a bad config, and just where its limit on slots falls.

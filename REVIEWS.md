@@ -36,3 +36,41 @@ None of this found a fault. All but the last line ran from a separate, importing
 - Keeping what `get` returned across a `remove`, or passing it to `put`. The compiler refuses both.
 - README.md's two programs, the urgency tests, `stet prove` and `stet prove deps`.
 - The demo, and the benchmark, whose times were within a factor of two of README.md's.
+
+## 2027-01-08, at ba66592
+A second look at the same code, where the first didn't go. Its bug 1 is much wider than it says, and there's one new bug. No stored message was lost or altered. Cases start as they do above, unless they say otherwise.
+
+### Bugs
+Both follow the shortfall formula, and break a promise that's made beside it.
+
+**1. A burst that comes every second never fits either, if its class already has pages.** Bug 1 above needs no gap between bursts, so a fix has to pass these cases too.
+- **Input:** Offer 100 photos, remove those that were stored, and settle a second later. After 100 such rounds, offer 200 in each.
+- **Right answer:** Photos double from 25 pages to 50, and the bursts fit again. They fill every page that they have, and the ticket on retries (f78ccc9) says that such a class "must go on growing, even if its messages are all removed before each step".
+- **What it did:** No page moved. Each of the next 1,000 bursts had 100 of its 200 photos refused, while texts kept 39 empty pages.
+- **README.md's remedy can cause it.** It says that if a burst can't wait, "give its class `guaranteed_pages`". With none, 1,000 bursts of 100, a second apart, lost 476 photos in all. With 13, they lost 48,000, which is 48 of every burst. With 1, 5, 12 and 24, they stuck at 4, 20, 48 and 4 refused. With 25, which holds the whole burst, none was.
+
+**2. Retrying as README.md advises draws twice the pages that are needed, and texts are then refused.**
+- **Input:** Offer 120 photos, once each. Settle a second later, and retry a photo only while `figures(1).free_slots` is above 0, so that no retry is refused. Keep what's stored, and repeat until all 120 are. Settle a second later, and offer 2,000 texts.
+- **Right answer:** Photos have 30 pages, and all the texts fit on the other 34. README.md says "To draw no more than you need, retry once a window, or as soon as `figures(class).free_slots` is above 0."
+- **What it did:** Photos took 60 pages, with 120 free slots, and left texts their guaranteed 4. Of the texts, 1,744 were refused, and no other was stored for 31 seconds. That's the very loss that the ticket on retries was filed about. Retrying each refused photo once a window gave the same, and 100 photos drew 50 pages.
+- The advice did hold for a single photo, and came within a page if the caller stopped at its first refusal in each window, though the 120 then took 30 seconds. README.md does warn that a class grows if its peak rises, but offers this advice as the way out.
+
+### For the owner to decide
+Each of these is within the stated rules, but could hurt a user.
+- **Two batches can each hold what the other needs.** Add a class of 2,048-byte slots. Reserve 160 photos, and then 80 messages of 2,000 bytes, both for 60 windows. Each needs 40 of the 60 spare pages. They stayed at 136 and 52 ready until both expired, urgent or not. A caller that waits for every slot, as README.md's example does, sends neither.
+- **Traffic that swings about as fast as cooling does worse than no rebalancing.** Each second, offer 200 photos, settle, and then remove them. Every 30 seconds, switch between that and 3,200 texts. In an hour, 4,802 pages moved, and 69% of photos and 44% of texts were refused. With 32 pages guaranteed to each, 36% of both were. Rebalancing also lost with a switch every 20 seconds, and won at 45 and 60.
+- **Ten steps a second can be too few for README.md's batch.** With its example's config, fill the memory with texts, remove every other one, wait 100 windows, and reserve its 100 photos urgently. At a step every 100 ms, the reservation expired with 76 ready. At 10 ms it filled. With 64-byte text slots and only each page's last text left, it expired at 100 ms with 36 ready, after copying 2,880 bytes. README.md says only to step "often".
+- **Ordinary reservations can shut out an urgent one.** One urgent photo is `:too_many` after 16 reservations of one text, and `:impossible` after an ordinary one of 240 photos, with nothing stored.
+- **A batch that's cancelled at once still costs 31 seconds.** On a new allocator, reserve 240 photos with a life of 0, and cancel. For 31 seconds, 1,744 of every 2,000 texts were refused.
+- **Headroom can keep a class from ever having a page.** Offer and remove 3,700 texts every 10 seconds, and a photo every second. All 3,600 photos in an hour were refused, though texts never needed 6 of their pages.
+- **Time without steps doesn't count as cooling.** On a new allocator, step, store and remove 4,096 texts, and make no step for 8 hours. Eight urgent photos then waited 30 seconds beside empty memory.
+
+### What else was tried
+None of this found a fault. All but the last two lines ran from a separate, importing project.
+- Eight tasks sharing one allocator on the real clock, with 2 ms windows. They read back 2 million messages across 8,700 transfers. Another 32,000 transfers under shifting traffic, half of which moved messages, lost none.
+- Moving 1-byte messages off the last two pages that 31 bits can number, and 32,768 classes a byte apart. A transfer's line then says "16,381 pages" of its recipient, though its other numbers have no commas.
+- Four million handles and reservations as keys, which took 10 times as long as 400,000.
+- Leaks. Making and dropping 2,000 allocators, and 100 million stores and removals in one of 16 GiB, each stayed under 15 MB. A `history_windows` or `max_reservations` of 2^56 runs out of memory, as README.md allows.
+- Forging a handle through Json, Bytes or a pattern, copying an allocator, editing what `get` returned, and using a private module. The compiler refuses them all.
+- The benchmark, beside its builds from before reservations (db0533a) and before urgency (c82ebf8). They were about as fast, on a noisy machine.
+- `stet release`, which passes. An importer also builds for JavaScript, WebAssembly and Python, but those builds weren't run.

@@ -47,6 +47,13 @@ pub fn Relay.remove_all(edit self, handles: [Handle]) {
   for handle in handles { expect @memory.remove(handle) }
 }
 
+// Offers some messages and removes those that were stored. Returns how many were refused.
+pub fn Relay.burst(edit self, size: Size, count: Size) -> Int {
+  stored = @offer(size, count)
+  @remove_all(stored)
+  count - stored.size
+}
+
 // This is long enough for every class to cool, and to forget its peak.
 pub fn Relay.wait_until_quiet(edit self) {
   for _ in 0..100 {
@@ -64,6 +71,14 @@ pub fn Relay.settle(edit self) -> List<Transfer> {
       :moving(_) => {}
       :finished(transfer) => transfers.push(transfer)
     }
+  }
+}
+
+// Settles once a second.
+pub fn Relay.wait(edit self, seconds: Size) {
+  for _ in 0..seconds {
+    @now += 1s
+    _ = @settle()
   }
 }
 

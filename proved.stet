@@ -1,5 +1,7 @@
 // Laws about several calls. This file is only here for its proofs, and nothing imports it.
 
+import ./account { Account }
+import ./config { max_slot_numbers }
 import ./ledger { Ledger }
 import ./slabs { Allocator, Config, Handle, Positive, Reservation, Transfer }
 
@@ -323,4 +325,23 @@ pub fn finish_then_carry_on(edit ledger: Ledger, events: [Event]) {
       :cancel(reservation) => _ = ledger.cancel(reservation)
     }
   }
+}
+
+// A burst is offered to a class and delivered, some windows end, and some pages arrive. While the
+// burst is recent, the class starves until it has room for another like it, or has doubled.
+pub fn burst_then_grow(edit account: Account, count: Size, windows: Size, pages: Size) {
+  proved require account.reserved == 0 and windows <= account.history.size
+  proved require (account.pages + pages) * account.slots_per_page <= max_slot_numbers
+  spec before = old account
+  spec enough = min(before.messages + count, max(2 * before.pages, 1) * before.slots_per_page)
+  claim account.is_starving() or account.pages * account.slots_per_page >= enough
+
+  var stored = 0
+  for _ in 0..count {
+    if account.admit() { stored += 1 }
+  }
+
+  for _ in 0..stored { account.release() }
+  for _ in 0..windows { account.close_window() }
+  for _ in 0..pages { account.receive_page(cooling_windows: 0) }
 }

@@ -1,6 +1,6 @@
 // A burst that keeps coming comes to fit, though it has gone by each step.
 
-import slabs { SizeClass }
+import slabs { BlockSize, SizeClass }
 import ./relay { Relay, photo_class, photo_size, text_size }
 
 const texts = 0
@@ -10,7 +10,7 @@ const photos = 1
 fn repeat_burst(edit relay: Relay, size: Size, count: Size, times: Size, gap: Size) -> List<Int> {
   List.filled_by(times, _ => {
     refused = relay.burst(size, count)
-    relay.wait(gap)
+    if gap == 0 { _ = relay.settle() } else { relay.wait(gap) }
     refused
   })
 }
@@ -39,4 +39,29 @@ test "texts get back all the pages that they gave to a batch" {
   expect repeat_burst(edit relay, text_size, 4096, times: 6, gap: 10)
     == [3840, 3584, 3072, 2048, 0, 0]
   expect relay.memory.figures(texts).pages == 64
+}
+
+type PageCount = Int where 0 <= it <= 60
+type Gap = Int where 0 <= it <= 70
+
+test "any burst comes to fit, on just the pages that it needs" (
+  guaranteed_pages: PageCount,
+  gap: Gap,
+  held: u8,
+  counts: [u8; 2],
+) {
+  slot_size: BlockSize = each(600, 1024, 4096)
+  per_page = 4096 / slot_size
+  var relay = Relay.new([SizeClass { slot_size, guaranteed_pages }])
+  kept = relay.offer(slot_size, held % (guaranteed_pages * per_page + 1)).size
+
+  // The second series starts from whatever pages and history the first one left.
+  for drawn in counts {
+    count = drawn % (60 * per_page - kept + 1)
+    pages = max(relay.memory.figures(photos).pages, (kept + count).ceil_div(per_page))
+
+    // Seven bursts take a class from no pages to 64.
+    expect repeat_burst(edit relay, slot_size, count, times: 9, gap: gap)[7..] == [0, 0]
+    expect relay.memory.figures(photos).pages == pages
+  }
 }

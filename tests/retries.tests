@@ -88,6 +88,34 @@ test "one message that's retried until it's stored takes two pages only if it fi
   expect relay.memory.figures(photos).pages == pages
 }
 
+// The ways of retrying that README.md advises.
+type Retry = into_free_slots | all_each_window | into_free_slots_at_once
+
+// Offers a backlog of photos, and retries until they're all stored.
+fn store_backlog(edit relay: Relay, count: Size, way: Retry) {
+  var left = count - relay.offer(photo_size, count).size
+  for _ in 0..count {
+    if left == 0 { break }
+    if way == :into_free_slots_at_once { _ = relay.settle() } else { relay.wait(1) }
+    free = relay.memory.figures(photos).free_slots
+    left -= relay.offer(
+      photo_size,
+      if way == :all_each_window { left } else { min(left, free) },
+    ).size
+  }
+
+  expect left == 0
+}
+
+test "a backlog that's retried as advised leaves the texts their room" {
+  (backlog, pages) = each((120, 31), (119, 30))
+  var relay = Relay.new([photo_class])
+  store_backlog(edit relay, backlog, each(Retry.all))
+  relay.wait(1)
+  expect relay.memory.figures(photos).pages == pages
+  expect relay.offer(text_size, 2000).size == 2000
+}
+
 test "a transfer's line gives the recipient's pages and recent peak from when it was decided" {
   var relay = Relay.new([SizeClass { ..photo_class, guaranteed_pages: 2 }])
   stored = relay.offer(photo_size, 8 + 1000)

@@ -327,6 +327,16 @@ pub fn finish_then_carry_on(edit ledger: Ledger, events: [Event]) {
   }
 }
 
+// Offers each of some messages once, and returns how many were stored.
+fn offer(edit account: Account, count: Size) -> Size {
+  var stored = 0
+  for _ in 0..count {
+    if account.admit() { stored += 1 }
+  }
+
+  stored
+}
+
 // A burst is offered to a class and delivered, some windows end, and some pages arrive. While the
 // burst is recent, the class starves until it has room for another like it, or has doubled.
 pub fn burst_then_grow(edit account: Account, count: Size, windows: Size, pages: Size) {
@@ -336,12 +346,34 @@ pub fn burst_then_grow(edit account: Account, count: Size, windows: Size, pages:
   spec enough = min(before.messages + count, max(2 * before.pages, 1) * before.slots_per_page)
   claim account.is_starving() or account.pages * account.slots_per_page >= enough
 
-  var stored = 0
-  for _ in 0..count {
-    if account.admit() { stored += 1 }
-  }
-
+  stored = offer(edit account, count)
   for _ in 0..stored { account.release() }
   for _ in 0..windows { account.close_window() }
   for _ in 0..pages { account.receive_page(cooling_windows: 0) }
+}
+
+// What can happen to a class while its backlog is retried as README.md advises.
+pub type Turn = retry_one_if_free | retry_in_new_window(Size) | close_window | draw_page
+
+// Those retries draw no page once the class has more slots than its messages and backlog need.
+pub fn offer_then_retry(edit account: Account, backlog: Size, turns: [Turn]) {
+  proved require account.reserved == 0 and account.recent_refusals() == 0
+  proved require account.messages + backlog + account.slots_per_page <= max_slot_numbers
+  spec needed = old account.messages + backlog
+  claim account.pages <= max(old account.pages, needed / account.slots_per_page + 1)
+
+  var left = backlog - offer(edit account, backlog)
+  for turn in turns {
+    match turn {
+      :retry_one_if_free => if account.free_slots() > 0 {
+        left -= offer(edit account, min(left, 1))
+      }
+      :retry_in_new_window(count) => {
+        account.close_window()
+        left -= offer(edit account, min(left, count))
+      }
+      :close_window => account.close_window()
+      :draw_page => if account.shortfall() > 0 { account.receive_page(cooling_windows: 0) }
+    }
+  }
 }

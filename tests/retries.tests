@@ -116,6 +116,14 @@ test "a backlog that's retried as advised leaves the texts their room" {
   expect relay.offer(text_size, 2000).size == 2000
 }
 
+test "any such backlog draws at most one page more than it needs" (guaranteed: u8, drawn: u8) {
+  (guaranteed_pages, backlog) = (guaranteed % 61, drawn % 241)
+  var relay = Relay.new([SizeClass { ..photo_class, guaranteed_pages }])
+  store_backlog(edit relay, backlog, each(Retry.all))
+  relay.wait(12)
+  expect relay.memory.figures(photos).pages <= max(guaranteed_pages, backlog.ceil_div(4) + 1)
+}
+
 test "a transfer's line gives the recipient's pages and recent peak from when it was decided" {
   var relay = Relay.new([SizeClass { ..photo_class, guaranteed_pages: 2 }])
   stored = relay.offer(photo_size, 8 + 1000)

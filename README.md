@@ -38,7 +38,7 @@ demo/main.stet plays a relay's day, from texts to photos and back. Build it with
 | `put_reserved(reservation, bytes)` | Copies a message into one of its ready slots. Fails with `:ended`, `:too_large` or `:not_ready`. |
 | `cancel(reservation)` | Gives up its unused slots. Returns false if it had already ended. |
 | `step(now)` | Does a little maintenance, and reports `:idle`, `:moving(transfer)` or `:finished(transfer)`. |
-| `figures(class)` | Returns a class's pages, messages, recent refusals, cooling, and its free, ready, waiting and spare slots. Classes are numbered from 0 to `class_count() - 1`. |
+| `figures(class)` | Returns a class's pages, messages, recent refusals, peak and demand, cooling, and its free, ready, waiting and spare slots. Classes are numbered from 0 to `class_count() - 1`. |
 
 A `Transfer` has the page, both classes' figures from the moment it was decided, how much was moved, and whether it `is_urgent`. An allocator has one owner and no locks.
 
@@ -113,7 +113,8 @@ In all else it's an ordinary reservation. It gets no earlier turn at a page that
 
 ## When a page moves
 Each class starts with its guaranteed pages, and the rest go uncut to whichever class needs them first. After that, pages move one at a time. *Recent* windows are the current one and the `history_windows` before it. These rules leave a class's ready slots out of its slots, and they don't raise its peak.
-- **A class's ceiling** is twice its recent peak of messages, or one page's slots if that's more.
+- **A class's demand,** at each refusal, is the messages that it holds plus its refusals in a row, counting that one. A row ends when `put` stores a message in that class, or the window ends. Its *recent demand* is the largest in any recent window, or 0. That's `demand` in its figures, and a transfer's line gives the recipient's unless it's 0.
+- **Its ceiling** is twice its recent peak of messages, or one page's slots if that's more.
 - **Its shortfall** is its waiting slots, plus what its refusals call for, if that's above 0. That is its worst recent window's refusals less its free slots, or its ceiling less its slots, whichever is smaller.
 - **It's starving** while its shortfall is above 0. The largest shortfall is served first.
 - **A class can donate** in an ordinary transfer if it has more than its guaranteed pages, isn't cooling, refused nothing recently, and could hold its recent peak plus `headroom_percent` without the page. The one with the most pages to spare goes first.

@@ -18,13 +18,18 @@ pub data Figures {
   refusals: Size,
   // The most messages that it held at once in any recent window.
   peak_messages: Size,
+  // The most that its messages and its refusals in a row added up to at any recent refusal, or 0.
+  demand: Int = 0,
   // The slots that it didn't need even then. Ready slots can take this below 0.
   spare_slots: Int,
   // How many windows have to end before it may donate.
   cooling_windows: Int,
 }
 
-pub data Window { refusals: Size = 0, peak_messages: Size = 0 }
+// A demand adds messages to refusals, so it can be more than a Size holds.
+type Demand = Int where 0 <= it <= (1 << 56) + max_slot_numbers
+
+pub data Window { refusals: Size = 0, peak_messages: Size = 0, demand: Demand = 0 }
 
 // This is a function so that a claim can allow for just this panic.
 pub fn too_many_refusals() -> never { panic("a class can only count 2^56 refusals in one window") }
@@ -40,6 +45,8 @@ pub type Account {
   pub readonly reserved: Size = 0,
   pub readonly cooling_windows: Int = 0,
   pub readonly current: Window = Window {},
+  // The current window's refusals since an ordinary message was last stored.
+  pub readonly refusals_in_row: Size = 0,
   // The windows before the current one, oldest first.
   pub readonly history: List<Window>,
   // The largest of each count in `history`, so that a step doesn't have to search it.
@@ -52,6 +59,7 @@ pub type Account {
   claim @messages <= @current.peak_messages <= max_slot_numbers
   claim @worst.peak_messages <= max_slot_numbers
   claim @reserved <= max_slot_numbers
+  claim @refusals_in_row <= @current.refusals
   claim @history.size >= 1 and @worst == worst_of(@history)
   claim @cooling_windows >= 0 and @pages * @slots_per_page <= max_slot_numbers
   // A class that's cooling never loses a page, and only the end of a window shortens its cooling.
@@ -102,13 +110,17 @@ pub fn Account.admit(edit self) -> Bool {
   claim @messages == old @messages + Int(result)
   claim @current.refusals == old @current.refusals + Int(not result)
   claim @current.peak_messages == max(old @current.peak_messages, @messages)
+  claim @has_counted_demand(old self, is_stored: result)
   claim before too_many_refusals() { old @current.refusals == 1 << 56 }
 
   if @free_slots() == 0 {
     @current.refusals = Size.of(@current.refusals + 1) else too_many_refusals()
+    @refusals_in_row += 1
+    @current.demand = max(@current.demand, @messages + @refusals_in_row)
     return false
   }
 
+  @refusals_in_row = 0
   @messages += 1
   @current.peak_messages = max(@current.peak_messages, @messages)
   true
@@ -211,9 +223,16 @@ fn Account.recent_peak(self) -> Size {
   max(@worst.peak_messages, @current.peak_messages)
 }
 
+fn Account.recent_demand(self) -> Demand {
+  claim every window in @history + [@current] { window.demand <= result }
+  claim any window in @history + [@current] { window.demand == result }
+
+  max(@worst.demand, @current.demand)
+}
+
 pub fn Account.close_window(edit self) {
   claim @history == (old @history)[1..] + [old @current]
-  claim @current == Window { refusals: 0, peak_messages: @messages }
+  claim @current == Window { refusals: 0, peak_messages: @messages, demand: 0 }
   claim @cooling_windows == max(old @cooling_windows - 1, 0)
   claim identical(self, (old self).in_next_window(expired_slots: 0))
 
@@ -223,21 +242,26 @@ pub fn Account.close_window(edit self) {
   @history[last] = @current
   @worst = worst_of(@history)
   @current = Window { peak_messages: @messages }
+  @refusals_in_row = 0
 }
 
 fn worst_of(windows: [Window]) -> Window {
   claim every window in windows {
-    window.refusals <= result.refusals and window.peak_messages <= result.peak_messages
+    window.refusals <= result.refusals
+      and window.peak_messages <= result.peak_messages
+      and window.demand <= result.demand
   }
 
   claim result.refusals == 0 or any window in windows { window.refusals == result.refusals }
   claim result.peak_messages == 0
     or any window in windows { window.peak_messages == result.peak_messages }
+  claim result.demand == 0 or any window in windows { window.demand == result.demand }
 
   var worst = Window {}
   for window in windows {
     worst.refusals = max(worst.refusals, window.refusals)
     worst.peak_messages = max(worst.peak_messages, window.peak_messages)
+    worst.demand = max(worst.demand, window.demand)
   }
 
   worst
@@ -259,6 +283,7 @@ pub fn Account.figures(self, class: Size) -> Figures {
     waiting_slots: @waiting_slots(),
     refusals: @recent_refusals(),
     peak_messages: @recent_peak(),
+    demand: @recent_demand(),
     spare_slots: @spare_slots(),
     cooling_windows: @cooling_windows,
   }
@@ -284,6 +309,8 @@ pub spec fn Account.is_described_by(self, figures: Figures) -> Bool {
     and recent.any(window => window.refusals == figures.refusals)
     and recent.all(window => window.peak_messages <= figures.peak_messages)
     and recent.any(window => window.peak_messages == figures.peak_messages)
+    and recent.all(window => window.demand <= figures.demand)
+    and recent.any(window => window.demand == figures.demand)
 }
 
 pub spec fn Account.is_starving(self) -> Bool {
@@ -354,7 +381,8 @@ pub spec fn Account.in_next_window(self, expired_slots: Int) -> Account {
     reserved: @reserved - expired_slots,
     history,
     worst: worst_of(history),
-    current: Window { refusals: 0, peak_messages: @messages },
+    current: Window { refusals: 0, peak_messages: @messages, demand: 0 },
+    refusals_in_row: 0,
     cooling_windows: max(@cooling_windows - 1, 0),
   }
 }
@@ -364,6 +392,7 @@ pub spec fn Account.is_new(self) -> Bool {
     and @messages == 0
     and @reserved == 0
     and @cooling_windows == 0
+    and @refusals_in_row == 0
     and every window in @history + [@current] { window == Window {} }
 }
 
@@ -379,15 +408,27 @@ pub spec fn Account.has_counted_put(
     and @reserved == before.reserved
     and @current.refusals == before.current.refusals + Int(not is_stored)
     and @current.peak_messages == max(before.current.peak_messages, @messages)
+    and @has_counted_demand(before, is_stored)
     and @history == before.history
     and @pages == before.pages + Int(took_page)
     and @cooling_windows == if took_page { cooling_windows + 1 } else { before.cooling_windows }
+}
+
+// An ordinary message ends the row of refusals if it's stored, and otherwise adds to it.
+spec fn Account.has_counted_demand(self, before: Account, is_stored: Bool) -> Bool {
+  if is_stored {
+    @refusals_in_row == 0 and @current.demand == before.current.demand
+  } else {
+    @refusals_in_row == before.refusals_in_row + 1
+      and @current.demand == max(before.current.demand, @messages + @refusals_in_row)
+  }
 }
 
 pub spec fn Account.has_counted_removal(self, before: Account) -> Bool {
   @messages == before.messages - 1
     and @reserved == before.reserved
     and @current == before.current
+    and @refusals_in_row == before.refusals_in_row
     and @history == before.history
     and @pages == before.pages
     and @cooling_windows == before.cooling_windows
@@ -404,6 +445,7 @@ pub spec fn Account.has_counted_reservation(
   @messages == before.messages
     and @reserved == before.reserved + count
     and @current == before.current
+    and @refusals_in_row == before.refusals_in_row
     and @history == before.history
     and @pages == before.pages + pages_taken
     and if pages_taken > 0 {
@@ -424,6 +466,8 @@ pub spec fn Account.has_counted_unreserving(
   @messages == before.messages + new_messages
     and @reserved == before.reserved - slots
     and @current.refusals == before.current.refusals
+    and @current.demand == before.current.demand
+    and @refusals_in_row == before.refusals_in_row
     and @current.peak_messages == max(before.current.peak_messages, @messages)
     and @history == before.history
     and @pages == before.pages
@@ -440,6 +484,7 @@ pub spec fn Account.has_counted_transfer(
   @messages == before.messages
     and @reserved == before.reserved
     and @current == before.current
+    and @refusals_in_row == before.refusals_in_row
     and @history == before.history
     and @pages == before.pages - Int(has_donated) + Int(has_received)
     and @cooling_windows == if has_received { cooling_windows + 1 } else { before.cooling_windows }

@@ -18,6 +18,28 @@ test "the worst window's refusals are remembered until it leaves the history" {
   }
 }
 
+test "a row of refusals ends with an ordinary store or its window, and with nothing else" {
+  var account = one_page_account()
+  account.offer(4 + 3)
+  expect account.figures(0).demand == 7
+
+  account.release()
+  account.offer(1 + 4)
+  expect account.figures(0).demand == 8
+
+  account.close_window()
+  account.offer(5)
+  expect account.figures(0).demand == 9
+
+  // The row goes on past a removal, a new page and a reserved message.
+  account.release()
+  account.receive_page(0)
+  account.reserve(5)
+  for _ in 0..3 { account.admit_reserved() }
+  account.offer(1)
+  expect account.figures(0).demand == 6 + 6
+}
+
 test "slots that were needed for a moment aren't spare" {
   var account = one_page_account()
   account.offer(3)

@@ -21,8 +21,9 @@ Transfer is Shown {
       + "recipient refused {@recipient.refusals} with {@recipient.free_slots} free, "
       + reserved_text(@recipient)
       + "{@recipient.pages.with_noun("page", "pages")} "
-      + "and a recent peak of {@recipient.peak_messages}; "
-      + "donor had {@donor.spare_slots} spare at {@donor.slots_per_page} a page, "
+      + "and a recent peak of {@recipient.peak_messages}"
+      + (if @recipient.demand > 0 { ", for a demand of {@recipient.demand}" } else { "" })
+      + "; donor had {@donor.spare_slots} spare at {@donor.slots_per_page} a page, "
       + reserved_text(@donor)
       + "{@donor.pages} pages with {@donor.guaranteed_pages} guaranteed; "
       + "moved {@messages_moved} of {@messages_on_page} messages, {@bytes_copied} B"

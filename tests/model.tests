@@ -15,6 +15,9 @@ data ModelClass {
   held: Int = 0,
   refusals: List<Int> = [0],
   peaks: List<Int> = [0],
+  demands: List<Int> = [0],
+  // Whether each ordinary message of the current window was stored.
+  answers: List<Bool> = [],
   received_in_window: Int? = none,
 }
 
@@ -107,6 +110,7 @@ fn Model.figures(self, at: Int) -> Figures {
     waiting_slots: @batches.sum(batch => if batch.class == at { batch.waiting } else { 0 }),
     refusals: class.refusals.last_items(@config.history_windows + 1).max() else 0,
     peak_messages: peak,
+    demand: class.demands.last_items(@config.history_windows + 1).max() else 0,
     spare_slots: slots - ready - peak,
     cooling_windows: max((cool_in_window else 0) - @window, 0),
   }
@@ -136,7 +140,7 @@ fn Model.put(edit self, edit relay: Allocator, bytes: [u8]) -> Bool {
   if @figures(class).free_slots == 0 {
     if @uncut_pages == 0 {
       expect relay.put(bytes) fails :full
-      @classes[class].refusals[@window] += 1
+      @classes[class].refuse(@window)
       return false
     }
 
@@ -145,7 +149,15 @@ fn Model.put(edit self, edit relay: Allocator, bytes: [u8]) -> Bool {
   }
 
   @add_message(relay.put(bytes), class, bytes)
+  @classes[class].answers.push(true)
   true
+}
+
+fn ModelClass.refuse(edit self, window: Int) {
+  @refusals[window] += 1
+  @answers.push(false)
+  row = @answers.size - 1 - (@answers.find_last_where(is_stored => is_stored) else -1)
+  @demands[window] = max(@demands[window], @held + row)
 }
 
 fn Model.add_message(edit self, handle: Handle, class: Int, bytes: [u8]) {
@@ -264,6 +276,8 @@ fn Model.step(edit self, edit relay: Allocator, now: MonotonicTime) {
     for at in 0..@classes.size {
       @classes[at].refusals.push(0)
       @classes[at].peaks.push(@held(at))
+      @classes[at].demands.push(0)
+      @classes[at].answers.clear()
     }
 
     if @batches.any(batch => batch.last_window < @window) { @outcomes.add(:expired) }

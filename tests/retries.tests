@@ -129,12 +129,16 @@ test "a transfer's line gives the recipient's pages and recent peak from when it
   stored = relay.offer(photo_size, 8 + 1000)
   relay.remove_all(stored[..3])
   [first, second] = relay.settle() else panic("a ceiling of 16 slots takes two more pages")
-  expect "{first}".contains("recipient refused 1000 with 3 free, 2 pages and a recent peak of 8;")
-  expect "{second}".contains("recipient refused 1000 with 7 free, 3 pages and a recent peak of 8;")
+  expect "{first}".contains(
+    "recipient refused 1000 with 3 free, 2 pages and a recent peak of 8, for a demand of 1008;"
+  )
+  expect "{second}".contains(
+    "recipient refused 1000 with 7 free, 3 pages and a recent peak of 8, for a demand of 1008;"
+  )
 }
 
 test "a transfer's line says 1 page, and not 1 pages" {
   var relay = Relay.new([SizeClass { ..photo_class, guaranteed_pages: 1 }])
   _ = relay.offer(photo_size, 5)
-  expect "{relay.settle()[0]}".contains("0 free, 1 page and a recent peak of 4;")
+  expect "{relay.settle()[0]}".contains("0 free, 1 page and a recent peak of 4, for a demand of 5;")
 }

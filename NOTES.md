@@ -19,6 +19,8 @@
 13. An ended reservation holds no slot, begins no transfer, and is never mistaken for a later one. A reservation from another allocator isn't detected.
 14. An urgent transfer begins only while an urgent reservation of its recipient has a waiting slot, and no class can spare a page by the ordinary rules.
 15. If I never reserve urgently, urgency changes none of my calls or their answers, and they're about as fast.
+16. If a burst keeps coming, and the other classes are idle and can spare the pages, it comes to fit, whatever the gap and however many pages its class began with.
+17. Retrying a backlog once a window, or only when a slot is free, draws at most one page more than it needs.
 
 ## Other rules that a user would notice
 - An ordinary message never spills into a larger class, even if its own is full. A message may be empty, and it can't be edited in place.

@@ -109,22 +109,23 @@ In all else it's an ordinary reservation. It gets no earlier turn at a page that
 
 **Urgency can cost the other classes messages.** Nothing that they've stored is lost, and nor is a ready slot, but one batch can take them down to their guaranteed pages, or leave them with no free slot. Their next burst is then partly or wholly refused, and their next reservation may wait. A donor keeps its recent peak, so its `spare_slots` may go below 0.
 
-**The pages don't come back by themselves.** The recipient keeps them at least until it has cooled, even if you cancel, and then the donor has to be starving at a step. A class whose bursts have gone by each step may never be, since its free slots outweigh its refusals, so part of every burst goes on being refused. To get the pages back, step while that class is full, or reserve room for its burst. To protect a class from urgency, give it `guaranteed_pages`.
+**The pages come back slowly.** The recipient keeps them at least until it has cooled, even if you cancel. Then the donor draws them like any other class, by refusing messages or by reserving room. To protect a class from urgency, give it `guaranteed_pages`.
 
 ## When a page moves
 Each class starts with its guaranteed pages, and the rest go uncut to whichever class needs them first. After that, pages move one at a time. *Recent* windows are the current one and the `history_windows` before it. These rules leave a class's ready slots out of its slots, and they don't raise its peak.
 - **A class's demand,** at each refusal, is the messages that it holds plus its refusals in a row, counting that one. A row ends when `put` stores a message in that class, or the window ends. Its *recent demand* is the largest in any recent window, or 0. That's `demand` in its figures, and a transfer's line gives the recipient's unless it's 0.
 - **Its ceiling** is twice its recent peak of messages, or one page's slots if that's more.
-- **Its shortfall** is its waiting slots, plus what its refusals call for, if that's above 0. That is its worst recent window's refusals less its free slots, or its ceiling less its slots, whichever is smaller.
+- **If it refused anything recently, it wants** its recent demand, or one slot more than its messages if that's more, but no more than its ceiling.
+- **Its shortfall** is its waiting slots, plus what it wants less its slots, if that's above 0.
 - **It's starving** while its shortfall is above 0. The largest shortfall is served first.
 - **A class can donate** in an ordinary transfer if it has more than its guaranteed pages, isn't cooling, refused nothing recently, and could hold its recent peak plus `headroom_percent` without the page. The one with the most pages to spare goes first.
 - **It gives up its emptiest page,** or one that's within a sixteenth of a page of that. Room for that page's messages is set aside at once.
 
 The ceiling only decides whether a transfer begins, so the last page may take a class past it. It takes no page away, and doesn't limit guaranteed or uncut pages, or those that reservations draw.
 
-**Retries can draw pages up to the ceiling.** A retry looks just like a new message, so every `:full` counts as a refusal. However often you retry, a class that has held nothing lately gets one page. But one retried message can double the pages of a class that's full, say from 5 to 10, and they stay until it has cooled. The refusals go on counting while they're recent, so the class also grows if its peak rises in that time. To draw no more than you need, retry once a window, or as soon as `figures(class).free_slots` is above 0.
+**Retries can draw pages up to the ceiling.** A retry looks just like a new message, so every `:full` counts as a refusal. However often you retry, a class that has held nothing lately gets one page. But one message that's retried many times in a window can double the pages of a class that's full, say from 5 to 10, and they stay until it has cooled. To draw at most one page more than a backlog needs, try each message once a window, counting its first try, or retry only while `figures(class).free_slots` is above 0.
 
-**A sudden burst takes several rounds to provide for.** A class has to fill its new pages to earn more, so it only doubles each time, though its messages needn't stay until the next step. With no pages and 4 slots on each, bursts of 100 photos have 100, 96, 92, 84, 68 and 36 refused, and the seventh fits. If it can't wait, reserve room for it, or give its class `guaranteed_pages`.
+**A sudden burst takes several rounds to provide for.** A class has to fill its new pages to earn more, so it only doubles each time, though its messages needn't stay until the next step. With no pages and 4 slots on each, bursts of 100 photos have 100, 96, 92, 84, 68 and 36 refused, and the seventh fits. A burst that keeps coming always comes to fit, whatever the gap and however many pages its class began with, if the other classes are idle and can spare the pages. If it can't wait, reserve room for it, or give its class `guaranteed_pages`.
 
 | Setting | Default | Meaning |
 |-|-|-|
@@ -185,7 +186,7 @@ These hold for any config that `new` accepts and any order of calls. They're abo
 The claims on each call are in slabs.stet, and terms/ defines their words. proved.stet has the laws about many calls, and proofs/ has what only the proofs need. A project that imports this one checks some of them again, which adds about half a minute to its first `stet prove`.
 
 ## Where the proofs stop
-- They show that pages move by the rules above, and not that every class ends up with enough. A class whose bursts have gone by each step can go on refusing part of every burst, while another has pages to spare. Any reservation, even an urgent one, can expire while pages go to classes with larger shortfalls.
+- They show that pages move by the rules above, and not that every class ends up with enough. Any reservation, even an urgent one, can expire while pages go to classes with larger shortfalls.
 - They're about one allocator. Nothing detects a handle from another, which may equal one of this allocator's, and so read or remove an unrelated message. A reservation from another may likewise use or cancel an unrelated one.
 - They believe the times that you pass to `step`, and a transfer only advances while you call it. After a time that's a day ahead, no window ends for a day.
 - A step's count of copied bytes is proved to cover every byte that it changes in the pages. If it copied the same bytes twice and counted them once, no proof would notice.

@@ -195,16 +195,18 @@ pub fn Account.donate_page(edit self) {
   @pages -= 1
 }
 
-// A class is starving if this is positive: a reservation waits, or else another window like its
-// worst would see more refusals, and it's below its ceiling.
+// A class is starving if this is positive: a reservation waits, or its refusals call for more
+// slots than it has.
 pub fn Account.shortfall(self) -> Int {
   claim result == @slots_short() and (result > 0) == @is_starving()
   claim if @is_turning_messages_away() { result > 0 }
 
-  // A retry looks just like a new message, so refusals only count as far as real use backs them.
+  if @recent_refusals() == 0 { return @waiting_slots() }
+
+  // A retry looks just like a new message, so demand only counts as far as real use backs it.
   ceiling = max(2 * @recent_peak(), @slots_per_page)
-  for_refusals = min(@recent_refusals() - @free_slots(), ceiling - @unreserved_slots())
-  @waiting_slots() + max(for_refusals, 0)
+  wanted = min(max(@recent_demand(), @messages + 1), ceiling)
+  @waiting_slots() + max(wanted - @unreserved_slots(), 0)
 }
 
 pub fn Account.spare_slots(self) -> Int { @unreserved_slots() - @recent_peak() }
@@ -317,7 +319,8 @@ pub spec fn Account.is_starving(self) -> Bool {
   recent = @history + [@current]
   slots = @ordinary_slots()
   @is_waiting()
-    or (recent.any(window => window.refusals > slots - @messages)
+    or (recent.any(window => window.refusals > 0)
+      and (@is_full() or recent.any(window => window.demand > slots))
       and recent.any(window => slots < max(2 * window.peak_messages, @slots_per_page)))
 }
 
@@ -361,7 +364,8 @@ pub spec fn Account.has_page_free(self) -> Bool {
 
 // What the ledger ranks recipients and donors by.
 pub spec fn Account.slots_short(self) -> Int {
-  slots_wanted = min(@messages + @recent_refusals(), max(2 * @recent_peak(), @slots_per_page))
+  demand = if @recent_refusals() > 0 { max(@recent_demand(), @messages + 1) } else { @messages }
+  slots_wanted = min(demand, max(2 * @recent_peak(), @slots_per_page))
   max(@reserved + slots_wanted - @pages * @slots_per_page, 0)
 }
 

@@ -309,7 +309,7 @@ pub fn Ledger.begin_transfer(edit self) -> Plan? {
       and plan.recipient == (old self).figures(plan.recipient.class)
       and before[plan.donor.class].has_page_free()
       and (plan.is_urgent or before[plan.donor.class].is_comfortable(@headroom_percent))
-      and (plan.recipient.waiting_slots > 0 or plan.recipient.refusals > plan.recipient.free_slots)
+      and (plan.recipient.waiting_slots > 0 or is_short_of_its_demand(plan.recipient))
       and plan.donor.class != plan.recipient.class
   }
 
@@ -611,6 +611,11 @@ pub spec fn Plan.is_justified(
   has_right_classes
     and accounts[@recipient.class].is_described_by(@recipient)
     and accounts[@donor.class].is_described_by(@donor)
+}
+
+// It refused a message recently, and it's full or has fewer slots than its recent demand.
+spec fn is_short_of_its_demand(class: Figures) -> Bool {
+  class.refusals > 0 and (class.free_slots == 0 or class.demand > class.messages + class.free_slots)
 }
 
 spec fn is_neediest(accounts: [Account], class: Size) -> Bool {

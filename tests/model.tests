@@ -312,7 +312,8 @@ fn Model.step(edit self, edit relay: Allocator, now: MonotonicTime) {
 fn shortfall(class: Figures) -> Int {
   ceiling = max(2 * class.peak_messages, class.slots_per_page)
   slots = class.pages * class.slots_per_page - class.ready_slots
-  class.waiting_slots + max(min(class.refusals - class.free_slots, ceiling - slots), 0)
+  wants = min(max(class.demand, class.messages + 1), ceiling)
+  class.waiting_slots + if class.refusals > 0 and wants > slots { wants - slots } else { 0 }
 }
 
 fn Model.decide(edit self) {

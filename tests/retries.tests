@@ -88,6 +88,22 @@ test "one message that's retried until it's stored takes two pages only if it fi
   expect relay.memory.figures(photos).pages == pages
 }
 
+test "a class draws pages for its longest row of refusals, and remembers it for ten windows" {
+  var relay = Relay.new([SizeClass { ..photo_class, guaranteed_pages: 5 }])
+  stored = relay.offer(photo_size, 23)
+  relay.remove_all(stored[..1])
+  relay.remove_all(stored[1..] + relay.offer(photo_size, 3))
+  figures = relay.memory.figures(photos)
+  expect (figures.messages, figures.refusals, figures.demand) == (0, 5, 23)
+
+  [transfer] = relay.settle() else panic("23 photos take one more page")
+  expect "{transfer}".contains("5 pages and a recent peak of 20, for a demand of 23; donor had")
+  for (seconds, demand) in [(10, 23), (1, 0)] {
+    relay.wait(seconds)
+    expect relay.memory.figures(photos).demand == demand
+  }
+}
+
 // The ways of retrying that README.md advises.
 type Retry = into_free_slots | all_each_window | into_free_slots_at_once
 

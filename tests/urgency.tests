@@ -188,7 +188,7 @@ test "a class that's cooling is passed over, however many pages it has free" {
     == [(256, true)]
 }
 
-test "a donor gets its pages back once the recipient has cooled, but only if a step sees it starve" {
+test "a donor gets its pages back once the recipient has cooled, even if no step sees it full" {
   is_full_at_steps = each(true, false)
   var relay = just_emptied([photo_class])
   batch = reserve_urgently(edit relay, photo_size, 8)
@@ -196,7 +196,7 @@ test "a donor gets its pages back once the recipient has cooled, but only if a s
   expect relay.memory.cancel(batch)
   for second in 0..40 {
     stored = relay.offer(text_size, 4096)
-    expect stored.size == if is_full_at_steps and second >= 31 { 4096 } else { 3968 }
+    expect stored.size == if second >= 31 { 4096 } else { 3968 }
     if not is_full_at_steps { relay.remove_all(stored) }
     relay.now += 1s
     _ = relay.settle()

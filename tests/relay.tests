@@ -10,6 +10,10 @@ pub const photo_size = 1000
 // A page holds four photos.
 pub const photo_class = SizeClass { slot_size: 1024 }
 
+// A page holds sixteen forms.
+pub const form_size = 200
+pub const form_class = SizeClass { slot_size: 256 }
+
 pub data Relay { memory: Allocator, now: MonotonicTime }
 
 // `others` are the classes that come after the texts'.

@@ -1,16 +1,12 @@
 // Urgent reservations, as an importing program makes them.
 
 import slabs { Config, Handle, Positive, Reservation, SizeClass }
-import ./relay { Relay, photo_class, photo_size, relay_config, text_size }
+import ./relay { Relay, form_class, form_size, photo_class, photo_size, relay_config, text_size }
 
 const texts = 0
 
 // In windows.
 const life = 60
-
-// A page holds sixteen forms.
-const form_size = 200
-const form_class = SizeClass { slot_size: 256 }
 
 fn text(number: Int) -> Text { "{number}".pad_end(text_size, '.') }
 

@@ -1,0 +1,29 @@
+// Which class gets a page, when several need one.
+
+import ./relay { Relay, form_class, form_size, photo_class, photo_size }
+
+// In windows.
+const life = 60
+
+test "an urgent batch gets spare pages before a larger one, whichever was reserved first" {
+  var relay = Relay.new([form_class, photo_class])
+  (for_photos, for_forms) = if each(true, false) {
+    first = relay.memory.reserve(photo_size, 8, life, is_urgent: true)
+    (first, relay.memory.reserve(form_size, 960, life))
+  } else {
+    first = relay.memory.reserve(form_size, 960, life)
+    (relay.memory.reserve(photo_size, 8, life, is_urgent: true), first)
+  }
+
+  transfers = relay.settle()
+  expect relay.status(for_photos) == "8/0" and relay.status(for_forms) == "928/32"
+  expect transfers[..2].map(transfer => transfer.recipient.slot_size) == [1024, 1024]
+  expect not transfers.any(transfer => transfer.is_urgent)
+}
+
+test "a class with only refusals waits behind a reservation" {
+  var relay = Relay.new([form_class, photo_class])
+  _ = relay.offer(form_size, 16)
+  _ = relay.memory.reserve(photo_size, 3, life)
+  expect relay.settle().map(transfer => transfer.recipient.slot_size) == [1024, 256]
+}

@@ -1,9 +1,14 @@
 // Which class gets a page, when several need one.
 
+import slabs { SizeClass }
 import ./relay { Relay, form_class, form_size, photo_class, photo_size }
 
 // In windows.
 const life = 60
+
+// A page holds two of these.
+const large_size = 2000
+const large_class = SizeClass { slot_size: 2048 }
 
 test "an urgent batch gets spare pages before a larger one, whichever was reserved first" {
   var relay = Relay.new([form_class, photo_class])
@@ -26,4 +31,29 @@ test "a class with only refusals waits behind a reservation" {
   _ = relay.offer(form_size, 16)
   _ = relay.memory.reserve(photo_size, 3, life)
   expect relay.settle().map(transfer => transfer.recipient.slot_size) == [1024, 256]
+}
+
+test "of two batches that each fit alone, the first fills, and then the second" {
+  is_urgent = each(false, true)
+  var relay = Relay.new([photo_class, large_class])
+  for_photos = relay.memory.reserve(photo_size, 160, life, is_urgent)
+  for_large = relay.memory.reserve(large_size, 80, life, is_urgent)
+  _ = relay.settle()
+  expect relay.status(for_photos) == "160/0" and relay.status(for_large) == "40/40"
+
+  // The photos' pages have to cool first.
+  expect relay.memory.cancel(for_photos)
+  for (seconds, status) in [(30, "40/40"), (1, "80/0")] {
+    relay.wait(seconds)
+    expect relay.status(for_large) == status
+  }
+}
+
+test "the first fills even if it's short of fewer slots" {
+  is_urgent = each(false, true)
+  var relay = Relay.new([photo_class, large_class])
+  for_large = relay.memory.reserve(large_size, 80, life, is_urgent)
+  for_photos = relay.memory.reserve(photo_size, 160, life, is_urgent)
+  _ = relay.settle()
+  expect relay.status(for_large) == "80/0" and relay.status(for_photos) == "80/80"
 }

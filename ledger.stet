@@ -319,6 +319,15 @@ pub fn Ledger.begin_transfer(edit self) -> Plan? {
     before[plan.recipient.class].is_waiting() or before[plan.recipient.class].has_used_its_pages()
   }
 
+  // No transfer begins to another class while the reservation that's first in line waits.
+  claim if result is some(plan) {
+    every first: Reservation {
+      if (old self).is_first_in_line(first) {
+        @reservations.booking(first)?.class == plan.recipient.class
+      }
+    }
+  }
+
   claim if result is some(plan) and plan.is_urgent {
     any reservation: Reservation { (old self).urgent_need(reservation) == plan.recipient.class }
   }
@@ -547,6 +556,19 @@ pub spec fn Ledger.ready_for(self, reservation: Reservation) -> Int {
 pub spec fn Ledger.urgent_need(self, reservation: Reservation) -> Size? {
   booking = try @reservations.booking(reservation)
   if booking.is_urgent and @ready_for(reservation) < booking.unused { booking.class } else { none }
+}
+
+// What's left of a reservation, if it has a waiting slot.
+pub spec fn Ledger.waiting_booking(self, reservation: Reservation) -> Booking? {
+  booking = try @reservations.booking(reservation)
+  if @ready_for(reservation) < booking.unused { booking } else { none }
+}
+
+// The reservation has a waiting slot, and is behind no other that has one.
+pub spec fn Ledger.is_first_in_line(self, reservation: Reservation) -> Bool {
+  @waiting_booking(reservation) is some(first) and every other: Reservation {
+    if @waiting_booking(other) is some(booking) { not first.is_behind(booking) }
+  }
 }
 
 // No reservation that's still open has lost a ready slot.

@@ -46,6 +46,11 @@ pub spec fn Reservations.waits_urgently(self, class: Int, empty_slots: Int) -> B
 
 spec fn Booking.is_urgent_in(self, class: Int) -> Bool { @is_urgent and @unused_in(class) > 0 }
 
+// Urgent reservations are in line for pages before the others, and then the oldest go first.
+pub spec fn Booking.is_behind(self, other: Booking) -> Bool {
+  if @is_urgent == other.is_urgent { @serial > other.serial } else { other.is_urgent }
+}
+
 pub spec fn Reservations.open_count(self) -> Int { @entries.count(booking => booking.unused > 0) }
 
 pub spec fn Reservations.has_issued(self, reservation: Reservation) -> Bool {

@@ -1,7 +1,7 @@
 # Notes
 
 ## Open questions about the spec
-- May an urgent transfer take a page from a class that's cooling? The ticket on urgency picks the donor from "the classes with more than their guaranteed pages" and doesn't mention cooling, but SPEC.md and rule 5 say that such a class can't donate. For now it can't: the next best class donates, or the step is idle. So an urgent reservation can still wait, or expire, while a cooling class has free pages.
+None.
 
 ## Rules that must always hold
 1. A message that was accepted reads back byte for byte until I remove it, however often it's moved.
@@ -10,9 +10,9 @@
 4. A class only gives up a page if it has room for everything on it, and new messages can't take that room.
 5. A class that just received a page doesn't give one up until its cooling period ends, even for an urgent reservation.
 6. A maintenance step never copies more of my messages than I allowed. I choose how little with `step_bytes`, which covers only messages, and not bookkeeping.
-7. A starving class gets a page if another can spare one, and each transfer comes with the true figures that justified it.
+7. A starving class gets a page in its turn if another can spare one, and each transfer comes with the true figures that justified it.
 8. However often I retry, no transfer begins to a class that already has slots up to its ceiling, unless a reservation of its own waits. The ceiling is twice its recent peak, or one page's slots if that's more, and ready slots don't count toward it.
-9. A class that has just refused a message, and still has no free slot, is starving, and gets a page if another can spare one. Starving classes take their turns for such pages by shortfall.
+9. A class that has just refused a message, and still has no free slot, is starving, and gets a page if another can spare one. It waits behind every reservation that has a waiting slot, and then such classes take their turns by shortfall.
 10. Handles of different messages in one allocator are never equal. A handle from another allocator isn't detected, and may equal one of this allocator's.
 11. A ready slot stays mine until I use it or its reservation ends, and a message that fits it is always stored, whatever else is stored, reserved or moved.
 12. No reservation waits while its class has a free slot or a page is uncut.
@@ -21,6 +21,7 @@
 15. If I never reserve urgently, urgency changes none of my calls or their answers, and they're about as fast.
 16. If a burst keeps coming, and the other classes are idle and can spare the pages, it comes to fit, whatever the gap and however many pages its class began with.
 17. Retrying a backlog once a window, or only when a slot is free, draws at most one page more than it needs.
+18. No transfer begins to another class while the reservation that's first in line waits. That's the oldest urgent one with a waiting slot, or else the oldest with one.
 
 ## Other rules that a user would notice
 - An ordinary message never spills into a larger class, even if its own is full. A message may be empty, and it can't be edited in place.
@@ -31,7 +32,7 @@
 - The first step starts the first window, and a reservation made before it belongs to that window. A long gap between steps is one long window, so history, cooling and reservations' lives only advance while steps are being made. A time that's earlier than the last one ends no window.
 - Cooling starts when the page arrives, and starts again with each further page. Taking an uncut page starts it too.
 - Only an urgent transfer takes a page from a class that needed it lately. Otherwise, if every class is busy, nothing moves, however badly one starves.
-- A transfer that has begun always finishes, even if the traffic changes. Meanwhile its page counts for neither class. An urgent one is reported as urgent to the end, even if its reservation ends first.
-- Ties between recipients, or between donors, go to the class with smaller slots.
+- A transfer that has begun always finishes, even if the traffic changes or another reservation becomes first in line. Meanwhile its page counts for neither class. An urgent one is reported as urgent to the end, even if its reservation ends first.
+- A tie between donors goes to the class with smaller slots.
 - Slots are numbered in 31 bits, so `new` rejects a config whose page count (or 1, if that's 0), times a page's smallest slots rounded up to a power of two, is over 2^31.
 - `new` rejects pages that add up to over 2^56 bytes. Short of that, asking for more memory than the system will reserve ends the program, like any other allocation.

@@ -100,12 +100,12 @@ batch = memory.reserve(250_000, 8, life_windows: 60, is_urgent: true)
 ```
 
 When an urgent reservation has a waiting slot, and no class can donate by the ordinary rules in the next section, a step begins an *urgent transfer*.
-- **The recipient** has the largest shortfall of the classes where an urgent reservation waits.
+- **The recipient** is the class of the oldest urgent reservation that has a waiting slot.
 - **The donor** has the most whole pages' worth of free slots right now, whatever its recent traffic, and keeps no headroom. It needs at least one page's worth, and more than its guaranteed pages, and it mustn't be cooling. If there's no such class, the step is idle.
-- **Ties** go to the class with smaller slots.
+- **A tie** between donors goes to the class with smaller slots.
 - **Its line** ends with "; urgent, donor had N free".
 
-In all else it's an ordinary reservation. It gets no earlier turn at a page that's spare, and slots still go to a class's oldest reservations first, so it also draws pages for those ahead of it. It can still expire, even beside free pages, if their class is cooling.
+An urgent reservation also goes ahead of ordinary ones for pages that are spare. Slots still go to a class's oldest reservations first, so it draws pages for those ahead of it in its class too. It can still expire, even beside free pages, if their class is cooling.
 
 **Urgency can cost the other classes messages.** Nothing that they've stored is lost, and nor is a ready slot, but one batch can take them down to their guaranteed pages, or leave them with no free slot. Their next burst is then partly or wholly refused, and their next reservation may wait. A donor keeps its recent peak, so its `spare_slots` may go below 0.
 
@@ -117,9 +117,12 @@ Each class starts with its guaranteed pages, and the rest go uncut to whichever 
 - **Its ceiling** is twice its recent peak of messages, or one page's slots if that's more.
 - **If it refused anything recently, it wants** its recent demand, or one slot more than its messages if that's more, but no more than its ceiling.
 - **Its shortfall** is its waiting slots, plus what it wants less its slots, if that's above 0.
-- **It's starving** while its shortfall is above 0. The largest shortfall is served first.
+- **It's starving** while its shortfall is above 0.
+- **The page goes to** the class of the reservation that's *first in line:* the oldest urgent one that has a waiting slot, or else the oldest of any that has one. If none waits, it goes to the largest shortfall, and a tie goes to the smaller slots.
 - **A class can donate** in an ordinary transfer if it has more than its guaranteed pages, isn't cooling, refused nothing recently, and could hold its recent peak plus `headroom_percent` without the page. The one with the most pages to spare goes first.
 - **It gives up its emptiest page,** or one that's within a sixteenth of a page of that. Room for that page's messages is set aside at once.
+
+**A class with only refusals waits behind every reservation,** and so does each later reservation behind the first in line. One that's too large to fill takes every spare page until it ends.
 
 The ceiling only decides whether a transfer begins, so the last page may take a class past it. It takes no page away, and doesn't limit guaranteed or uncut pages, or those that reservations draw.
 
@@ -186,7 +189,7 @@ These hold for any config that `new` accepts and any order of calls. They're abo
 The claims on each call are in slabs.stet, and terms/ defines their words. proved.stet has the laws about many calls, and proofs/ has what only the proofs need. A project that imports this one checks some of them again, which adds about half a minute to its first `stet prove`.
 
 ## Where the proofs stop
-- They show that pages move by the rules above, and not that every class ends up with enough. Any reservation, even an urgent one, can expire while pages go to classes with larger shortfalls.
+- They show that pages move by the rules above, and not that every class ends up with enough. Any reservation, even an urgent one, can expire while pages go to those ahead of it in line.
 - They're about one allocator. Nothing detects a handle from another, which may equal one of this allocator's, and so read or remove an unrelated message. A reservation from another may likewise use or cancel an unrelated one.
 - They believe the times that you pass to `step`, and a transfer only advances while you call it. After a time that's a day ahead, no window ends for a day.
 - A step's count of copied bytes is proved to cover every byte that it changes in the pages. If it copied the same bytes twice and counted them once, no proof would notice.

@@ -60,6 +60,7 @@ pub type Account {
   claim @worst.peak_messages <= max_slot_numbers
   claim @reserved <= max_slot_numbers
   claim @refusals_in_row <= @current.refusals
+  claim every window in @history + [@current] { (window.demand == 0) == (window.refusals == 0) }
   claim @history.size >= 1 and @worst == worst_of(@history)
   claim @cooling_windows >= 0 and @pages * @slots_per_page <= max_slot_numbers
   // A class that's cooling never loses a page, and only the end of a window shortens its cooling.

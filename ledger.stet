@@ -292,8 +292,8 @@ pub fn Ledger.figures(self, class: Size) -> Figures {
   @accounts[class].figures(class)
 }
 
-// Takes a page from the most comfortable class for the most starving one, if there are both. If no
-// class is comfortable, an urgent reservation may still draw a page.
+// Takes a page from the most comfortable class, for the reservation that's first in line or else
+// the most starving class. If no class is comfortable, an urgent reservation may still draw a page.
 pub fn Ledger.begin_transfer(edit self) -> Plan? {
   require @plan is none
 
@@ -359,15 +359,28 @@ pub fn Ledger.begin_transfer(edit self) -> Plan? {
 }
 
 fn Ledger.ordinary_plan(self) -> Plan? {
-  recipient = try @most_starving()
+  claim (result is not none) == calls_for_transfer(@accounts, @headroom_percent)
+  claim if result is some(plan) {
+    not plan.is_urgent and plan.is_justified(@accounts, @reservations, @headroom_percent)
+  }
+
+  // A class where a reservation waits is starving too, so an idle step needn't look for one.
+  neediest = try @most_starving()
   donor = try @most_comfortable()
+  recipient =
+    @longest_waiting(only_urgent: true) else @longest_waiting(only_urgent: false) else neediest
   Plan { donor: @figures(donor), recipient: @figures(recipient) }
 }
 
 fn Ledger.urgent_plan(self) -> Plan? {
+  claim if result is some(plan) {
+    any reservation: Reservation { @urgent_need(reservation) == plan.recipient.class }
+  }
+
+  proof every_booking_has_a_reservation(@reservations)
   if @reservations.urgent_count == 0 { return none }
   donor = try @most_free()
-  recipient = try @most_urgent()
+  recipient = try @longest_waiting(only_urgent: true)
   Plan { donor: @figures(donor), recipient: @figures(recipient), is_urgent: true }
 }
 
@@ -444,38 +457,65 @@ fn Ledger.most_comfortable(self) -> Size? {
   chosen
 }
 
-// Picks the class that's short of the most slots, of those where an urgent reservation waits. A tie
-// goes to the smaller class.
-fn Ledger.most_urgent(self) -> Size? {
+// Picks the class of the oldest reservation that has a waiting slot.
+fn Ledger.longest_waiting(self, only_urgent: Bool) -> Size? {
   claim if result is some(class) {
-    is_most_urgent(@accounts, @reservations, class) and @accounts[class].is_waiting()
+    @has_waiting(class, only_urgent)
   } else {
-    every class in 0..@accounts.size { not waits_urgently(@accounts, @reservations, class) }
+    every class in 0..@accounts.size { not @has_waiting(class, only_urgent) }
+  }
+
+  spec has_urgent_need = any class in 0..@accounts.size { @has_waiting(class, only_urgent: true) }
+  claim if result is some(class) and only_urgent == has_urgent_need {
+    has_first_in_line(@accounts, @reservations, class)
   }
 
   proof queues_are_in_order(@reservations)
-  var chosen: Size? = none, largest = 0
+  var chosen: Size? = none
   for class, account in @accounts {
-    invariant chosen is not none or largest == 0
+    invariant if chosen is some(best) { best < class and @has_waiting(best, only_urgent) }
     invariant every other in 0..class {
-      if waits_urgently(@accounts, @reservations, other) {
-        chosen is some(best) and outranks(largest, best, @accounts[other].slots_short(), other)
+      if @has_waiting(other, only_urgent) {
+        chosen is some(best)
+          and @oldest_serial(best, only_urgent) <= @oldest_serial(other, only_urgent)
       }
     }
 
-    invariant if chosen is some(best) {
-      best < class
-        and largest == @accounts[best].slots_short()
-        and waits_urgently(@accounts, @reservations, best)
+    if account.waiting_slots() == 0 { continue }
+    if only_urgent and not @reservations.has_urgent_past(class, account.empty_slots()) { continue }
+
+    // Ages are slower to find, so they're only compared if a second class waits.
+    if chosen is some(best)
+        and @oldest_waiting(best, only_urgent) < @oldest_waiting(class, only_urgent) {
+      continue
     }
 
-    if account.waiting_slots() == 0 or account.shortfall() <= largest { continue }
-    if @reservations.has_urgent_past(class, account.empty_slots()) {
-      (chosen, largest) = (class, account.shortfall())
+    chosen = class
+  }
+
+  prove every booking in @reservations.entries {
+    if is_waiting(@accounts, @reservations, booking) and (booking.is_urgent or not only_urgent) {
+      @has_waiting(booking.class, only_urgent)
+        and @oldest_serial(booking.class, only_urgent) <= booking.serial
+    }
+  }
+
+  prove if chosen is some(best) {
+    any first in @reservations.entries {
+      first.class == best
+        and is_waiting(@accounts, @reservations, first)
+        and (first.is_urgent or not only_urgent)
+        and first.serial == @oldest_serial(best, only_urgent)
     }
   }
 
   chosen
+}
+
+fn Ledger.oldest_waiting(self, class: Size, only_urgent: Bool) -> u64 {
+  proved require @has_waiting(class, only_urgent)
+
+  @reservations.oldest_past(class, @accounts[class].empty_slots(), only_urgent)
 }
 
 // Picks the urgent donor with the most whole pages free. A tie goes to the smaller class.
@@ -571,6 +611,18 @@ pub spec fn Ledger.is_first_in_line(self, reservation: Reservation) -> Bool {
   }
 }
 
+// A reservation of the class has a waiting slot.
+spec fn Ledger.has_waiting(self, class: Int, only_urgent: Bool) -> Bool {
+  account = @accounts.get(class) else return false
+  account.is_waiting() and (not only_urgent or waits_urgently(@accounts, @reservations, class))
+}
+
+spec fn Ledger.oldest_serial(self, class: Int, only_urgent: Bool) -> Int {
+  require 0 <= class < @accounts.size
+
+  @reservations.oldest_serial(class, @accounts[class].empty_slots(), only_urgent)
+}
+
 // No reservation that's still open has lost a ready slot.
 pub spec fn Ledger.keeps_ready_slots(self, before: Ledger) -> Bool {
   opaque
@@ -621,16 +673,22 @@ pub spec fn Plan.is_justified(
   headroom_percent: Int,
 ) -> Bool {
   opaque
-  has_right_classes = if @is_urgent {
-    not accounts.any(account => account.is_comfortable(headroom_percent))
-      and is_most_urgent(accounts, queues, @recipient.class)
-      and is_best_urgent_donor(accounts, @donor.class)
+  has_right_recipient = if accounts.any(account => account.is_waiting()) {
+    has_first_in_line(accounts, queues, @recipient.class)
   } else {
     is_neediest(accounts, @recipient.class)
-      and is_best_donor(accounts, @donor.class, headroom_percent)
   }
 
-  has_right_classes
+  has_right_donor = if @is_urgent {
+    not accounts.any(account => account.is_comfortable(headroom_percent))
+      and waits_urgently(accounts, queues, @recipient.class)
+      and is_best_urgent_donor(accounts, @donor.class)
+  } else {
+    is_best_donor(accounts, @donor.class, headroom_percent)
+  }
+
+  has_right_recipient
+    and has_right_donor
     and accounts[@recipient.class].is_described_by(@recipient)
     and accounts[@donor.class].is_described_by(@donor)
 }
@@ -656,10 +714,22 @@ spec fn is_best_donor(accounts: [Account], class: Size, headroom_percent: Int) -
     }
 }
 
-spec fn is_most_urgent(accounts: [Account], queues: Reservations, class: Size) -> Bool {
-  waits_urgently(accounts, queues, class) and every other, account in accounts {
-    if waits_urgently(accounts, queues, other) {
-      outranks(accounts[class].slots_short(), class, account.slots_short(), other)
+// The booking is open, and its class's empty slots don't reach to the end of it.
+spec fn is_waiting(accounts: [Account], queues: Reservations, booking: Booking) -> Bool {
+  account = accounts.get(booking.class) else return false
+  queues.waits(
+    booking,
+    booking.class,
+    account.pages * account.slots_per_page - account.messages,
+    only_urgent: false,
+  )
+}
+
+// The reservation that's first in line is in this class.
+spec fn has_first_in_line(accounts: [Account], queues: Reservations, class: Size) -> Bool {
+  any first in queues.entries {
+    first.class == class and is_waiting(accounts, queues, first) and every other in queues.entries {
+      if is_waiting(accounts, queues, other) { not first.is_behind(other) }
     }
   }
 }

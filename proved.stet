@@ -329,12 +329,33 @@ pub fn finish_then_carry_on(edit ledger: Ledger, events: [Event]) {
 
 // Offers each of some messages once, and returns how many were stored.
 fn offer(edit account: Account, count: Size) -> Size {
+  proved require account.reserved == 0
+  claim result == min(count, (old account).free_slots())
+  claim has_counted_offer(account, old account, count)
+
   var stored = 0
-  for _ in 0..count {
+  for offered in 0..count {
+    invariant stored == account.messages - old account.messages
+    invariant has_counted_offer(account, old account, offered)
+
     if account.admit() { stored += 1 }
   }
 
   stored
+}
+
+// The messages that didn't fit are one row of refusals, which goes on from the last if none did.
+spec fn has_counted_offer(account: Account, before: Account, count: Int) -> Bool {
+  stored = min(count, before.free_slots())
+  row = count - stored + if stored == 0 { before.refusals_in_row } else { 0 }
+  account.messages == before.messages + stored
+    and account.refusals_in_row == row
+    and account.current.demand
+      == max(before.current.demand, if stored < count { account.messages + row } else { 0 })
+    and account.history == before.history
+    and account.pages == before.pages
+    and account.slots_per_page == before.slots_per_page
+    and account.reserved == 0
 }
 
 // A burst is offered to a class and delivered, some windows end, and some pages arrive. While the
@@ -347,9 +368,20 @@ pub fn burst_then_grow(edit account: Account, count: Size, windows: Size, pages:
   claim account.is_starving() or account.pages * account.slots_per_page >= enough
 
   stored = offer(edit account, count)
+  spec burst = account.current
   for _ in 0..stored { account.release() }
-  for _ in 0..windows { account.close_window() }
-  for _ in 0..pages { account.receive_page(cooling_windows: 0) }
+  for ended in 0..windows {
+    invariant (account.history + [account.current])[account.history.size - ended] == burst
+    invariant account.history.size == before.history.size
+
+    account.close_window()
+  }
+
+  for arrived in 0..pages {
+    invariant account.pages == before.pages + arrived
+
+    account.receive_page(cooling_windows: 0)
+  }
 }
 
 // What can happen to a class while its backlog is retried as README.md advises.
@@ -364,6 +396,10 @@ pub fn offer_then_retry(edit account: Account, backlog: Size, turns: [Turn]) {
 
   var left = backlog - offer(edit account, backlog)
   for turn in turns {
+    invariant account.messages + left == needed and left >= 0 and account.reserved == 0
+    invariant every window in account.history + [account.current] { window.demand <= needed }
+    invariant account.pages <= max(old account.pages, needed / account.slots_per_page + 1)
+
     match turn {
       :retry_one_if_free => if account.free_slots() > 0 {
         left -= offer(edit account, min(left, 1))

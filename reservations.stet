@@ -122,6 +122,8 @@ pub fn Reservations.has_urgent_past(self, class: Size, slots: Int) -> Bool {
   claim never panics
   claim result == @waits_urgently(class, slots)
 
+  if @urgent_count == 0 { return false }
+
   // If any has, then the newest has.
   var newest = Booking {}
   for at, booking in @entries {
@@ -135,6 +137,57 @@ pub fn Reservations.has_urgent_past(self, class: Size, slots: Int) -> Bool {
   }
 
   newest.is_urgent and @slots_ahead_of(newest) + newest.unused > slots
+}
+
+// The serial of the oldest reservation that has a slot past the first `slots` of a class's queue.
+pub fn Reservations.oldest_past(self, class: Size, slots: Int, only_urgent: Bool) -> u64 {
+  proved require 0 <= slots < @unused_in(class) <= max_slot_numbers
+  proved require not only_urgent or @waits_urgently(class, slots)
+  claim never panics
+  claim result == @oldest_serial(class, slots, only_urgent)
+
+  first = @serial_past(class, slots)
+  proof every_slot_has_a_place(self, class, first)
+  var oldest = u64.max_value()
+  for at, booking in @entries {
+    invariant every earlier in @entries[..at] {
+      if @waits(earlier, class, slots, only_urgent) { earlier.serial >= oldest }
+    }
+
+    invariant oldest == u64.max_value() or any earlier in @entries[..at] {
+      @waits(earlier, class, slots, only_urgent) and earlier.serial == oldest
+    }
+
+    if booking.class != class or booking.unused == 0 or booking.serial < first { continue }
+    if booking.is_urgent or not only_urgent { oldest = min(oldest, booking.serial) }
+  }
+
+  oldest
+}
+
+// The serial at which the first `slots` of a class's queue run out. The entries aren't in order of
+// age, and asking each what's ahead of it would take quadratic time, so this bisects the serials.
+fn Reservations.serial_past(self, class: Size, slots: Int) -> u64 {
+  proved require 0 <= slots < @unused_in(class) <= max_slot_numbers
+  claim never panics
+  claim terminates
+  claim @unused_before(class, result) <= slots < @unused_before(class, result + 1)
+
+  var low: u64 = 0, high = @last_serial
+  while low < high {
+    invariant low <= high
+    invariant @unused_before(class, low) <= slots < @unused_before(class, high + 1)
+    decreases high - low
+
+    serial = high - (high - low) / 2
+    if @slots_ahead_of(Booking { class, serial }) <= slots {
+      low = serial
+    } else {
+      high = serial - 1
+    }
+  }
+
+  low
 }
 
 pub fn Reservations.use_slot(edit self, reservation: Reservation) {

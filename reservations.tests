@@ -46,6 +46,32 @@ test "urgency reaches to the end of a class's newest urgent reservation that's s
   expect reservations.has_urgent_past(0, 1) and not reservations.has_urgent_past(0, 2)
 }
 
+test "the oldest reservation past some slots is found, whichever entry it's in" {
+  var reservations = Reservations.new(5)
+  reservations.last_serial = each(0, u64.max_value() - 6)
+  gone = reservations.add(0, 1000)
+  first = reservations.add_urgent(0, 2)
+  _ = reservations.add_urgent(1, 100)
+  second = reservations.add(0, 10)
+  _ = reservations.cancel(gone)
+  third = reservations.add_urgent(0, 3)
+  last = reservations.add(0, 1)
+  for (slots, oldest) in [
+    (0, first),
+    (1, first),
+    (2, second),
+    (11, second),
+    (12, third),
+    (15, last),
+  ] {
+    expect reservations.oldest_past(0, slots, only_urgent: false) == oldest.serial
+  }
+
+  for (slots, oldest) in [(1, first), (2, third), (14, third)] {
+    expect reservations.oldest_past(0, slots, only_urgent: true) == oldest.serial
+  }
+}
+
 test "an urgent reservation is counted until it's used up, cancelled or expired" {
   var reservations = Reservations.new(4)
   used = reservations.add_urgent(0, 2)

@@ -156,7 +156,7 @@ test "waiting slots and refusals add up to one shortfall" {
   _ = relay.memory.reserve(photo_size, 3, life)
   _ = relay.offer(200, 4)
   _ = relay.offer(photo_size, tries)
-  slot_sizes: List<Size> = if tries == 1 { [256, 1024] } else { [1024, 256, 1024] }
+  slot_sizes: List<Size> = if tries == 1 { [1024, 256] } else { [1024, 256, 1024] }
   expect relay.settle().map(transfer => transfer.recipient.slot_size) == slot_sizes
 }
 

@@ -32,6 +32,8 @@ type Outcome =
   | cancelled
   | expired
   | drew_page
+  | passed_larger_shortfall
+  | chose_between_batches
   | donated_around_ready_slots
 
 // Likewise for reserving urgently.
@@ -40,6 +42,7 @@ type UrgentOutcome =
   | moved_messages
   | took_from_refusing_class
   | passed_larger_shortfall
+  | passed_older_batch
   | passed_cooling_class
   | chose_between_recipients
   | chose_between_donors
@@ -316,6 +319,11 @@ fn shortfall(class: Figures) -> Int {
   class.waiting_slots + if class.refusals > 0 and wants > slots { wants - slots } else { 0 }
 }
 
+fn Model.first_in_line(self) -> Batch? {
+  waiting = @batches.filter(batch => batch.waiting > 0)
+  waiting.first_where(batch => batch.is_urgent) else waiting.first()
+}
+
 fn Model.decide(edit self) {
   all = List.filled_by(@classes.size, at => @figures(at))
   starving = all.filter(class => shortfall(class) > 0)
@@ -327,12 +335,23 @@ fn Model.decide(edit self) {
         >= class.peak_messages * @config.headroom_percent
   )
 
-  recipient = starving.min_by(class => (-shortfall(class), class.class)) else return
+  neediest = starving.min_by(class => (-shortfall(class), class.class))
+  recipient = @first_in_line().map(batch => all[batch.class]) else neediest else return
   donor = comfortable.min_by(class => (-(class.spare_slots / class.slots_per_page), class.class))
     else return
   @reasons = (donor, recipient)
   @classes[donor.class].pages -= 1
   if recipient.waiting_slots > 0 { @outcomes.add(:drew_page) }
+  if shortfall(recipient) < (starving.map(shortfall).max() else 0) {
+    @outcomes.add(:passed_larger_shortfall)
+  }
+
+  if all.count(class => class.waiting_slots > 0) > 1 { @outcomes.add(:chose_between_batches) }
+  if @batches.first_where(batch => batch.waiting > 0) is some(oldest)
+      and oldest.class != recipient.class {
+    @urgent_outcomes.add(:passed_older_batch)
+  }
+
   if donor.ready_slots > 0 { @outcomes.add(:donated_around_ready_slots) }
 }
 
@@ -344,7 +363,9 @@ fn Model.decide_urgently(edit self) {
     )
   )
 
-  recipient = urgent.min_by(class => (-shortfall(class), class.class)) else return
+  first = @first_in_line() else return
+  if not first.is_urgent { return }
+  recipient = all[first.class]
   roomy = all.filter(
     class => class.pages > class.guaranteed_pages and class.free_slots >= class.slots_per_page
   )

@@ -113,20 +113,20 @@ test "a larger shortfall gets no urgent page without an urgent reservation" {
   expect relay.status(for_forms) == "0/20" and relay.status(for_photos) == "8/0"
 }
 
-test "urgent classes take their turns by shortfall" {
+test "urgent classes take their turns by their reservations' ages" {
   var relay = just_emptied([form_class, photo_class])
   for_forms = reserve_urgently(edit relay, form_size, 20)
   for_photos = reserve_urgently(edit relay, photo_size, 8)
-  expect relay.settle().map(transfer => transfer.recipient.slot_size) == [256, 1024, 256, 1024]
+  expect relay.settle().map(transfer => transfer.recipient.slot_size) == [256, 256, 1024, 1024]
   expect relay.status(for_forms) == "20/0" and relay.status(for_photos) == "8/0"
 }
 
-test "urgency gives no earlier turn at pages that are spare" {
+test "urgency gives an earlier turn at pages that are spare" {
   var relay = Relay.new([form_class, photo_class])
   _ = reserve_urgently(edit relay, photo_size, 1)
   _ = relay.memory.reserve(form_size, 2, life)
   expect relay.settle().map(transfer => (transfer.recipient.slot_size, transfer.is_urgent))
-    == [(256, false), (1024, false)]
+    == [(1024, false), (256, false)]
 }
 
 test "urgency ends with its reservation" {

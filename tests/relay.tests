@@ -31,7 +31,7 @@ pub fn Relay.new(others: [SizeClass]) -> Relay { Relay.from_config(relay_config(
 
 pub fn Relay.from_config(config: Config) -> Relay {
   var relay = Relay.unused(config)
-  relay.remove_all(relay.offer(text_size, 64 * 64))
+  relay.remove_all(relay.offer(text_size, 64 * config.page_count))
   relay.wait_until_quiet()
   relay
 }

@@ -1,6 +1,6 @@
 // How many pages a class's refusals can draw to it.
 
-import slabs { SizeClass }
+import slabs { Config, SizeClass }
 import ./relay { Relay, photo_class, photo_size, text_size }
 
 const photos = 1
@@ -157,4 +157,21 @@ test "a transfer's line says 1 page, and not 1 pages" {
   var relay = Relay.new([SizeClass { ..photo_class, guaranteed_pages: 1 }])
   _ = relay.offer(photo_size, 5)
   expect "{relay.settle()[0]}".contains("0 free, 1 page and a recent peak of 4, for a demand of 5;")
+}
+
+test "it words both classes' pages alike, with no commas" {
+  (page_count, guaranteed_pages, of_recipient, of_donor) = each(
+    (1, 0, " 0 pages and a recent peak of 0, for a demand of 1;", " 1 page with 0 guaranteed"),
+    (
+      2000,
+      1000,
+      " 1000 pages and a recent peak of 4000, for a demand of 4001;",
+      " 1000 pages with 0 guaranteed",
+    ),
+  )
+  classes = [SizeClass { slot_size: text_size }, SizeClass { ..photo_class, guaranteed_pages }]
+  var relay = Relay.from_config(Config { page_size: 4096, page_count, classes: classes[..] })
+  _ = relay.offer(photo_size, 4 * guaranteed_pages + 1)
+  line = "{relay.settle()[0]}"
+  expect line.contains(of_recipient) and line.contains(of_donor)
 }

@@ -20,15 +20,19 @@ Transfer is Shown {
     "page {@page} from {@donor.slot_size} B to {@recipient.slot_size} B slots: "
       + "recipient refused {@recipient.refusals} with {@recipient.free_slots} free, "
       + reserved_text(@recipient)
-      + "{@recipient.pages.with_noun("page", "pages")} "
-      + "and a recent peak of {@recipient.peak_messages}"
+      + "{pages_text(@recipient)} and a recent peak of {@recipient.peak_messages}"
       + (if @recipient.demand > 0 { ", for a demand of {@recipient.demand}" } else { "" })
       + "; donor had {@donor.spare_slots} spare at {@donor.slots_per_page} a page, "
       + reserved_text(@donor)
-      + "{@donor.pages} pages with {@donor.guaranteed_pages} guaranteed; "
+      + "{pages_text(@donor)} with {@donor.guaranteed_pages} guaranteed; "
       + "moved {@messages_moved} of {@messages_on_page} messages, {@bytes_copied} B"
       + if @is_urgent { "; urgent, donor had {@donor.free_slots} free" } else { "" }
   }
+}
+
+// `with_noun` would put commas in the number.
+fn pages_text(class: Figures) -> Text {
+  if class.pages == 1 { "1 page" } else { "{class.pages} pages" }
 }
 
 fn reserved_text(class: Figures) -> Text {

@@ -240,10 +240,18 @@ pub fn Account.close_window(edit self) {
   claim identical(self, (old self).in_next_window(expired_slots: 0))
 
   if @cooling_windows > 0 { @cooling_windows -= 1 }
+  oldest = @history[0]
   last = @history.size - 1
   @history.copy_items(1, 0, last)
   @history[last] = @current
-  @worst = worst_of(@history)
+  prove every window in old @history { window == oldest or @history.has(window) }
+
+  // A long history is slow to search, and that's only needed if one of its largest counts is going.
+  may_fall = (oldest.refusals == @worst.refusals and @current.refusals < oldest.refusals)
+    or (oldest.peak_messages == @worst.peak_messages
+      and @current.peak_messages < oldest.peak_messages)
+    or (oldest.demand == @worst.demand and @current.demand < oldest.demand)
+  @worst = if may_fall { worst_of(@history) } else { worst_of([@worst, @current]) }
   @current = Window { peak_messages: @messages }
   @refusals_in_row = 0
 }

@@ -26,6 +26,7 @@ None.
 ## Other rules that a user would notice
 - An ordinary message never spills into a larger class, even if its own is full. A message may be empty, and it can't be edited in place.
 - `:too_large` counts as a refusal for no class, and nor does a refused reservation.
+- A refused `put_reserved` adds nothing to a row of refusals, and a stored one doesn't end it. Nor does a removal, or a new page.
 - Whether a reservation is impossible doesn't depend on the messages that are stored, since they may be removed. So one that's accepted may wait for its whole life.
 - `max_reservations` may be 0, and then no reservation is accepted.
 - A transfer's line leaves out each ready or waiting count that's 0, even if the class's other count isn't.

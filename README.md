@@ -90,7 +90,7 @@ fn main() {
 
 Like handles, reservations can be compared and used as keys, can't be made up, and are only for the allocator that they came from.
 
-**A class refuses ordinary messages while a reservation of its own waits,** since every slot that's freed goes to the reservation, even on its guaranteed pages. If nobody can donate, that may last for the reservation's whole life. So keep lives short, and cancel a reservation that you no longer need.
+**A class refuses ordinary messages while a reservation of its own waits,** since every slot that's freed goes to the reservation, even on its guaranteed pages. If nobody can donate, or other reservations are ahead in line, that may last for the reservation's whole life. So keep lives short, and cancel a reservation that you no longer need.
 
 ## Urgent batches
 If texts fill the memory for a moment every few seconds, they never have a page to spare, and a reservation for photos waits until it expires. If you'd rather have the photos, reserve them urgently:
@@ -126,7 +126,7 @@ Each class starts with its guaranteed pages, and the rest go uncut to whichever 
 
 The ceiling only decides whether a transfer begins, so the last page may take a class past it. It takes no page away, and doesn't limit guaranteed or uncut pages, or those that reservations draw.
 
-**Retries can draw pages up to the ceiling.** A retry looks just like a new message, so every `:full` counts as a refusal. However often you retry, a class that has held nothing lately gets one page. But one message that's retried many times in a window can double the pages of a class that's full, say from 5 to 10, and they stay until it has cooled. To draw at most one page more than a backlog needs, try each message once a window, counting its first try, or retry only while `figures(class).free_slots` is above 0.
+**Retries can draw pages up to the ceiling.** A retry looks just like a new message, so every `:full` counts as a refusal. However often you retry, a class that has held nothing lately gets one page. But one message that's retried many times in a window can double the pages of a class that's full, say from 5 to 10, and they stay until it has cooled. To draw at most one page more than a backlog needs, try each message once a window, counting its first try, or retry only while `figures(class).free_slots` is above 0. Messages that are refused and then reserved count both ways while the refusals are recent: 120 photos that needed 30 pages drew 45. So reserve before you try them.
 
 **A sudden burst takes several rounds to provide for.** A class has to fill its new pages to earn more, so it only doubles each time, though its messages needn't stay until the next step. With no pages and 4 slots on each, bursts of 100 photos have 100, 96, 92, 84, 68 and 36 refused, and the seventh fits. A burst that keeps coming always comes to fit, whatever the gap and however many pages its class began with, if the other classes are idle and can spare the pages. If it can't wait, reserve room for it, or give its class `guaranteed_pages`.
 
@@ -142,9 +142,9 @@ The ceiling only decides whether a transfer begins, so the last page may take a 
 | `max_reservations` | 16 | The most reservations that can be open at once. |
 
 ## Speed and memory
-`new` reserves the pages, and 20 to 24 bytes of bookkeeping for each slot that they'd hold if all were cut to the smallest size. The system supplies that memory as it's first touched. No other call's work grows with the number of pages or messages, except that `reserve` cuts each uncut page that it takes. A step looks at every class, and one that ends a window goes through their whole history. With 13 classes, that took 15 µs for 3,600 `history_windows` and 0.6 ms for 86,400, so use a longer `window` to remember more.
+`new` reserves the pages, and 20 to 24 bytes of bookkeeping for each slot that they'd hold if all were cut to the smallest size. The system supplies that memory as it's first touched. No other call's work grows with the number of pages or messages, except that `reserve` cuts each uncut page that it takes. A step looks at every class, and one that ends a window goes through their whole history. With 13 classes, that took 15 µs for 3,600 `history_windows` and 0.6 ms for 86,400, and it takes about three times as long when each class's busiest window is being forgotten. So use a longer `window` to remember more.
 
-`reserve`, `readiness`, `put_reserved` and a step that ends a window go through a table of `max_reservations` entries, so don't set that far higher than you need. Such a step goes through it again for each class that has a reservation, and once more if an urgent one is open. While one is, a step that finds only an urgent donor goes through it up to twice for each class that waits. That took 2 µs for one class and 1,000 entries.
+`reserve`, `readiness`, `put_reserved` and a step that ends a window go through a table of `max_reservations` entries, so don't set that far higher than you need. Such a step goes through it again for each class that has a reservation, and once more if an urgent one is open. While one is, a step that finds a donor goes through it up to twice for each class that waits. That took 2 µs for one class and 1,000 entries. If several classes wait, a step that begins a transfer also searches it for their oldest reservations, which took 30 µs for two classes and 1,000 entries.
 
 bench/main.stet fills 1 GiB with 5.8 million texts, and then shifts 642 pages to photos. On one x86-64 core, a `put` and a `remove` together took 22 ns in the cache, and a `get` or a `remove` at random took about 75 ns. An idle step took 20 ns, and a copying step 11 µs, with 99% under 25 µs. With `put_reserved` in place of `put`, that first pair takes about half as long again.
 
@@ -172,9 +172,12 @@ These hold for any config that `new` accepts and any order of calls. They're abo
 **Transfers**
 - When no transfer is under way, a step begins an ordinary one exactly if some class is starving and some class can donate. It picks the classes and the page as described above.
 - Failing that, it begins an urgent one exactly if an urgent reservation has a waiting slot, and some class has a page's worth of free slots, is above its guarantee and isn't cooling. The page goes to a class where such a reservation waits, and the classes and the page are again picked as described.
+- No transfer of either kind begins to another class while the reservation that's first in line waits.
 - A program that never reserves urgently never sees an urgent transfer.
 - However often you retry, no transfer begins to a class that has reached its ceiling, unless a reservation of its own waits. Ready slots don't count toward the ceiling.
 - A class is starving if its reservation waits, or if it refused a message recently and is still full when you step. No step is idle while there's such a class and another can donate.
+- Say that a class with no reservations is offered a burst within one window, and the burst is then removed. While that window is recent and nothing else is stored, the class is starving until it has room for the whole burst or has doubled its pages.
+- Say that a class with no reservations or recent refusals is offered a backlog, which is then retried as advised above and kept. Transfers take it at most one page past what its messages and the backlog need.
 - Every figure is true, both in a `Transfer` and from `figures`. Each stored message, refusal and removal is counted once, for its own class and window.
 - A step copies just the message bytes that it reports, and no more than `step_bytes`. It looks at no more than `step_slots` of the leaving page's slots.
 - Whatever the traffic does, a transfer takes at most `page_size / step_bytes + slots_per_page / step_slots + 1` steps, by the donor's `slots_per_page`. With the defaults and a donor of 256-byte slots, that's 81.
@@ -190,12 +193,14 @@ The claims on each call are in slabs.stet, and terms/ defines their words. prove
 
 ## Where the proofs stop
 - They show that pages move by the rules above, and not that every class ends up with enough. Any reservation, even an urgent one, can expire while pages go to those ahead of it in line.
+- The laws on bursts and backlogs are about one class's counts, which the claims on each call tie to the real messages. They leave out any other traffic in that class.
 - They're about one allocator. Nothing detects a handle from another, which may equal one of this allocator's, and so read or remove an unrelated message. A reservation from another may likewise use or cancel an unrelated one.
 - They believe the times that you pass to `step`, and a transfer only advances while you call it. After a time that's a day ahead, no window ends for a day.
 - A step's count of copied bytes is proved to cover every byte that it changes in the pages. If it copied the same bytes twice and counted them once, no proof would notice.
 
 ## What's only tested
 - Which error `new` gives for a bad config, and just where its limit on slots falls.
+- That a whole series of bursts comes to fit, with any gap and starting pages. The proof covers one round of it.
 - That new messages go to a class's fullest pages, so that the others can drain.
 - That another project can compare handles and reservations and use them as keys, but can't make or alter one (test/importer.sh).
 - The wording of refusals and transfers.

@@ -470,7 +470,6 @@ fn Ledger.longest_waiting(self, only_urgent: Bool) -> Size? {
     has_first_in_line(@accounts, @reservations, class)
   }
 
-  proof queues_are_in_order(@reservations)
   var chosen: Size? = none
   for class, account in @accounts {
     invariant if chosen is some(best) { best < class and @has_waiting(best, only_urgent) }

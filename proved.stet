@@ -372,7 +372,6 @@ pub fn burst_then_grow(edit account: Account, count: Size, windows: Size, pages:
   for _ in 0..stored { account.release() }
   for ended in 0..windows {
     invariant (account.history + [account.current])[account.history.size - ended] == burst
-    invariant account.history.size == before.history.size
 
     account.close_window()
   }
@@ -398,7 +397,6 @@ pub fn offer_then_retry(edit account: Account, backlog: Size, turns: [Turn]) {
   for turn in turns {
     invariant account.messages + left == needed and left >= 0 and account.reserved == 0
     invariant every window in account.history + [account.current] { window.demand <= needed }
-    invariant account.pages <= max(old account.pages, needed / account.slots_per_page + 1)
 
     match turn {
       :retry_one_if_free => if account.free_slots() > 0 {

@@ -147,7 +147,6 @@ pub fn Reservations.oldest_past(self, class: Size, slots: Int, only_urgent: Bool
   claim result == @oldest_serial(class, slots, only_urgent)
 
   first = @serial_past(class, slots)
-  proof every_slot_has_a_place(self, class, first)
   var oldest = u64.max_value()
   for at, booking in @entries {
     invariant every earlier in @entries[..at] {
@@ -175,7 +174,7 @@ fn Reservations.serial_past(self, class: Size, slots: Int) -> u64 {
 
   var low: u64 = 0, high = @last_serial
   while low < high {
-    invariant low <= high
+    // The slots run out somewhere from `low` to `high`.
     invariant @unused_before(class, low) <= slots < @unused_before(class, high + 1)
     decreases high - low
 

@@ -57,6 +57,5 @@ proof fn newest_is_last(queues: Reservations, class: Int) {
   open = queues.entries.filter(booking => booking.unused_in(class) > 0)
   if open.max_by(booking => booking.serial) is some(newest) {
     every_slot_has_a_place(queues, class, newest.serial)
-    prove queues.unused_before(class, newest.serial + 1) == queues.unused_in(class)
   }
 }

@@ -122,7 +122,7 @@ Each class starts with its guaranteed pages, and the rest go uncut to whichever 
 - **A class can donate** in an ordinary transfer if it has more than its guaranteed pages, isn't cooling, refused nothing recently, and could hold its recent peak plus `headroom_percent` without the page. The one with the most pages to spare goes first.
 - **It gives up its emptiest page,** or one that's within a sixteenth of a page of that. Room for that page's messages is set aside at once.
 
-**A class with only refusals waits behind every reservation,** and so does each later reservation behind the first in line. One that's too large to fill takes every spare page until it ends.
+**A class with only refusals waits behind every reservation** that has a waiting slot. If the first in line needs more pages than are spare, it gets them all, and other classes get none until it fills or ends.
 
 The ceiling only decides whether a transfer begins, so the last page may take a class past it. It takes no page away, and doesn't limit guaranteed or uncut pages, or those that reservations draw.
 

@@ -5,23 +5,20 @@ None.
 
 ## Rules that must always hold
 1. A message that was accepted reads back byte for byte until I remove it, however often it's moved.
-2. In the allocator that it came from, a handle never leads to someone else's message.
+2. Within one allocator, different messages never have equal handles, and a handle never leads to someone else's message.
 3. No class ever has fewer pages than I guaranteed it.
 4. A class only gives up a page if it has room for everything on it, and new messages can't take that room.
 5. A class that just received a page doesn't give one up until its cooling period ends, even for an urgent reservation.
-6. A maintenance step never copies more of my messages than I allowed. I choose how little with `step_bytes`, which covers only messages, and not bookkeeping.
-7. A starving class gets a page in its turn if another can spare one, and each transfer comes with the true figures that justified it.
-8. However often I retry, no transfer begins to a class that already has slots up to its ceiling, unless a reservation of its own waits. The ceiling is twice its recent peak, or one page's slots if that's more, and ready slots don't count toward it.
-9. A class that has just refused a message, and still has no free slot, is starving, and gets a page if another can spare one. It waits behind every reservation that has a waiting slot, and then such classes take their turns by shortfall.
-10. Handles of different messages in one allocator are never equal. A handle from another allocator isn't detected, and may equal one of this allocator's.
-11. A ready slot stays mine until I use it or its reservation ends, and a message that fits it is always stored, whatever else is stored, reserved or moved.
-12. No reservation waits while its class has a free slot or a page is uncut.
-13. An ended reservation holds no slot, begins no transfer, and is never mistaken for a later one. A reservation from another allocator isn't detected.
-14. An urgent transfer begins only while an urgent reservation of its recipient has a waiting slot, and no class can spare a page by the ordinary rules.
-15. If I never reserve urgently, urgency changes none of my calls or their answers, and they're about as fast.
-16. If a burst keeps coming, and the other classes are idle and can spare the pages, it comes to fit, whatever the gap and however many pages its class began with.
-17. Retrying a backlog once a window, or only when a slot is free, draws at most one page more than it needs.
-18. No transfer begins to another class while the reservation that's first in line waits. That's the oldest urgent one with a waiting slot, or else the oldest with one.
+6. A step never copies more than `step_bytes` of my messages. Bookkeeping doesn't count toward that.
+7. A starving class gets a page in its turn if another can spare one, and a class that has just refused a message and still has no free slot is starving. No transfer begins to another class while the reservation that's first in line waits. That's the oldest urgent one with a waiting slot, or else the oldest with one. If none waits, classes take their turns by shortfall.
+8. Each transfer comes with the true figures that justified it.
+9. However often I retry, no transfer begins to a class that already has slots up to its ceiling, not counting ready ones, unless a reservation of its own waits.
+10. A backlog draws at most one page more than it needs, if I try each message once a window, counting its first try, or retry only when a slot is free.
+11. If a burst keeps coming, and the other classes are idle and can spare the pages, it comes to fit, whatever the gap and however many pages its class began with.
+12. A ready slot stays mine until I use it or its reservation ends, and a message that fits it is always stored, whatever else is stored, reserved or moved.
+13. No reservation waits while its class has a free slot or a page is uncut.
+14. An ended reservation holds no slot, begins no transfer, and is never mistaken for a later one from the same allocator.
+15. An urgent transfer begins only while an urgent reservation of its recipient has a waiting slot, and no class can spare a page by the ordinary rules.
 
 ## Other rules that a user would notice
 - An ordinary message never spills into a larger class, even if its own is full. A message may be empty, and it can't be edited in place.

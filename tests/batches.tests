@@ -1,16 +1,10 @@
 // Reserving room for a batch of messages, as an importing program does.
 
-import slabs { Config, Handle, ReserveError, ReservedPutError, SizeClass }
-import ./relay { Relay, photo_class, photo_size, relay_config, text_size }
-
-const texts = 0
-const photos = 1
-
-// In windows.
-const life = 60
-
-// Messages with different numbers have different bytes.
-fn numbered(number: Int, size: Size) -> Text { "{number}".pad_end(size, '.') }
+import slabs { Config, ReserveError, ReservedPutError }
+import ./relay {
+  Relay, form_class, form_size, life, numbered, photo_class, photo_size, photos, relay_config,
+  text_size, texts,
+}
 
 const photo = numbered(0, photo_size)
 
@@ -61,13 +55,7 @@ test "slots go to the oldest reservation that waits, however they became free" {
 }
 
 test "a reservation can't take the room for a leaving page's messages" {
-  var relay = Relay.from_config(Config { ..relay_config([photo_class]), step_bytes: 64 })
-  var kept = Map<Handle, Int>()
-  for n, handle in List.filled_by(4096, n => relay.memory.put(numbered(n, text_size))) {
-    if n % 2 == 0 { kept[handle] = n } else { expect relay.memory.remove(handle) }
-  }
-
-  relay.wait_until_quiet()
+  var (relay, kept) = Relay.thinned([photo_class], stride: 2)
   for_photo = relay.memory.reserve(photo_size, 1, life)
   expect relay.memory.step(relay.now).progress is :moving(_)
   for_texts = relay.memory.reserve(text_size, 2000, life)
@@ -152,9 +140,9 @@ test "a reservation is refused for the first reason that applies, and changes no
 
 test "waiting slots and refusals add up to one shortfall" {
   tries = each(1, 2)
-  var relay = Relay.new([SizeClass { slot_size: 256 }, photo_class])
+  var relay = Relay.new([form_class, photo_class])
   _ = relay.memory.reserve(photo_size, 3, life)
-  _ = relay.offer(200, 4)
+  _ = relay.offer(form_size, 4)
   _ = relay.offer(photo_size, tries)
   slot_sizes: List<Size> = if tries == 1 { [1024, 256] } else { [1024, 256, 1024] }
   expect relay.settle().map(transfer => transfer.recipient.slot_size) == slot_sizes
@@ -166,8 +154,7 @@ test "an expired reservation frees its slots, keeps its messages and can't touch
   _ = relay.settle()
   handle = relay.memory.put_reserved(first, photo)
   for status in ["7/0", "7/0", "ended"] {
-    relay.now += 1s
-    _ = relay.memory.step(relay.now)
+    relay.wait(1)
     expect relay.status(first) == status
   }
 
@@ -198,12 +185,7 @@ test "the first step ends no reservation's life, and a long gap is one window of
 }
 
 test "a transfer finishes after its reservation has ended, and no other begins" {
-  var relay = Relay.from_config(Config { ..relay_config([photo_class]), step_bytes: 64 })
-  for n, handle in relay.offer(text_size, 4096) {
-    if n % 2 == 0 { expect relay.memory.remove(handle) }
-  }
-
-  relay.wait_until_quiet()
+  var (relay, _) = Relay.thinned([photo_class], stride: 2)
   batch = relay.memory.reserve(photo_size, 8, life_windows: 0)
   expect relay.memory.step(relay.now).progress is :moving(_)
   if each(true, false) { expect relay.memory.cancel(batch) } else { relay.now += 1s }

@@ -1,10 +1,7 @@
 // A burst that keeps coming comes to fit, though it has gone by each step.
 
 import slabs { BlockSize, SizeClass }
-import ./relay { Relay, photo_class, photo_size, text_size }
-
-const texts = 0
-const photos = 1
+import ./relay { Relay, life, photo_class, photo_size, photos, text_size, texts }
 
 // Makes the same burst several times, waiting `gap` seconds after each, and returns their refusals.
 fn repeat_burst(edit relay: Relay, size: Size, count: Size, times: Size, gap: Size) -> List<Int> {
@@ -32,7 +29,7 @@ test "a class that already has pages grows to fit its bursts, and again when the
 
 test "texts get back all the pages that they gave to a batch" {
   var relay = Relay.new([photo_class])
-  batch = relay.memory.reserve(photo_size, 240, life_windows: 60)
+  batch = relay.memory.reserve(photo_size, 240, life)
   _ = relay.settle()
   expect relay.memory.cancel(batch)
   relay.wait(100)

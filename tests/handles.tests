@@ -1,7 +1,6 @@
 // Handles as an importing program compares them, and keeps them in sets and maps.
 
-import slabs { Handle }
-import ./relay { Relay, photo_class, photo_size, text_size }
+import ./relay { Relay, numbered, photo_class, photo_size, text_size }
 
 test "the same bytes in the same slot get a different handle" {
   var relay = Relay.new([photo_class])
@@ -14,17 +13,13 @@ test "the same bytes in the same slot get a different handle" {
 }
 
 test "a handle still finds its entry in a map after its message has moved" {
-  var relay = Relay.new([photo_class]), kept = Map<Handle, Text>()
-  for n, handle in List.filled_by(4096, n => relay.memory.put("text {n}")) {
-    if n % 64 == 0 { kept[handle] = "text {n}" } else { expect relay.memory.remove(handle) }
-  }
-
+  var (relay, kept) = Relay.thinned([photo_class], stride: 64)
   handles = kept.keys()
-  relay.wait_until_quiet()
   expect relay.offer(photo_size, 1).is_empty()
   expect relay.settle().map(transfer => transfer.messages_moved) == [1]
   expect handles.size == 64
   for n, handle in handles {
-    expect kept.get(handle) == "text {64 * n}" and relay.memory.get(handle) == "text {64 * n}".bytes
+    expect kept.get(handle) == 64 * n
+    expect relay.memory.get(handle) == numbered(64 * n, text_size).bytes
   }
 }

@@ -1,10 +1,7 @@
 // Which class gets a page, when several need one.
 
 import slabs { SizeClass }
-import ./relay { Relay, form_class, form_size, photo_class, photo_size }
-
-// In windows.
-const life = 60
+import ./relay { Relay, form_class, form_size, life, photo_class, photo_size }
 
 // A page holds two of these.
 const large_size = 2000

@@ -1,9 +1,7 @@
 // How many pages a class's refusals can draw to it.
 
 import slabs { Config, SizeClass }
-import ./relay { Relay, photo_class, photo_size, text_size }
-
-const photos = 1
+import ./relay { Relay, form_class, form_size, photo_class, photo_size, photos, text_size }
 
 test "one retried photo gets one page, and the texts keep the rest" {
   var relay = Relay.new([photo_class])
@@ -32,11 +30,9 @@ test "a class's second page waits until its first is more than half full" {
 test "bursts that are gone before each step double a class's pages until they fit" {
   var relay = Relay.new([photo_class])
   for (refused, pages) in [(100, 1), (96, 2), (92, 4), (84, 8), (68, 16), (36, 25), (0, 25)] {
-    stored = relay.offer(photo_size, 100)
-    relay.remove_all(stored)
-    relay.now += 1s
-    _ = relay.settle()
-    expect (100 - stored.size, relay.memory.figures(photos).pages) == (refused, pages)
+    expect relay.burst(photo_size, 100) == refused
+    relay.wait(1)
+    expect relay.memory.figures(photos).pages == pages
   }
 }
 
@@ -44,8 +40,7 @@ test "bursts that are kept double a class's pages too" {
   var relay = Relay.new([photo_class])
   for (refused, pages) in [(100, 1), (96, 2), (96, 4), (92, 8)] {
     stored = relay.offer(photo_size, 100)
-    relay.now += 1s
-    _ = relay.settle()
+    relay.wait(1)
     expect (100 - stored.size, relay.memory.figures(photos).pages) == (refused, pages)
   }
 }
@@ -61,9 +56,9 @@ test "a full class grows by its refusals or to its ceiling, whichever is less" {
 
 test "retries past its ceiling don't put a class ahead of another" {
   (tries, slot_sizes) = each((4, [256, 1024]), (3, [1024, 256]))
-  var relay = Relay.new([SizeClass { slot_size: 256 }, photo_class])
+  var relay = Relay.new([form_class, photo_class])
   _ = relay.offer(photo_size, 1000)
-  _ = relay.offer(200, tries)
+  _ = relay.offer(form_size, tries)
   expect relay.settle().map(transfer => transfer.recipient.slot_size) == slot_sizes
 }
 
@@ -71,7 +66,7 @@ test "the last page may take a class past its ceiling, and no page is taken away
   var relay = Relay.new([photo_class])
   _ = relay.offer(photo_size, 1000)
   _ = relay.settle()
-  relay.remove_all(relay.offer(photo_size, 3))
+  _ = relay.burst(photo_size, 3)
   _ = relay.settle()
   relay.wait_until_quiet()
   expect relay.memory.figures(photos).pages == 2

@@ -1,54 +1,31 @@
 // Urgent reservations, as an importing program makes them.
 
-import slabs { Config, Handle, Positive, Reservation, SizeClass }
-import ./relay { Relay, form_class, form_size, photo_class, photo_size, relay_config, text_size }
-
-const texts = 0
-
-// In windows.
-const life = 60
-
-fn text(number: Int) -> Text { "{number}".pad_end(text_size, '.') }
-
-// Texts have filled every page for long enough to cool. The handles are in order of their numbers.
-fn full_relay(config: Config) -> (Relay, List<Handle>) {
-  var relay = Relay.unused(config)
-  handles = List.filled_by(4096, n => relay.memory.put(text(n)))
-  relay.wait_until_quiet()
-  (relay, handles)
-}
-
-// Those texts have only just gone, so every slot is free and none is spare.
-fn just_emptied(others: [SizeClass]) -> Relay {
-  var (relay, handles) = full_relay(relay_config(others))
-  relay.remove_all(handles)
-  relay
-}
-
-fn reserve_urgently(edit relay: Relay, size: Size, count: Positive) -> Reservation {
-  relay.memory.reserve(size, count, life, is_urgent: true)
+import slabs { Config }
+import ./relay {
+  Relay, form_class, form_size, life, numbered, photo_class, photo_size, relay_config, text_size,
+  texts,
 }
 
 test "a reservation isn't urgent by default" {
-  var relay = just_emptied([photo_class])
+  var relay = Relay.just_emptied([photo_class])
   batch = relay.memory.reserve(photo_size, 8, life)
   expect relay.settle().is_empty() and relay.status(batch) == "0/8"
 }
 
 test "an urgent reservation draws pages that were needed a moment ago" {
-  var relay = just_emptied([photo_class])
-  batch = reserve_urgently(edit relay, photo_size, 8)
+  var relay = Relay.just_emptied([photo_class])
+  batch = relay.reserve_urgently(photo_size, 8)
   expect relay.settle().map(transfer => transfer.is_urgent) == [true, true]
   figures = relay.memory.figures(texts)
   expect relay.status(batch) == "8/0" and (figures.pages, figures.spare_slots) == (62, -128)
 }
 
 test "an urgent donor needs just a page's worth of free slots, even if it has refused a message" {
-  var (relay, handles) = full_relay(relay_config([photo_class]))
-  expect relay.memory.put(text(4096)) fails :full
+  var (relay, handles) = Relay.full(relay_config([photo_class]))
+  expect relay.memory.put(numbered(4096, text_size)) fails :full
   var removed = List.filled_by(100, n => handles[40 * n])
   relay.remove_all(removed)
-  batch = reserve_urgently(edit relay, photo_size, 8)
+  batch = relay.reserve_urgently(photo_size, 8)
   _ = relay.settle()
   var figures = relay.memory.figures(texts)
   expect relay.status(batch) == "4/4" and (figures.pages, figures.free_slots) == (63, 36)
@@ -62,75 +39,73 @@ test "an urgent donor needs just a page's worth of free slots, even if it has re
   expect relay.status(batch) == "8/0"
   expect (figures.pages, figures.free_slots, figures.messages) == (62, 0, 3968)
   for n, handle in handles {
-    if not removed.has(handle) { expect relay.memory.get(handle) == text(n).bytes }
+    if not removed.has(handle) {
+      expect relay.memory.get(handle) == numbered(n, text_size).bytes
+    }
   }
 }
 
 test "an urgent reservation draws pages for those ahead of it, but not for those behind" {
-  var relay = just_emptied([photo_class])
+  var relay = Relay.just_emptied([photo_class])
   ahead = relay.memory.reserve(photo_size, 6, life)
-  urgent = reserve_urgently(edit relay, photo_size, 1)
+  urgent = relay.reserve_urgently(photo_size, 1)
   behind = relay.memory.reserve(photo_size, 20, life)
   expect relay.settle().map(transfer => transfer.is_urgent) == [true, true]
   expect [ahead, urgent, behind].map(batch => relay.status(batch)) == ["6/0", "1/0", "1/19"]
 }
 
 test "an urgent donor keeps its ready slots" {
-  var relay = just_emptied([photo_class])
+  var relay = Relay.just_emptied([photo_class])
   for_texts = relay.memory.reserve(text_size, 4000, life)
-  for_photos = reserve_urgently(edit relay, photo_size, 8)
+  for_photos = relay.reserve_urgently(photo_size, 8)
   _ = relay.settle()
   expect relay.status(for_texts) == "4000/0" and relay.status(for_photos) == "4/4"
   expect relay.memory.figures(texts).free_slots == 32
 }
 
 test "an urgent donor keeps its guaranteed pages" {
-  var relay = just_emptied([form_class, photo_class])
-  _ = reserve_urgently(edit relay, form_size, 16)
+  var relay = Relay.just_emptied([form_class, photo_class])
+  _ = relay.reserve_urgently(form_size, 16)
   _ = relay.settle()
-  batch = reserve_urgently(edit relay, photo_size, 240)
+  batch = relay.reserve_urgently(photo_size, 240)
   _ = relay.settle()
   expect relay.status(batch) == "236/4" and relay.memory.figures(texts).pages == 4
 }
 
 test "a transfer isn't urgent once the donor's peak is forgotten" {
   (seconds, is_urgent) = each((10, true), (11, false))
-  var relay = just_emptied([photo_class])
-  for _ in 0..seconds {
-    relay.now += 1s
-    _ = relay.memory.step(relay.now)
-  }
-
-  _ = reserve_urgently(edit relay, photo_size, 8)
+  var relay = Relay.just_emptied([photo_class])
+  relay.wait(seconds)
+  _ = relay.reserve_urgently(photo_size, 8)
   expect relay.settle().map(transfer => transfer.is_urgent) == [is_urgent, is_urgent]
 }
 
 test "a larger shortfall gets no urgent page without an urgent reservation" {
-  var relay = just_emptied([form_class, photo_class])
+  var relay = Relay.just_emptied([form_class, photo_class])
   for_forms = relay.memory.reserve(form_size, 20, life)
-  for_photos = reserve_urgently(edit relay, photo_size, 8)
+  for_photos = relay.reserve_urgently(photo_size, 8)
   _ = relay.settle()
   expect relay.status(for_forms) == "0/20" and relay.status(for_photos) == "8/0"
 }
 
 test "urgent classes take their turns by their reservations' ages" {
-  var relay = just_emptied([form_class, photo_class])
-  for_forms = reserve_urgently(edit relay, form_size, 20)
-  for_photos = reserve_urgently(edit relay, photo_size, 8)
+  var relay = Relay.just_emptied([form_class, photo_class])
+  for_forms = relay.reserve_urgently(form_size, 20)
+  for_photos = relay.reserve_urgently(photo_size, 8)
   expect relay.settle().map(transfer => transfer.recipient.slot_size) == [256, 256, 1024, 1024]
   expect relay.status(for_forms) == "20/0" and relay.status(for_photos) == "8/0"
 }
 
 test "urgency gives an earlier turn at pages that are spare" {
   var relay = Relay.new([form_class, photo_class])
-  _ = reserve_urgently(edit relay, photo_size, 1)
+  _ = relay.reserve_urgently(photo_size, 1)
   _ = relay.memory.reserve(form_size, 2, life)
   expect relay.settle().map(transfer => (transfer.recipient.slot_size, transfer.is_urgent))
     == [(1024, false), (256, false)]
 }
 
 test "urgency ends with its reservation" {
-  var relay = just_emptied([photo_class])
+  var relay = Relay.just_emptied([photo_class])
   urgent = relay.memory.reserve(photo_size, 8, life_windows: 0, is_urgent: true)
   _ = relay.memory.step(relay.now)
   if each(true, false) {
@@ -144,9 +119,9 @@ test "urgency ends with its reservation" {
 }
 
 test "a transfer stays urgent, and finishes, after its reservation has ended" {
-  var (relay, handles) = full_relay(Config { ..relay_config([photo_class]), step_bytes: 64 })
-  relay.remove_all(List.filled_by(2048, n => handles[2 * n]))
-  batch = reserve_urgently(edit relay, photo_size, 8)
+  var (relay, handles) = Relay.full(Config { ..relay_config([photo_class]), step_bytes: 64 })
+  _ = relay.keep_every(2, handles)
+  batch = relay.reserve_urgently(photo_size, 8)
   expect relay.memory.step(relay.now).progress is :moving(report) and report.is_urgent
   expect relay.memory.cancel(batch)
   expect relay.settle().map(transfer => (transfer.is_urgent, transfer.messages_moved))
@@ -161,7 +136,7 @@ test "urgent donors are ranked by whole pages, and a tie goes to the smaller slo
 
   // That's two pages of texts, and nearly four of forms.
   relay.remove_all(held_texts[..128] + held_forms[..63])
-  _ = reserve_urgently(edit relay, photo_size, 100)
+  _ = relay.reserve_urgently(photo_size, 100)
   expect relay.settle().map(transfer => transfer.donor.slot_size) == [256, 64, 256, 64, 256]
 }
 
@@ -170,13 +145,13 @@ test "a class that's cooling is passed over, however many pages it has free" {
   held_texts = relay.offer(text_size, 5 * 64)
   relay.wait_until_quiet()
   relay.remove_all(held_texts + relay.offer(form_size, 59 * 16))
-  batch = reserve_urgently(edit relay, photo_size, 8)
+  batch = relay.reserve_urgently(photo_size, 8)
   expect relay.settle().map(transfer => transfer.donor.slot_size) == [64]
 
   // The forms keep needing all their pages, so only urgency can take one once they've cooled.
   for _ in 0..31 {
     expect relay.settle().is_empty() and relay.status(batch) == "4/4"
-    relay.remove_all(relay.offer(form_size, 59 * 16))
+    _ = relay.burst(form_size, 59 * 16)
     relay.now += 1s
   }
 
@@ -186,23 +161,22 @@ test "a class that's cooling is passed over, however many pages it has free" {
 
 test "a donor gets its pages back once the recipient has cooled, even if no step sees it full" {
   is_full_at_steps = each(true, false)
-  var relay = just_emptied([photo_class])
-  batch = reserve_urgently(edit relay, photo_size, 8)
+  var relay = Relay.just_emptied([photo_class])
+  batch = relay.reserve_urgently(photo_size, 8)
   _ = relay.settle()
   expect relay.memory.cancel(batch)
   for second in 0..40 {
     stored = relay.offer(text_size, 4096)
     expect stored.size == if second >= 31 { 4096 } else { 3968 }
     if not is_full_at_steps { relay.remove_all(stored) }
-    relay.now += 1s
-    _ = relay.settle()
+    relay.wait(1)
     if is_full_at_steps { relay.remove_all(stored) }
   }
 }
 
 test "an urgent transfer's line ends with the free slots that its donor had" {
-  var relay = just_emptied([photo_class])
-  _ = reserve_urgently(edit relay, photo_size, 8)
+  var relay = Relay.just_emptied([photo_class])
+  _ = relay.reserve_urgently(photo_size, 8)
   [first, second] = relay.settle() else panic("eight photos take two pages")
   expect "{first}".ends_with("; urgent, donor had 4096 free")
   expect "{second}".ends_with(
@@ -212,16 +186,16 @@ test "an urgent transfer's line ends with the free slots that its donor had" {
 }
 
 test "that count leaves out the donor's ready slots and messages" {
-  var relay = just_emptied([photo_class])
+  var relay = Relay.just_emptied([photo_class])
   _ = relay.memory.reserve(text_size, 4000, life)
   _ = relay.offer(text_size, 6)
-  _ = reserve_urgently(edit relay, photo_size, 1)
+  _ = relay.reserve_urgently(photo_size, 1)
   expect "{relay.settle()[0]}".ends_with("; urgent, donor had 90 free")
 }
 
 test "a donor can also get its pages back by reserving room for its burst" {
-  var relay = just_emptied([photo_class])
-  for_photos = reserve_urgently(edit relay, photo_size, 8)
+  var relay = Relay.just_emptied([photo_class])
+  for_photos = relay.reserve_urgently(photo_size, 8)
   _ = relay.settle()
   expect relay.memory.cancel(for_photos)
   relay.wait_until_quiet()

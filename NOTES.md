@@ -26,7 +26,7 @@ None.
 - A refused `put_reserved` adds nothing to a row of refusals, and a stored one doesn't end it. Nor does a removal, or a new page.
 - Whether a reservation is impossible doesn't depend on the messages that are stored, since they may be removed. So one that's accepted may wait for its whole life.
 - `max_reservations` may be 0, and then no reservation is accepted.
-- A transfer's line leaves out each ready or waiting count that's 0, even if the class's other count isn't.
+- A transfer's summary leaves out each ready or waiting count that's 0, even if the class's other count isn't.
 - The first step starts the first window, and a reservation made before it belongs to that window. A long gap between steps is one long window, so history, cooling and reservations' lives only advance while steps are being made. A time that's earlier than the last one ends no window.
 - Cooling starts when the page arrives, and starts again with each further page. Taking an uncut page starts it too.
 - Only an urgent transfer takes a page from a class that needed it lately. Otherwise, if every class is busy, nothing moves, however badly one starves.

@@ -103,7 +103,7 @@ When an urgent reservation has a waiting slot, and no class can donate by the or
 - **The recipient** is the class of the oldest urgent reservation that has a waiting slot.
 - **The donor** has the most whole pages' worth of free slots right now, whatever its recent traffic, and keeps no headroom. It needs at least one page's worth, and more than its guaranteed pages, and it mustn't be cooling. If there's no such class, the step is idle.
 - **A tie** between donors goes to the class with smaller slots.
-- **Its line** ends with "; urgent, donor had N free".
+- **Its summary** ends with "; urgent, donor had N free".
 
 An urgent reservation also goes ahead of ordinary ones for pages that are spare. Slots still go to a class's oldest reservations first, so it draws pages for those ahead of it in its class too. It can still expire, even beside free pages, if their class is cooling.
 
@@ -113,7 +113,7 @@ An urgent reservation also goes ahead of ordinary ones for pages that are spare.
 
 ## When a page moves
 Each class starts with its guaranteed pages, and the rest go uncut to whichever class needs them first. After that, pages move one at a time. *Recent* windows are the current one and the `history_windows` before it. These rules leave a class's ready slots out of its slots, and they don't raise its peak.
-- **A class's demand,** at each refusal, is the messages that it holds plus its refusals in a row, counting that one. A row ends when `put` stores a message in that class, or the window ends. Its *recent demand* is the largest in any recent window, or 0. That's `demand` in its figures, and a transfer's line gives the recipient's unless it's 0.
+- **A class's demand,** at each refusal, is the messages that it holds plus its refusals in a row, counting that one. A row ends when `put` stores a message in that class, or the window ends. Its *recent demand* is the largest in any recent window, or 0. That's `demand` in its figures, and a transfer's summary gives the recipient's unless it's 0.
 - **Its ceiling** is twice its recent peak of messages, or one page's slots if that's more.
 - **If it refused anything recently, it wants** its recent demand, or one slot more than its messages if that's more, but no more than its ceiling.
 - **Its shortfall** is its waiting slots, plus what it wants less its slots, if that's above 0.

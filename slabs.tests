@@ -119,10 +119,8 @@ test "a refused photo gets a page, in small steps and with the reasons" {
   expect last.bytes_copied == 3
   :finished(report) = last.progress else panic("thirteen bytes take three steps")
   expect report.donor == donor and report.recipient == recipient
-  expect "{report}"
-    == "page 2 from 8 B to 32 B slots: recipient refused 1 with 0 free, "
-      + "0 pages and a recent peak of 0, for a demand of 1; "
-      + "donor had 6 spare at 4 a page, 3 pages with 1 guaranteed; moved 2 of 2 messages, 13 B"
+  expect (report.page, report.messages_on_page) == (2, 2)
+  expect (report.messages_moved, report.bytes_copied) == (2, 13)
 
   expect relay.text(relay.put(photo)) == photo
   for n, handle in kept { expect relay.text(handle) == "text {2 * n}" }

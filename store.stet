@@ -15,7 +15,8 @@ import ./pages {
 pub type Handle { entry: u32, serial: u64 }
   claim @serial != 0
 
-// Two handles from one allocator are equal exactly if the same `put` returned them.
+// Two handles from one allocator are equal exactly if the same call of `put` or `put_reserved`
+// returned them.
 Handle is Equal
 
 // No two messages get the same serial, so a stale handle can't match an entry that was reused.

@@ -15,6 +15,7 @@ pub data Transfer {
   is_urgent: Bool = false,
 }
 
+// A transfer prints as its summary.
 Transfer is Shown {
   fn text(self) -> Text {
     "page {@page} from {@donor.slot_size} B to {@recipient.slot_size} B slots: "

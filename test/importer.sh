@@ -10,12 +10,13 @@ cd "$importer"
 stet new . tool empty
 stet add "$package" relay/slabs
 
-for name in relay handles batches urgency; do
+suites='handles batches urgency recipients retries summaries'
+for name in relay $suites; do
   sed 's|^import slabs|import relay/slabs|' "$package/tests/$name.tests" > "src/$name.tests"
 done
-stet test src/handles.tests
-stet test src/batches.tests
-stet test src/urgency.tests
+for name in $suites; do
+  stet test "src/$name.tests"
+done
 
 # An importer can't make up a handle or a reservation, or alter one.
 expect_refused() {

@@ -2,8 +2,7 @@
 
 import slabs { Config, ReserveError, ReservedPutError }
 import ./relay {
-  Relay, form_class, form_size, life, numbered, photo_class, photo_size, photos, relay_config,
-  text_size, texts,
+  Relay, life, numbered, photo_class, photo_size, photos, relay_config, text_size, texts,
 }
 
 const photo = numbered(0, photo_size)
@@ -74,27 +73,6 @@ test "a reservation can't take the room for a leaving page's messages" {
   }
 }
 
-test "ordinary photos can't take ready slots, and their retries draw just one more page" {
-  var relay = Relay.new([photo_class])
-  _ = relay.memory.reserve(photo_size, 8, life)
-  _ = relay.settle()
-  expect relay.memory.figures(photos).pages == 2
-
-  expect relay.offer(photo_size, 1000).is_empty()
-  _ = relay.settle()
-  figures = relay.memory.figures(photos)
-  expect (figures.pages, figures.ready_slots, figures.free_slots) == (3, 8, 4)
-}
-
-test "retries draw a page while ready slots leave a class less than a page of others" {
-  var relay = Relay.new([photo_class])
-  _ = relay.memory.reserve(photo_size, 6, life)
-  expect relay.offer(photo_size, 1000).is_empty()
-  _ = relay.settle()
-  figures = relay.memory.figures(photos)
-  expect (figures.pages, figures.ready_slots, figures.free_slots) == (3, 6, 6)
-}
-
 test "a donor keeps the pages that its ready slots need, until they're cancelled" {
   (count, pages, status) = each((3904, 61, "12/88"), (3905, 62, "8/92"))
   var relay = Relay.new([photo_class])
@@ -136,16 +114,6 @@ test "a reservation is refused for the first reason that applies, and changes no
   // The texts could have their own guaranteed pages as well.
   expect relay.memory.reserve(0, 4097, life) fails :impossible
   expect relay.memory.reserve(0, 4096, life) fails :too_many
-}
-
-test "waiting slots and refusals add up to one shortfall" {
-  tries = each(1, 2)
-  var relay = Relay.new([form_class, photo_class])
-  _ = relay.memory.reserve(photo_size, 3, life)
-  _ = relay.offer(form_size, 4)
-  _ = relay.offer(photo_size, tries)
-  slot_sizes: List<Size> = if tries == 1 { [1024, 256] } else { [1024, 256, 1024] }
-  expect relay.settle().map(transfer => transfer.recipient.slot_size) == slot_sizes
 }
 
 test "an expired reservation frees its slots, keeps its messages and can't touch a later one" {
@@ -203,19 +171,6 @@ test "reservations can be compared and used as keys" {
   expect senders.get(first) == "shelter" and senders.get(second) == "clinic"
 }
 
-test "a transfer's line gives both classes' ready and waiting slots, where they aren't 0" {
-  var relay = Relay.new([photo_class])
-  _ = relay.memory.reserve(text_size, 96, life)
-  _ = relay.memory.reserve(photo_size, 7, life)
-  [first, second] = relay.settle() else panic("seven photos take two pages")
-  expect "{first}".contains("refused 0 with 0 free, 7 waiting, 0 pages and")
-  expect "{second}".ends_with(
-    "recipient refused 0 with 0 free, 4 ready, 3 waiting, 1 page and a recent peak of 0; "
-      + "donor had 3936 spare at 64 a page, 96 ready, 63 pages with 4 guaranteed; "
-      + "moved 0 of 0 messages, 0 B"
-  )
-}
-
 test "a refused reservation says why" {
   expect "{ReserveError.too_large}" == "the messages would be larger than the largest slot"
   expect "{ReserveError.impossible}"
@@ -223,7 +178,7 @@ test "a refused reservation says why" {
   expect "{ReserveError.too_many}" == "as many reservations are open as max_reservations allows"
 }
 
-test "so does a message that wasn't stored through one" {
+test "a message that wasn't stored through a reservation says why" {
   expect "{ReservedPutError.ended}" == "the reservation has ended"
   expect "{ReservedPutError.too_large}" == "the message is larger than the reservation's slots"
   expect "{ReservedPutError.not_ready}" == "none of the reservation's slots is ready yet"

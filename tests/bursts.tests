@@ -1,4 +1,4 @@
-// A burst that keeps coming comes to fit, though it has gone by each step.
+// How a class grows to fit a burst that keeps coming.
 
 import slabs { BlockSize, SizeClass }
 import ./relay { Relay, life, photo_class, photo_size, photos, text_size, texts }
@@ -17,6 +17,24 @@ test "the seventh burst of 100 photos fits, whatever the gap" {
   expect repeat_burst(edit relay, photo_size, 100, times: 9, gap: each(10, 1, 2, 60))
     == [100, 96, 92, 84, 68, 36, 0, 0, 0]
   expect relay.memory.figures(photos).pages == 25
+}
+
+test "bursts that are gone before each step double a class's pages until they fit" {
+  var relay = Relay.new([photo_class])
+  for (refused, pages) in [(100, 1), (96, 2), (92, 4), (84, 8), (68, 16), (36, 25), (0, 25)] {
+    expect relay.burst(photo_size, 100) == refused
+    relay.wait(1)
+    expect relay.memory.figures(photos).pages == pages
+  }
+}
+
+test "bursts that are kept double a class's pages" {
+  var relay = Relay.new([photo_class])
+  for (refused, pages) in [(100, 1), (96, 2), (96, 4), (92, 8)] {
+    stored = relay.offer(photo_size, 100)
+    relay.wait(1)
+    expect (100 - stored.size, relay.memory.figures(photos).pages) == (refused, pages)
+  }
 }
 
 test "a class that already has pages grows to fit its bursts, and again when they grow" {

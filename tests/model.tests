@@ -556,12 +556,12 @@ test "the allocator agrees with the model as traffic shifts" (seed: u32) {
   _ = run_shifting_traffic(seed, random_config)
 }
 
-test "it agrees with any number of classes" (seed: u32) {
+test "the allocator agrees with the model on any number of classes" (seed: u32) {
   set_time_limit(120s)
   _ = run_shifting_traffic(seed, config_with_any_classes)
 }
 
-test "that traffic really does move pages and messages" {
+test "the model's traffic really does move pages and messages" {
   runs = List.filled_by(20, seed => run_shifting_traffic(seed, random_config))
   expect runs.sum(run => run.transfers) >= 40 and runs.sum(run => run.messages_moved) >= 40
 
@@ -586,29 +586,29 @@ fn run_with_batches(seed: Int, has_urgency: Bool = false) -> Model {
   )
 }
 
-test "it agrees when batches are reserved among that traffic" (seed: u32) {
+test "the allocator agrees with the model when batches are reserved" (seed: u32) {
   set_time_limit(120s)
   _ = run_with_batches(seed)
 }
 
-test "those batches really do meet every outcome" {
+test "the model's batches really do meet every outcome" {
   set_time_limit(120s)
   runs = List.filled_by(60, seed => run_with_batches(seed))
   expect Outcome.all.filter(outcome => runs.count(run => run.outcomes.has(outcome)) < 5) == []
 }
 
-test "it agrees when some of the batches are urgent" (seed: u32) {
+test "the allocator agrees with the model when some batches are urgent" (seed: u32) {
   set_time_limit(120s)
   _ = run_with_batches(seed, has_urgency: true)
 }
 
-test "those urgent batches really do meet every outcome" {
+test "the model's urgent batches really do meet every outcome" {
   set_time_limit(120s)
   runs = List.filled_by(150, seed => run_with_batches(seed, has_urgency: true).urgent_outcomes)
   expect UrgentOutcome.all.filter(outcome => runs.count(run => run.has(outcome)) < 5) == []
 }
 
-test "it agrees with thousands of slots on a page" {
+test "the allocator agrees with the model on thousands of slots on a page" {
   set_time_limit(120s)
 
   // The widths of a slot's number and of a shelf change at each power of two.
@@ -627,7 +627,7 @@ test "it agrees with thousands of slots on a page" {
   expect crowded.sum(run => run.transfers) >= 20 and crowded.sum(run => run.messages_moved) >= 2000
 }
 
-test "it agrees on the default settings, as texts give way to photos" {
+test "the allocator agrees with the model on the default settings, as texts give way to photos" {
   set_time_limit(120s)
 
   // A page has 4,096 of the first size, and more of the second than 16 bits could count.

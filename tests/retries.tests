@@ -1,7 +1,7 @@
 // How many pages a class's refusals can draw to it.
 
-import slabs { Config, SizeClass }
-import ./relay { Relay, form_class, form_size, photo_class, photo_size, photos, text_size }
+import slabs { SizeClass }
+import ./relay { Relay, life, photo_class, photo_size, photos, text_size }
 
 test "one retried photo gets one page, and the texts keep the rest" {
   var relay = Relay.new([photo_class])
@@ -27,24 +27,6 @@ test "a class's second page waits until its first is more than half full" {
   }
 }
 
-test "bursts that are gone before each step double a class's pages until they fit" {
-  var relay = Relay.new([photo_class])
-  for (refused, pages) in [(100, 1), (96, 2), (92, 4), (84, 8), (68, 16), (36, 25), (0, 25)] {
-    expect relay.burst(photo_size, 100) == refused
-    relay.wait(1)
-    expect relay.memory.figures(photos).pages == pages
-  }
-}
-
-test "bursts that are kept double a class's pages too" {
-  var relay = Relay.new([photo_class])
-  for (refused, pages) in [(100, 1), (96, 2), (96, 4), (92, 8)] {
-    stored = relay.offer(photo_size, 100)
-    relay.wait(1)
-    expect (100 - stored.size, relay.memory.figures(photos).pages) == (refused, pages)
-  }
-}
-
 test "a full class grows by its refusals or to its ceiling, whichever is less" {
   (tries, pages) = each((1000, 10), (5, 7))
   var relay = Relay.new([SizeClass { ..photo_class, guaranteed_pages: 5 }])
@@ -52,14 +34,6 @@ test "a full class grows by its refusals or to its ceiling, whichever is less" {
   expect relay.offer(photo_size, tries).is_empty()
   _ = relay.settle()
   expect relay.memory.figures(photos).pages == pages
-}
-
-test "retries past its ceiling don't put a class ahead of another" {
-  (tries, slot_sizes) = each((4, [256, 1024]), (3, [1024, 256]))
-  var relay = Relay.new([form_class, photo_class])
-  _ = relay.offer(photo_size, 1000)
-  _ = relay.offer(form_size, tries)
-  expect relay.settle().map(transfer => transfer.recipient.slot_size) == slot_sizes
 }
 
 test "the last page may take a class past its ceiling, and no page is taken away for that" {
@@ -70,6 +44,27 @@ test "the last page may take a class past its ceiling, and no page is taken away
   _ = relay.settle()
   relay.wait_until_quiet()
   expect relay.memory.figures(photos).pages == 2
+}
+
+test "ordinary photos can't take ready slots, and their retries draw just one more page" {
+  var relay = Relay.new([photo_class])
+  _ = relay.memory.reserve(photo_size, 8, life)
+  _ = relay.settle()
+  expect relay.memory.figures(photos).pages == 2
+
+  expect relay.offer(photo_size, 1000).is_empty()
+  _ = relay.settle()
+  figures = relay.memory.figures(photos)
+  expect (figures.pages, figures.ready_slots, figures.free_slots) == (3, 8, 4)
+}
+
+test "retries draw a page while ready slots leave a class less than a page of others" {
+  var relay = Relay.new([photo_class])
+  _ = relay.memory.reserve(photo_size, 6, life)
+  expect relay.offer(photo_size, 1000).is_empty()
+  _ = relay.settle()
+  figures = relay.memory.figures(photos)
+  expect (figures.pages, figures.ready_slots, figures.free_slots) == (3, 6, 6)
 }
 
 test "one message that's retried until it's stored takes two pages only if it fills one" {
@@ -133,40 +128,4 @@ test "any such backlog draws at most one page more than it needs" (guaranteed: u
   store_backlog(edit relay, backlog, each(Retry.all))
   relay.wait(12)
   expect relay.memory.figures(photos).pages <= max(guaranteed_pages, backlog.ceil_div(4) + 1)
-}
-
-test "a transfer's line gives the recipient's pages and recent peak from when it was decided" {
-  var relay = Relay.new([SizeClass { ..photo_class, guaranteed_pages: 2 }])
-  stored = relay.offer(photo_size, 8 + 1000)
-  relay.remove_all(stored[..3])
-  [first, second] = relay.settle() else panic("a ceiling of 16 slots takes two more pages")
-  expect "{first}".contains(
-    "recipient refused 1000 with 3 free, 2 pages and a recent peak of 8, for a demand of 1008;"
-  )
-  expect "{second}".contains(
-    "recipient refused 1000 with 7 free, 3 pages and a recent peak of 8, for a demand of 1008;"
-  )
-}
-
-test "a transfer's line says 1 page, and not 1 pages" {
-  var relay = Relay.new([SizeClass { ..photo_class, guaranteed_pages: 1 }])
-  _ = relay.offer(photo_size, 5)
-  expect "{relay.settle()[0]}".contains("0 free, 1 page and a recent peak of 4, for a demand of 5;")
-}
-
-test "it words both classes' pages alike, with no commas" {
-  (page_count, guaranteed_pages, of_recipient, of_donor) = each(
-    (1, 0, " 0 pages and a recent peak of 0, for a demand of 1;", " 1 page with 0 guaranteed"),
-    (
-      2000,
-      1000,
-      " 1000 pages and a recent peak of 4000, for a demand of 4001;",
-      " 1000 pages with 0 guaranteed",
-    ),
-  )
-  classes = [SizeClass { slot_size: text_size }, SizeClass { ..photo_class, guaranteed_pages }]
-  var relay = Relay.from_config(Config { page_size: 4096, page_count, classes: classes[..] })
-  _ = relay.offer(photo_size, 4 * guaranteed_pages + 1)
-  line = "{relay.settle()[0]}"
-  expect line.contains(of_recipient) and line.contains(of_donor)
 }

@@ -80,30 +80,6 @@ test "a transfer isn't urgent once the donor's peak is forgotten" {
   expect relay.settle().map(transfer => transfer.is_urgent) == [is_urgent, is_urgent]
 }
 
-test "a larger shortfall gets no urgent page without an urgent reservation" {
-  var relay = Relay.just_emptied([form_class, photo_class])
-  for_forms = relay.memory.reserve(form_size, 20, life)
-  for_photos = relay.reserve_urgently(photo_size, 8)
-  _ = relay.settle()
-  expect relay.status(for_forms) == "0/20" and relay.status(for_photos) == "8/0"
-}
-
-test "urgent classes take their turns by their reservations' ages" {
-  var relay = Relay.just_emptied([form_class, photo_class])
-  for_forms = relay.reserve_urgently(form_size, 20)
-  for_photos = relay.reserve_urgently(photo_size, 8)
-  expect relay.settle().map(transfer => transfer.recipient.slot_size) == [256, 256, 1024, 1024]
-  expect relay.status(for_forms) == "20/0" and relay.status(for_photos) == "8/0"
-}
-
-test "urgency gives an earlier turn at pages that are spare" {
-  var relay = Relay.new([form_class, photo_class])
-  _ = relay.reserve_urgently(photo_size, 1)
-  _ = relay.memory.reserve(form_size, 2, life)
-  expect relay.settle().map(transfer => (transfer.recipient.slot_size, transfer.is_urgent))
-    == [(1024, false), (256, false)]
-}
-
 test "urgency ends with its reservation" {
   var relay = Relay.just_emptied([photo_class])
   urgent = relay.memory.reserve(photo_size, 8, life_windows: 0, is_urgent: true)
@@ -174,26 +150,7 @@ test "a donor gets its pages back once the recipient has cooled, even if no step
   }
 }
 
-test "an urgent transfer's line ends with the free slots that its donor had" {
-  var relay = Relay.just_emptied([photo_class])
-  _ = relay.reserve_urgently(photo_size, 8)
-  [first, second] = relay.settle() else panic("eight photos take two pages")
-  expect "{first}".ends_with("; urgent, donor had 4096 free")
-  expect "{second}".ends_with(
-    "donor had -64 spare at 64 a page, 63 pages with 4 guaranteed; "
-      + "moved 0 of 0 messages, 0 B; urgent, donor had 4032 free"
-  )
-}
-
-test "that count leaves out the donor's ready slots and messages" {
-  var relay = Relay.just_emptied([photo_class])
-  _ = relay.memory.reserve(text_size, 4000, life)
-  _ = relay.offer(text_size, 6)
-  _ = relay.reserve_urgently(photo_size, 1)
-  expect "{relay.settle()[0]}".ends_with("; urgent, donor had 90 free")
-}
-
-test "a donor can also get its pages back by reserving room for its burst" {
+test "an urgent donor can get its pages back by reserving room for its burst" {
   var relay = Relay.just_emptied([photo_class])
   for_photos = relay.reserve_urgently(photo_size, 8)
   _ = relay.settle()

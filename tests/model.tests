@@ -60,6 +60,9 @@ data Batch {
   is_urgent: Bool,
 }
 
+// Both classes' figures are from the moment when the transfer was decided.
+data Decision { donor: Figures, recipient: Figures, is_urgent: Bool }
+
 data Model {
   config: Config,
   classes: List<ModelClass>,
@@ -72,9 +75,8 @@ data Model {
   reservations: List<Reservation> = [],
   window: Int = 0,
   window_start: MonotonicTime? = none,
-  // The donor's and the recipient's figures, while a transfer is under way.
-  reasons: (Figures, Figures)? = none,
-  is_transfer_urgent: Bool = false,
+  // The transfer that's under way.
+  decision: Decision? = none,
   bytes_copied: Int = 0,
   transfers: Int = 0,
   messages_moved: Int = 0,
@@ -254,7 +256,7 @@ fn Model.put_reserved(
   }
 
   @add_message(relay.put_reserved(reservation, bytes), class, bytes)
-  if @reasons is some((donor, _)) and donor.class == class { @outcomes.add(:stored_while_donating) }
+  if @decision?.donor.class == class { @outcomes.add(:stored_while_donating) }
   @batches[at].ready -= 1
   if @batches[at].ready + @batches[at].waiting == 0 {
     _ = @batches.remove(at)
@@ -288,13 +290,12 @@ fn Model.step(edit self, edit relay: Allocator, now: MonotonicTime) {
     @hand_out_free_slots()
   }
 
-  if @reasons is none { @decide() }
-  if @reasons is none { @decide_urgently() }
+  if @decision is none { @begin_transfer() }
   step = relay.step(now)
   expect step.bytes_copied <= @config.step_bytes
   @bytes_copied += step.bytes_copied
   match step.progress {
-    :idle => expect @reasons is none and step.bytes_copied == 0
+    :idle => expect @decision is none and step.bytes_copied == 0
     :moving(transfer) => @check_report(transfer)
     :finished(transfer) => {
       @check_report(transfer)
@@ -303,13 +304,25 @@ fn Model.step(edit self, edit relay: Allocator, now: MonotonicTime) {
         @urgent_outcomes.add(:moved_messages)
       }
 
-      @reasons = none
-      @is_transfer_urgent = false
+      @decision = none
       @bytes_copied = 0
       @transfers += 1
       @messages_moved += transfer.messages_moved
     }
   }
+}
+
+fn Model.begin_transfer(edit self) {
+  all = List.filled_by(@classes.size, at => @figures(at))
+  decision = @decide(all) else @decide_urgently(all) else return
+  if decision.is_urgent {
+    @record_urgent_outcomes(all, decision)
+  } else {
+    @record_outcomes(all, decision)
+  }
+
+  @decision = decision
+  @classes[decision.donor.class].pages -= 1
 }
 
 fn shortfall(class: Figures) -> Int {
@@ -319,77 +332,79 @@ fn shortfall(class: Figures) -> Int {
   class.waiting_slots + if class.refusals > 0 and wants > slots { wants - slots } else { 0 }
 }
 
+fn Model.can_donate(self, class: Figures) -> Bool {
+  class.pages > class.guaranteed_pages
+    and class.cooling_windows == 0
+    and class.refusals == 0
+    and (class.spare_slots - class.slots_per_page) * 100
+      >= class.peak_messages * @config.headroom_percent
+}
+
+fn can_donate_urgently(class: Figures) -> Bool {
+  class.pages > class.guaranteed_pages
+    and class.cooling_windows == 0
+    and class.free_slots >= class.slots_per_page
+}
+
 fn Model.first_in_line(self) -> Batch? {
   waiting = @batches.filter(batch => batch.waiting > 0)
   waiting.first_where(batch => batch.is_urgent) else waiting.first()
 }
 
-fn Model.decide(edit self) {
-  all = List.filled_by(@classes.size, at => @figures(at))
+fn Model.decide(self, all: [Figures]) -> Decision? {
   starving = all.filter(class => shortfall(class) > 0)
-  comfortable = all.filter(
-    class => class.pages > class.guaranteed_pages
-      and class.cooling_windows == 0
-      and class.refusals == 0
-      and (class.spare_slots - class.slots_per_page) * 100
-        >= class.peak_messages * @config.headroom_percent
-  )
-
   neediest = starving.min_by(class => (-shortfall(class), class.class))
-  recipient = @first_in_line().map(batch => all[batch.class]) else neediest else return
-  donor = comfortable.min_by(class => (-(class.spare_slots / class.slots_per_page), class.class))
-    else return
-  @reasons = (donor, recipient)
-  @classes[donor.class].pages -= 1
-  if recipient.waiting_slots > 0 { @outcomes.add(:drew_page) }
-  if shortfall(recipient) < (starving.map(shortfall).max() else 0) {
-    @outcomes.add(:passed_larger_shortfall)
-  }
+  recipient = @first_in_line().map(batch => all[batch.class]) else try neediest
+  donors = all.filter(class => @can_donate(class))
+  donor = try donors.min_by(class => (-(class.spare_slots / class.slots_per_page), class.class))
+  Decision { donor, recipient, is_urgent: false }
+}
 
+fn Model.decide_urgently(self, all: [Figures]) -> Decision? {
+  first = try @first_in_line()
+  if not first.is_urgent { return none }
+  donors = all.filter(can_donate_urgently)
+  donor = try donors.min_by(class => (-(class.free_slots / class.slots_per_page), class.class))
+  Decision { donor, recipient: all[first.class], is_urgent: true }
+}
+
+fn Model.record_outcomes(edit self, all: [Figures], decision: Decision) {
+  Decision { donor, recipient, .. } = decision
+  if recipient.waiting_slots > 0 { @outcomes.add(:drew_page) }
+  if passes_larger_shortfall(all, recipient) { @outcomes.add(:passed_larger_shortfall) }
   if all.count(class => class.waiting_slots > 0) > 1 { @outcomes.add(:chose_between_batches) }
+  if donor.ready_slots > 0 { @outcomes.add(:donated_around_ready_slots) }
   if @batches.first_where(batch => batch.waiting > 0) is some(oldest)
       and oldest.class != recipient.class {
     @urgent_outcomes.add(:passed_older_batch)
   }
-
-  if donor.ready_slots > 0 { @outcomes.add(:donated_around_ready_slots) }
 }
 
-fn Model.decide_urgently(edit self) {
-  all = List.filled_by(@classes.size, at => @figures(at))
-  urgent = all.filter(
-    class => @batches.any(
-      batch => batch.class == class.class and batch.is_urgent and batch.waiting > 0
-    )
-  )
-
-  first = @first_in_line() else return
-  if not first.is_urgent { return }
-  recipient = all[first.class]
-  roomy = all.filter(
-    class => class.pages > class.guaranteed_pages and class.free_slots >= class.slots_per_page
-  )
-
-  cooled = roomy.filter(class => class.cooling_windows == 0)
-  if cooled.size < roomy.size { @urgent_outcomes.add(:passed_cooling_class) }
-  donor =
-    cooled.min_by(class => (-(class.free_slots / class.slots_per_page), class.class)) else return
-  @reasons = (donor, recipient)
-  @is_transfer_urgent = true
-  @classes[donor.class].pages -= 1
-
+fn Model.record_urgent_outcomes(edit self, all: [Figures], decision: Decision) {
+  Decision { donor, recipient, .. } = decision
   @urgent_outcomes.add(:drew_page)
   if donor.refusals > 0 { @urgent_outcomes.add(:took_from_refusing_class) }
-  if urgent.size > 1 { @urgent_outcomes.add(:chose_between_recipients) }
-  if cooled.size > 1 { @urgent_outcomes.add(:chose_between_donors) }
-  if all.any(class => shortfall(class) > shortfall(recipient)) {
-    @urgent_outcomes.add(:passed_larger_shortfall)
+  if passes_larger_shortfall(all, recipient) { @urgent_outcomes.add(:passed_larger_shortfall) }
+  if all.count(can_donate_urgently) > 1 { @urgent_outcomes.add(:chose_between_donors) }
+  if @batches.any(
+    batch => batch.is_urgent and batch.waiting > 0 and batch.class != recipient.class
+  ) {
+    @urgent_outcomes.add(:chose_between_recipients)
+  }
+
+  cooling = all.filter(class => class.cooling_windows > 0)
+  if cooling.any(class => can_donate_urgently(Figures { ..class, cooling_windows: 0 })) {
+    @urgent_outcomes.add(:passed_cooling_class)
   }
 }
 
+fn passes_larger_shortfall(all: [Figures], recipient: Figures) -> Bool {
+  all.any(class => shortfall(class) > shortfall(recipient))
+}
+
 fn Model.check_report(self, transfer: Transfer) {
-  expect transfer.is_urgent == @is_transfer_urgent
-  expect @reasons == (transfer.donor, transfer.recipient)
+  Transfer { donor, recipient, is_urgent, .. } = transfer
+  expect @decision == Decision { donor, recipient, is_urgent }
   expect transfer.bytes_copied == @bytes_copied
   expect transfer.messages_moved <= transfer.messages_on_page < transfer.donor.slots_per_page
 }
@@ -461,7 +476,7 @@ fn Model.send_batch_traffic(
   is_urgent: Bool,
 ) {
   // A donor's batch competes with the messages that it's moving, which seldom happens by chance.
-  if @reasons is some((donor, _)) and rng.below(3) == 0 {
+  if @decision?.donor is some(donor) and rng.below(3) == 0 {
     count = rng.between(1, @figures(donor.class).free_slots + 2)
     @reserve(edit relay, donor.slot_size, count, rng.below(10), is_urgent)
     latest = @reservations.last() else return
@@ -532,10 +547,10 @@ fn run_shifting_traffic(
 
   // A transfer always ends, and every slot that the figures promise really exists.
   for _ in 0..2 * config.page_size {
-    if model.reasons is not none { model.step(edit relay, now) }
+    if model.decision is not none { model.step(edit relay, now) }
   }
 
-  expect model.reasons is none
+  expect model.decision is none
   for class in config.classes {
     while model.put(edit relay, rng.bytes(class.slot_size)) {}
   }

@@ -4,6 +4,7 @@ part terms/ledger
 
 import ./account { Account, Figures, too_many_refusals }
 import ./config { Config, Positive, max_slot_numbers, every_slot_has_a_number }
+import ./errors { ReserveError, ReservedPutError }
 import ./reservations {
   Booking, Reservation, Reservations, every_booking_has_a_reservation, out_of_reservation_serials,
   queues_are_in_order,
@@ -49,32 +50,6 @@ pub type Admission = admitted | admitted_to_uncut_page(Size) | refused
 
 // A reservation's unused slots. A message can be stored in one as soon as it's ready.
 pub data Readiness { ready: Size, waiting: Size }
-
-// Why a reservation was refused.
-pub type ReserveError = too_large | impossible | too_many
-
-ReserveError is Shown {
-  fn text(self) -> Text {
-    match self {
-      :too_large => "the messages would be larger than the largest slot"
-      :impossible => "the class could never have this many slots besides those already reserved"
-      :too_many => "as many reservations are open as max_reservations allows"
-    }
-  }
-}
-
-// Why a message wasn't stored through a reservation. Only `not_ready` may pass.
-pub type ReservedPutError = ended | too_large | not_ready
-
-ReservedPutError is Shown {
-  fn text(self) -> Text {
-    match self {
-      :ended => "the reservation has ended"
-      :too_large => "the message is larger than the reservation's slots"
-      :not_ready => "none of the reservation's slots is ready yet"
-    }
-  }
-}
 
 // Each class starts with its guaranteed pages.
 pub fn Ledger.new(config: Config) -> Ledger {

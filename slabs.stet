@@ -7,6 +7,7 @@ part proofs/allocator, terms/allocator
 import ./account { Account, too_many_refusals }
 import ./class_index { ClassIndex }
 import ./config
+import ./errors
 import ./ledger { Ledger, Plan, calls_for_transfer, calls_for_urgent_transfer }
 import ./reservations { Booking, out_of_reservation_serials }
 import ./store { Backlog, Store, out_of_serials }
@@ -22,21 +23,10 @@ pub type Figures = account.Figures
 pub type Handle = store.Handle
 pub type Reservation = reservations.Reservation
 pub type Readiness = ledger.Readiness
-pub type ReserveError = ledger.ReserveError
-pub type ReservedPutError = ledger.ReservedPutError
+pub type Refusal = errors.Refusal
+pub type ReserveError = errors.ReserveError
+pub type ReservedPutError = errors.ReservedPutError
 pub type Transfer = transfer.Transfer
-
-// Why a message wasn't stored. `full` may pass, but `too_large` never will.
-pub type Refusal = full | too_large
-
-Refusal is Shown {
-  fn text(self) -> Text {
-    match self {
-      :full => "there's no free slot for a message of this size"
-      :too_large => "the message is larger than the largest slot"
-    }
-  }
-}
 
 // What a step did. Each transfer is reported as `finished` exactly once.
 pub type Progress = idle | moving(Transfer) | finished(Transfer)

@@ -147,8 +147,3 @@ test "cooling is counted from when the page arrives, however long its transfer t
   for elapsed in [0s, 1m, 2m] { _ = relay.step(now + elapsed) }
   expect relay.figures(photos).pages == 1 and relay.figures(photos).cooling_windows == 3
 }
-
-test "a refusal says whether it's worth trying again" {
-  expect "{Refusal.full}" == "there's no free slot for a message of this size"
-  expect "{Refusal.too_large}" == "the message is larger than the largest slot"
-}

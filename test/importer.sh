@@ -10,7 +10,7 @@ cd "$importer"
 stet new . tool empty
 stet add "$package" relay/slabs
 
-suites='handles batches urgency recipients retries summaries'
+suites='handles batches urgency recipients retries summaries errors'
 for name in relay $suites; do
   sed 's|^import slabs|import relay/slabs|' "$package/tests/$name.tests" > "src/$name.tests"
 done

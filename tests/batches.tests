@@ -1,6 +1,6 @@
 // Reserving room for a batch of messages, as an importing program does.
 
-import slabs { Config, ReserveError, ReservedPutError }
+import slabs { Config }
 import ./relay {
   Relay, life, numbered, photo_class, photo_size, photos, relay_config, text_size, texts,
 }
@@ -169,17 +169,4 @@ test "reservations can be compared and used as keys" {
   senders = Map.of_pairs([(first, "shelter"), (second, "clinic")])
   expect first != second and senders.keys() == [first, second]
   expect senders.get(first) == "shelter" and senders.get(second) == "clinic"
-}
-
-test "a refused reservation says why" {
-  expect "{ReserveError.too_large}" == "the messages would be larger than the largest slot"
-  expect "{ReserveError.impossible}"
-    == "the class could never have this many slots besides those already reserved"
-  expect "{ReserveError.too_many}" == "as many reservations are open as max_reservations allows"
-}
-
-test "a message that wasn't stored through a reservation says why" {
-  expect "{ReservedPutError.ended}" == "the reservation has ended"
-  expect "{ReservedPutError.too_large}" == "the message is larger than the reservation's slots"
-  expect "{ReservedPutError.not_ready}" == "none of the reservation's slots is ready yet"
 }

@@ -109,6 +109,8 @@ pub spec fn Account.is_new(self) -> Bool {
     and every window in @history + [@current] { window == Window {} }
 }
 
+// Each of the terms below names just the fields that change, and `identical` keeps all the others.
+
 // A class that's full can only store a message by taking an uncut page, which makes it cool.
 pub spec fn Account.has_counted_put(
   self,
@@ -117,12 +119,18 @@ pub spec fn Account.has_counted_put(
   cooling_windows: Int,
 ) -> Bool {
   took_page = is_stored and before.is_full()
-  @messages == before.messages + Int(is_stored)
-    and @reserved == before.reserved
+  identical(self, Account {
+    ..before,
+    messages: @messages,
+    current: @current,
+    refusals_in_row: @refusals_in_row,
+    pages: @pages,
+    cooling_windows: @cooling_windows,
+  })
+    and @messages == before.messages + Int(is_stored)
     and @current.refusals == before.current.refusals + Int(not is_stored)
     and @current.peak_messages == max(before.current.peak_messages, @messages)
     and @has_counted_demand(before, is_stored)
-    and @history == before.history
     and @pages == before.pages + Int(took_page)
     and @cooling_windows == if took_page { cooling_windows + 1 } else { before.cooling_windows }
 }
@@ -138,13 +146,7 @@ spec fn Account.has_counted_demand(self, before: Account, is_stored: Bool) -> Bo
 }
 
 pub spec fn Account.has_counted_removal(self, before: Account) -> Bool {
-  @messages == before.messages - 1
-    and @reserved == before.reserved
-    and @current == before.current
-    and @refusals_in_row == before.refusals_in_row
-    and @history == before.history
-    and @pages == before.pages
-    and @cooling_windows == before.cooling_windows
+  identical(self, Account { ..before, messages: @messages }) and @messages == before.messages - 1
 }
 
 // A reservation takes no more uncut pages than it needs, and taking any makes its class cool.
@@ -155,11 +157,13 @@ pub spec fn Account.has_counted_reservation(
   pages_taken: Int,
   cooling_windows: Int,
 ) -> Bool {
-  @messages == before.messages
+  identical(self, Account {
+    ..before,
+    reserved: @reserved,
+    pages: @pages,
+    cooling_windows: @cooling_windows,
+  })
     and @reserved == before.reserved + count
-    and @current == before.current
-    and @refusals_in_row == before.refusals_in_row
-    and @history == before.history
     and @pages == before.pages + pages_taken
     and if pages_taken > 0 {
       @messages + @reserved > (@pages - 1) * @slots_per_page
@@ -176,15 +180,11 @@ pub spec fn Account.has_counted_unreserving(
   slots: Int,
   new_messages: Int,
 ) -> Bool {
-  @messages == before.messages + new_messages
+  identical(self, Account { ..before, messages: @messages, reserved: @reserved, current: @current })
+    and @messages == before.messages + new_messages
     and @reserved == before.reserved - slots
-    and @current.refusals == before.current.refusals
-    and @current.demand == before.current.demand
-    and @refusals_in_row == before.refusals_in_row
-    and @current.peak_messages == max(before.current.peak_messages, @messages)
-    and @history == before.history
-    and @pages == before.pages
-    and @cooling_windows == before.cooling_windows
+    and @current
+      == Window { ..before.current, peak_messages: max(before.current.peak_messages, @messages) }
 }
 
 pub spec fn Account.has_counted_transfer(
@@ -194,11 +194,7 @@ pub spec fn Account.has_counted_transfer(
   has_received: Bool,
   cooling_windows: Int,
 ) -> Bool {
-  @messages == before.messages
-    and @reserved == before.reserved
-    and @current == before.current
-    and @refusals_in_row == before.refusals_in_row
-    and @history == before.history
+  identical(self, Account { ..before, pages: @pages, cooling_windows: @cooling_windows })
     and @pages == before.pages - Int(has_donated) + Int(has_received)
     and @cooling_windows == if has_received { cooling_windows + 1 } else { before.cooling_windows }
 }

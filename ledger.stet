@@ -195,7 +195,8 @@ pub fn Ledger.readiness(self, reservation: Reservation) -> Readiness? {
 fn Ledger.ready_slots_of(self, booking: Booking) -> Size {
   proved require booking.class < @accounts.size
 
-  left_over = @accounts[booking.class].empty_slots() - @reservations.slots_ahead_of(booking)
+  ahead = @reservations.slots_before(booking.class, booking.serial)
+  left_over = @accounts[booking.class].empty_slots() - ahead
   left_over.clamp(0, booking.unused)
 }
 

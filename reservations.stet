@@ -103,16 +103,16 @@ pub fn Reservations.find(self, reservation: Reservation) -> Booking? {
   if booking.serial == reservation.serial and booking.unused > 0 { booking } else { none }
 }
 
-// The unused slots of the older reservations in its class.
-pub fn Reservations.slots_ahead_of(self, booking: Booking) -> Int {
-  proved require @unused_in(booking.class) <= max_slot_numbers
+// The unused slots that come before a serial in a class's queue.
+pub fn Reservations.slots_before(self, class: Size, serial: u64) -> Int {
+  proved require @unused_in(class) <= max_slot_numbers
   claim never panics
-  claim result == @unused_before(booking.class, booking.serial)
+  claim result == @unused_before(class, serial)
 
   // The sum can't overflow, since it's part of the class's total.
-  prove @unused_before(booking.class, booking.serial) <= max_slot_numbers
-  @entries.sum(other => {
-    if other.class == booking.class and other.serial < booking.serial { other.unused } else { 0 }
+  prove @unused_before(class, serial) <= max_slot_numbers
+  @entries.sum(booking => {
+    if booking.class == class and booking.serial < serial { booking.unused } else { 0 }
   })
 }
 
@@ -125,18 +125,19 @@ pub fn Reservations.has_urgent_past(self, class: Size, slots: Int) -> Bool {
   if @urgent_count == 0 { return false }
 
   // If any has, then the newest has.
-  var newest = Booking {}
+  var newest: Booking? = none
   for at, booking in @entries {
-    invariant newest == (Booking {}) or (newest.is_urgent_in(class) and @entries.has(newest))
+    invariant if newest is some(found) { found.is_urgent_in(class) and @entries.has(found) }
     invariant every earlier in @entries[..at] {
-      if earlier.is_urgent_in(class) { newest.is_urgent and earlier.serial <= newest.serial }
+      if earlier.is_urgent_in(class) { newest is some(found) and earlier.serial <= found.serial }
     }
 
     if not booking.is_urgent or booking.unused == 0 or booking.class != class { continue }
-    if booking.serial >= newest.serial { newest = booking }
+    if newest is some(found) and found.serial > booking.serial { continue }
+    newest = booking
   }
 
-  newest.is_urgent and @slots_ahead_of(newest) + newest.unused > slots
+  newest is some(last) and @slots_before(class, last.serial) + last.unused > slots
 }
 
 // The serial of the oldest reservation that has a slot past the first `slots` of a class's queue.
@@ -179,11 +180,7 @@ fn Reservations.serial_past(self, class: Size, slots: Int) -> u64 {
     decreases high - low
 
     serial = high - (high - low) / 2
-    if @slots_ahead_of(Booking { class, serial }) <= slots {
-      low = serial
-    } else {
-      high = serial - 1
-    }
+    if @slots_before(class, serial) <= slots { low = serial } else { high = serial - 1 }
   }
 
   low

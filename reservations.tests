@@ -22,7 +22,8 @@ test "each class's queue is in order of age, whichever entries it's in" {
   _ = reservations.cancel(gone)
   newest = reservations.add(0, 7)
   for (reservation, ahead) in [(oldest, 0), (other_class, 0), (middle, 1), (newest, 11)] {
-    expect reservations.find(reservation).map(found => reservations.slots_ahead_of(found)) == ahead
+    booking = reservations.find(reservation) else panic("it's still open")
+    expect reservations.slots_before(booking.class, booking.serial) == ahead
   }
 }
 

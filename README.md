@@ -116,8 +116,8 @@ Each class starts with its guaranteed pages, and the rest go uncut to whichever 
 - **A class's demand,** at each refusal, is the messages that it holds plus its refusals in a row, counting that one. A row ends when `put` stores a message in that class, or the window ends. Its *recent demand* is the largest in any recent window, or 0. That's `demand` in its figures, and a transfer's summary gives the recipient's unless it's 0.
 - **Its ceiling** is twice its recent peak of messages, or one page's slots if that's more.
 - **If it refused anything recently, it wants** its recent demand, or one slot more than its messages if that's more, but no more than its ceiling.
-- **Its shortfall** is its waiting slots, plus what it wants less its slots, if that's above 0.
-- **It's starving** while its shortfall is above 0.
+- **Its shortfall** is what it wants less its slots, if that's above 0.
+- **It's starving** while it has a shortfall or a waiting slot.
 - **The page goes to** the class of the reservation that's *first in line:* the oldest urgent one that has a waiting slot, or else the oldest of any that has one. If none waits, it goes to the largest shortfall, and a tie goes to the smaller slots.
 - **A class can donate** in an ordinary transfer if it has more than its guaranteed pages, isn't cooling, refused nothing recently, and could hold its recent peak plus `headroom_percent` without the page. The one with the most pages to spare goes first.
 - **It gives up its emptiest page,** or one that's within a sixteenth of a page of that. Room for that page's messages is set aside at once.

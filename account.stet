@@ -198,18 +198,25 @@ pub fn Account.donate_page(edit self) {
   @pages -= 1
 }
 
-// A class is starving if this is positive: a reservation waits, or its refusals call for more
-// slots than it has.
-pub fn Account.shortfall(self) -> Int {
-  claim result == @slots_short() and (result > 0) == @is_starving()
-  claim if @is_turning_messages_away() { result > 0 }
+// Whether the class is starving: a reservation waits, or its refusals call for more slots.
+pub fn Account.needs_page(self) -> Bool {
+  claim result == @is_starving()
+  claim if @is_turning_messages_away() { result }
 
-  if @recent_refusals() == 0 { return @waiting_slots() }
+  // Most classes have reserved nothing, and testing that first keeps an idle step quick.
+  (@reserved > 0 and @waiting_slots() > 0) or @shortfall() > 0
+}
+
+// How many more slots its refusals call for.
+pub fn Account.shortfall(self) -> Int {
+  claim result == @slots_short()
+
+  if @recent_refusals() == 0 { return 0 }
 
   // A retry looks just like a new message, so demand only counts as far as real use backs it.
   ceiling = max(2 * @recent_peak(), @slots_per_page)
   wanted = min(max(@recent_demand(), @messages + 1), ceiling)
-  @waiting_slots() + max(wanted - @unreserved_slots(), 0)
+  max(wanted - @unreserved_slots(), 0)
 }
 
 pub fn Account.spare_slots(self) -> Int { @unreserved_slots() - @recent_peak() }

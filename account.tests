@@ -64,20 +64,21 @@ test "an empty slot is ready before it's free, and ordinary messages can't take 
   }
 }
 
-test "the ceiling limits the shortfall from refusals, but not from waiting slots" {
-  (reserved, tries, shortfall) = each(
-    (100, 0, 96),
-    (100, 1, 97),
-    (100, 1000, 100),
-    (4, 0, 0),
-    (4, 1000, 4),
-    (1, 0, 0),
-    (1, 1000, 3),
+test "the ceiling limits a class's shortfall, but not its waiting slots" {
+  (reserved, tries, waiting, shortfall) = each(
+    (100, 0, 96, 0),
+    (100, 1, 96, 1),
+    (100, 1000, 96, 4),
+    (4, 0, 0, 0),
+    (4, 1000, 0, 4),
+    (1, 0, 0, 0),
+    (1, 1000, 0, 3),
   )
   var account = one_page_account()
   account.reserve(reserved)
   account.offer(tries)
-  expect account.shortfall() == shortfall
+  expect (account.waiting_slots(), account.shortfall()) == (waiting, shortfall)
+  expect account.needs_page() == (waiting + shortfall > 0)
 }
 
 test "a donor keeps its ready slots, and needs no headroom for them" {

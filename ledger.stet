@@ -342,11 +342,11 @@ fn Ledger.ordinary_plan(self) -> Plan? {
     not plan.is_urgent and plan.is_justified(@accounts, @reservations, @headroom_percent)
   }
 
-  // A class where a reservation waits is starving too, so an idle step needn't look for one.
-  neediest = try @most_starving()
+  if not @accounts.any(account => account.needs_page()) { return none }
   donor = try @most_comfortable()
-  recipient =
-    @longest_waiting(only_urgent: true) else @longest_waiting(only_urgent: false) else neediest
+  recipient = @longest_waiting(only_urgent: true)
+    else @longest_waiting(only_urgent: false)
+    else try @largest_shortfall()
   Plan { donor: @figures(donor), recipient: @figures(recipient) }
 }
 
@@ -380,28 +380,13 @@ pub fn Ledger.finish_transfer(edit self) {
   @accounts[plan.recipient.class].receive_page(@cooling_windows)
 }
 
-// Picks the class that's short of the most slots. A tie goes to the smaller class.
-fn Ledger.most_starving(self) -> Size? {
-  claim (result is not none) == @accounts.any(account => account.is_starving())
-  claim if result is some(class) { class < @accounts.size and @accounts[class].is_starving() }
+// Picks the class whose refusals call for the most slots. A tie goes to the smaller class.
+fn Ledger.largest_shortfall(self) -> Size? {
+  claim (result is not none) == @accounts.any(account => account.slots_short() > 0)
   claim if result is some(class) { is_neediest(@accounts, class) }
 
-  var chosen: Size? = none, largest = 0
-  for class, account in @accounts {
-    invariant largest >= 0 and (chosen is none) == (largest == 0)
-    invariant every other in 0..class { @accounts[other].slots_short() <= largest }
-    invariant if chosen is some(best) {
-      best < class
-        and largest == @accounts[best].slots_short()
-        and every other in 0..best { @accounts[other].slots_short() < largest }
-    }
-
-    // Most classes have refused and reserved nothing, and skipping them keeps an idle step quick.
-    if account.recent_refusals() == 0 and account.reserved == 0 { continue }
-    if account.shortfall() > largest { (chosen, largest) = (class, account.shortfall()) }
-  }
-
-  chosen
+  class = try @accounts.find_max_by(account => account.shortfall())
+  if @accounts[class].shortfall() > 0 { class } else { none }
 }
 
 // Picks the donor with the most whole pages to spare. A tie goes to the smaller class.

@@ -75,7 +75,7 @@ pub spec fn Account.has_page_free(self) -> Bool {
 pub spec fn Account.slots_short(self) -> Int {
   demand = if @recent_refusals() > 0 { max(@recent_demand(), @messages + 1) } else { @messages }
   slots_wanted = min(demand, max(2 * @recent_peak(), @slots_per_page))
-  max(@reserved + slots_wanted - @pages * @slots_per_page, 0)
+  max(slots_wanted - @ordinary_slots(), 0)
 }
 
 pub spec fn Account.spare_pages(self) -> Int {

@@ -32,7 +32,7 @@ type Outcome =
   | cancelled
   | expired
   | drew_page
-  | passed_larger_shortfall
+  | passed_greater_need
   | chose_between_batches
   | donated_around_ready_slots
 
@@ -41,7 +41,7 @@ type UrgentOutcome =
   | drew_page
   | moved_messages
   | took_from_refusing_class
-  | passed_larger_shortfall
+  | passed_greater_need
   | passed_older_batch
   | passed_cooling_class
   | chose_between_recipients
@@ -329,7 +329,7 @@ fn shortfall(class: Figures) -> Int {
   ceiling = max(2 * class.peak_messages, class.slots_per_page)
   slots = class.pages * class.slots_per_page - class.ready_slots
   wants = min(max(class.demand, class.messages + 1), ceiling)
-  class.waiting_slots + if class.refusals > 0 and wants > slots { wants - slots } else { 0 }
+  if class.refusals > 0 and wants > slots { wants - slots } else { 0 }
 }
 
 fn Model.can_donate(self, class: Figures) -> Bool {
@@ -371,7 +371,7 @@ fn Model.decide_urgently(self, all: [Figures]) -> Decision? {
 fn Model.record_outcomes(edit self, all: [Figures], decision: Decision) {
   Decision { donor, recipient, .. } = decision
   if recipient.waiting_slots > 0 { @outcomes.add(:drew_page) }
-  if passes_larger_shortfall(all, recipient) { @outcomes.add(:passed_larger_shortfall) }
+  if passes_greater_need(all, recipient) { @outcomes.add(:passed_greater_need) }
   if all.count(class => class.waiting_slots > 0) > 1 { @outcomes.add(:chose_between_batches) }
   if donor.ready_slots > 0 { @outcomes.add(:donated_around_ready_slots) }
   if @batches.first_where(batch => batch.waiting > 0) is some(oldest)
@@ -384,7 +384,7 @@ fn Model.record_urgent_outcomes(edit self, all: [Figures], decision: Decision) {
   Decision { donor, recipient, .. } = decision
   @urgent_outcomes.add(:drew_page)
   if donor.refusals > 0 { @urgent_outcomes.add(:took_from_refusing_class) }
-  if passes_larger_shortfall(all, recipient) { @urgent_outcomes.add(:passed_larger_shortfall) }
+  if passes_greater_need(all, recipient) { @urgent_outcomes.add(:passed_greater_need) }
   if all.count(can_donate_urgently) > 1 { @urgent_outcomes.add(:chose_between_donors) }
   if @batches.any(
     batch => batch.is_urgent and batch.waiting > 0 and batch.class != recipient.class
@@ -398,8 +398,9 @@ fn Model.record_urgent_outcomes(edit self, all: [Figures], decision: Decision) {
   }
 }
 
-fn passes_larger_shortfall(all: [Figures], recipient: Figures) -> Bool {
-  all.any(class => shortfall(class) > shortfall(recipient))
+fn passes_greater_need(all: [Figures], recipient: Figures) -> Bool {
+  need = recipient.waiting_slots + shortfall(recipient)
+  all.any(class => class.waiting_slots + shortfall(class) > need)
 }
 
 fn Model.check_report(self, transfer: Transfer) {

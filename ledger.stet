@@ -1,12 +1,12 @@
 // Decides which class has how many pages, from counts alone.
 
-part terms/ledger
+part proofs/ledger, terms/ledger, terms/policy
 
 import ./account { Account, Figures, too_many_refusals }
 import ./config { Config, Positive, max_slot_numbers, every_slot_has_a_number }
 import ./errors { ReserveError, ReservedPutError }
 import ./reservations {
-  Booking, Reservation, Reservations, every_booking_has_a_reservation, out_of_reservation_serials,
+  Booking, Reservation, Reservations, newest_is_last, out_of_reservation_serials,
   queues_are_in_order,
 }
 
@@ -34,7 +34,7 @@ pub type Ledger {
     booking.unused == 0 or booking.class < @accounts.size
   }
   // No reservation waits while a page is uncut.
-  claim @uncut_pages == 0 or every account in @accounts { not account.is_waiting() }
+  claim @uncut_pages == 0 or every account in @accounts { not account.is_overbooked() }
   claim every account in @accounts { @page_count * account.slots_per_page <= max_slot_numbers }
   claim every account in @accounts { account.cooling_windows <= @cooling_windows + 1 }
   claim if @plan is some(plan) {
@@ -183,7 +183,7 @@ pub fn Ledger.readiness(self, reservation: Reservation) -> Readiness? {
   claim if @reservations.booking(reservation) is some(open)
       and result is some(slots)
       and slots.waiting > 0 {
-    @accounts[open.class].is_waiting()
+    @accounts[open.class].is_overbooked()
   }
 
   booking = try @reservations.find(reservation)
@@ -278,9 +278,8 @@ pub fn Ledger.begin_transfer(edit self) -> Plan? {
   spec before = old @accounts
   claim never panics
   claim @plan == result
-  claim (result is not none)
-    == (calls_for_transfer(before, @headroom_percent)
-      or calls_for_urgent_transfer(before, @reservations))
+  spec state = (old self).snapshot()
+  claim (result is not none) == (state.calls_for_transfer() or state.calls_for_urgent_transfer())
 
   claim if result is some(plan) {
     plan.donor == (old self).figures(plan.donor.class)
@@ -291,27 +290,21 @@ pub fn Ledger.begin_transfer(edit self) -> Plan? {
       and plan.donor.class != plan.recipient.class
   }
 
-  claim if result is some(plan) { plan.is_justified(before, @reservations, @headroom_percent) }
+  claim if result is some(plan) { plan.is_justified(state) }
 
   claim if result is some(plan) {
-    before[plan.recipient.class].is_waiting() or before[plan.recipient.class].has_used_its_pages()
+    before[plan.recipient.class].is_overbooked()
+      or before[plan.recipient.class].has_used_its_pages()
   }
 
   // No transfer begins to another class while the reservation that's first in line waits.
-  claim if result is some(plan) {
-    every first: Reservation {
-      if (old self).is_first_in_line(first) {
-        @reservations.booking(first)?.class == plan.recipient.class
-      }
-    }
+  claim if result is some(plan) and state.first_in_line() is some(first) {
+    first.class == plan.recipient.class
   }
 
-  claim if result is some(plan) and plan.is_urgent {
-    any reservation: Reservation { (old self).urgent_need(reservation) == plan.recipient.class }
-  }
-
+  claim if result is some(plan) and plan.is_urgent { state.first_in_line()?.is_urgent == true }
   claim if result is none and @accounts.any(account => account.has_page_free()) {
-    every reservation: Reservation { @urgent_need(reservation) is none }
+    every booking in @reservations.entries { not (booking.is_urgent and state.waits(booking)) }
   }
 
   // The donor loses one page, and no other class is touched.
@@ -328,8 +321,7 @@ pub fn Ledger.begin_transfer(edit self) -> Plan? {
     }
   }
 
-  proof queues_are_in_order(@reservations)
-  proof every_booking_has_a_reservation(@reservations)
+  proof overbooked_classes_wait(self)
   plan = @ordinary_plan() else try @urgent_plan()
   @plan = plan
   @accounts[plan.donor.class].donate_page()
@@ -337,28 +329,25 @@ pub fn Ledger.begin_transfer(edit self) -> Plan? {
 }
 
 fn Ledger.ordinary_plan(self) -> Plan? {
-  claim (result is not none) == calls_for_transfer(@accounts, @headroom_percent)
-  claim if result is some(plan) {
-    not plan.is_urgent and plan.is_justified(@accounts, @reservations, @headroom_percent)
-  }
+  claim (result is not none) == @snapshot().calls_for_transfer()
+  claim if result is some(plan) { not plan.is_urgent and plan.is_justified(@snapshot()) }
 
+  proof overbooked_classes_wait(self)
   if not @accounts.any(account => account.needs_page()) { return none }
   donor = try @most_comfortable()
-  recipient = @longest_waiting(only_urgent: true)
-    else @longest_waiting(only_urgent: false)
-    else try @largest_shortfall()
+  recipient = @first_waiting_class() else try @largest_shortfall()
   Plan { donor: @figures(donor), recipient: @figures(recipient) }
 }
 
 fn Ledger.urgent_plan(self) -> Plan? {
-  claim if result is some(plan) {
-    any reservation: Reservation { @urgent_need(reservation) == plan.recipient.class }
-  }
+  proved require not @snapshot().calls_for_transfer()
+  claim (result is not none) == @snapshot().calls_for_urgent_transfer()
+  claim if result is some(plan) { plan.is_urgent and plan.is_justified(@snapshot()) }
 
-  proof every_booking_has_a_reservation(@reservations)
+  proof overbooked_classes_wait(self)
   if @reservations.urgent_count == 0 { return none }
   donor = try @most_free()
-  recipient = try @longest_waiting(only_urgent: true)
+  recipient = try @first_urgent_class()
   Plan { donor: @figures(donor), recipient: @figures(recipient), is_urgent: true }
 }
 
@@ -378,6 +367,83 @@ pub fn Ledger.finish_transfer(edit self) {
 
   plan = @plan.take() else panic("a transfer is under way")
   @accounts[plan.recipient.class].receive_page(@cooling_windows)
+}
+
+// Picks the class of the reservation that's first in line.
+fn Ledger.first_waiting_class(self) -> Size? {
+  claim result == @snapshot().first_in_line()?.class
+
+  // Looking for an urgent one first saves comparing the classes that have none.
+  if @first_urgent_class() is some(class) { return class }
+
+  proof overbooked_classes_wait(self)
+  var chosen: Size? = none
+  for class, account in @accounts {
+    invariant if chosen is some(best) { best < class and @accounts[best].is_overbooked() }
+    invariant every other in @reservations.entries {
+      if other.class < class and @snapshot().waits(other) {
+        chosen is some(best) and @is_no_later(best, other)
+      }
+    }
+
+    if account.waiting_slots() > 0 { chosen = @earlier_in_line(class, chosen) }
+  }
+
+  chosen
+}
+
+// Picks the class of the reservation that's first in line, if that one is urgent.
+fn Ledger.first_urgent_class(self) -> Size? {
+  claim if @snapshot().first_in_line() is some(first) and first.is_urgent {
+    result == first.class
+  } else {
+    result is none
+  }
+
+  proof overbooked_classes_wait(self)
+  var chosen: Size? = none
+  for class, account in @accounts {
+    invariant if chosen is some(best) {
+      best < class
+        and @accounts[best].is_overbooked()
+        and @snapshot().first_in_line()?.is_urgent == true
+    }
+
+    invariant every other in @reservations.entries {
+      if other.class < class and other.is_urgent and @snapshot().waits(other) {
+        chosen is some(best) and @is_no_later(best, other)
+      }
+    }
+
+    if account.waiting_slots() > 0 and @reservations.has_urgent_past(class, account.empty_slots()) {
+      chosen = @earlier_in_line(class, chosen)
+    }
+  }
+
+  chosen
+}
+
+// Picks between two classes whose reservations wait. That takes a search, which a class with no
+// rival is spared.
+fn Ledger.earlier_in_line(self, class: Size, rival: Size?) -> Size {
+  proved require class < @accounts.size and @accounts[class].is_overbooked()
+  proved require if rival is some(other) { other < class and @accounts[other].is_overbooked() }
+  claim result == class or result == rival
+  claim every booking in @reservations.entries {
+    if (booking.class == class and @snapshot().waits(booking))
+        or (rival is some(other) and @is_no_later(other, booking)) {
+      @is_no_later(result, booking)
+    }
+  }
+
+  other = rival else return class
+  if @first_waiting_in(other).goes_before(@first_waiting_in(class)) { other } else { class }
+}
+
+fn Ledger.first_waiting_in(self, class: Size) -> Booking {
+  proved require class < @accounts.size and @accounts[class].is_overbooked()
+
+  @reservations.first_past(class, @accounts[class].empty_slots())
 }
 
 // Picks the class whose refusals call for the most slots. A tie goes to the smaller class.
@@ -418,66 +484,6 @@ fn Ledger.most_comfortable(self) -> Size? {
   }
 
   chosen
-}
-
-// Picks the class of the oldest reservation that has a waiting slot.
-fn Ledger.longest_waiting(self, only_urgent: Bool) -> Size? {
-  claim if result is some(class) {
-    @has_waiting(class, only_urgent)
-  } else {
-    every class in 0..@accounts.size { not @has_waiting(class, only_urgent) }
-  }
-
-  spec has_urgent_need = any class in 0..@accounts.size { @has_waiting(class, only_urgent: true) }
-  claim if result is some(class) and only_urgent == has_urgent_need {
-    has_first_in_line(@accounts, @reservations, class)
-  }
-
-  var chosen: Size? = none
-  for class, account in @accounts {
-    invariant if chosen is some(best) { best < class and @has_waiting(best, only_urgent) }
-    invariant every other in 0..class {
-      if @has_waiting(other, only_urgent) {
-        chosen is some(best)
-          and @oldest_serial(best, only_urgent) <= @oldest_serial(other, only_urgent)
-      }
-    }
-
-    if account.waiting_slots() == 0 { continue }
-    if only_urgent and not @reservations.has_urgent_past(class, account.empty_slots()) { continue }
-
-    // Ages are slower to find, so they're only compared if a second class waits.
-    if chosen is some(best)
-        and @oldest_waiting(best, only_urgent) < @oldest_waiting(class, only_urgent) {
-      continue
-    }
-
-    chosen = class
-  }
-
-  prove every booking in @reservations.entries {
-    if is_waiting(@accounts, @reservations, booking) and (booking.is_urgent or not only_urgent) {
-      @has_waiting(booking.class, only_urgent)
-        and @oldest_serial(booking.class, only_urgent) <= booking.serial
-    }
-  }
-
-  prove if chosen is some(best) {
-    any first in @reservations.entries {
-      first.class == best
-        and is_waiting(@accounts, @reservations, first)
-        and (first.is_urgent or not only_urgent)
-        and first.serial == @oldest_serial(best, only_urgent)
-    }
-  }
-
-  chosen
-}
-
-fn Ledger.oldest_waiting(self, class: Size, only_urgent: Bool) -> u64 {
-  proved require @has_waiting(class, only_urgent)
-
-  @reservations.oldest_past(class, @accounts[class].empty_slots(), only_urgent)
 }
 
 // Picks the urgent donor with the most whole pages free. A tie goes to the smaller class.

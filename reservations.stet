@@ -23,6 +23,13 @@ pub data Booking {
   is_urgent: Bool = false,
 }
 
+// Whether this one would get a page before the other, if both were waiting.
+pub fn Booking.goes_before(self, other: Booking) -> Bool {
+  claim result == other.is_behind(self)
+
+  if @is_urgent != other.is_urgent { @is_urgent } else { @serial < other.serial }
+}
+
 pub type Reservations {
   pub readonly entries: List<Booking>,
   pub readonly last_serial: u64 = 0,
@@ -120,7 +127,9 @@ pub fn Reservations.slots_before(self, class: Size, serial: u64) -> Int {
 pub fn Reservations.has_urgent_past(self, class: Size, slots: Int) -> Bool {
   proved require @unused_in(class) <= max_slot_numbers
   claim never panics
-  claim result == @waits_urgently(class, slots)
+  claim result == any booking in @entries {
+    booking.is_urgent_in(class) and @reaches_past(booking, slots)
+  }
 
   if @urgent_count == 0 { return false }
 
@@ -140,29 +149,36 @@ pub fn Reservations.has_urgent_past(self, class: Size, slots: Int) -> Bool {
   newest is some(last) and @slots_before(class, last.serial) + last.unused > slots
 }
 
-// The serial of the oldest reservation that has a slot past the first `slots` of a class's queue.
-pub fn Reservations.oldest_past(self, class: Size, slots: Int, only_urgent: Bool) -> u64 {
+// Of the reservations that have a slot past the first `slots` of a class's queue, finds the one
+// that would get a page first.
+pub fn Reservations.first_past(self, class: Size, slots: Int) -> Booking {
   proved require 0 <= slots < @unused_in(class) <= max_slot_numbers
-  proved require not only_urgent or @waits_urgently(class, slots)
   claim never panics
-  claim result == @oldest_serial(class, slots, only_urgent)
-
-  first = @serial_past(class, slots)
-  var oldest = u64.max_value()
-  for at, booking in @entries {
-    invariant every earlier in @entries[..at] {
-      if @waits(earlier, class, slots, only_urgent) { earlier.serial >= oldest }
-    }
-
-    invariant oldest == u64.max_value() or any earlier in @entries[..at] {
-      @waits(earlier, class, slots, only_urgent) and earlier.serial == oldest
-    }
-
-    if booking.class != class or booking.unused == 0 or booking.serial < first { continue }
-    if booking.is_urgent or not only_urgent { oldest = min(oldest, booking.serial) }
+  claim @entries.has(result) and result.class == class and @reaches_past(result, slots)
+  claim every other in @entries {
+    if other.class == class and @reaches_past(other, slots) { not result.is_behind(other) }
   }
 
-  oldest
+  serial = @serial_past(class, slots)
+  proof every_slot_has_a_place(self, class, serial)
+  var first: Booking? = none
+  for at, booking in @entries {
+    invariant if first is some(found) {
+      @entries.has(found) and found.unused_in(class) > 0 and found.serial >= serial
+    }
+
+    invariant every earlier in @entries[..at] {
+      if earlier.unused_in(class) > 0 and earlier.serial >= serial {
+        first is some(found) and not found.is_behind(earlier)
+      }
+    }
+
+    if booking.class != class or booking.unused == 0 or booking.serial < serial { continue }
+    if first is some(found) and found.goes_before(booking) { continue }
+    first = booking
+  }
+
+  first else panic("the queue has more slots than that")
 }
 
 // The serial at which the first `slots` of a class's queue run out. The entries aren't in order of

@@ -1,5 +1,11 @@
-fn Reservations.add(edit self, class: Size, count: Positive) -> Reservation {
-  @open(class, count, life_windows: 0) else panic("there's a vacant entry")
+fn Reservations.add(
+  edit self,
+  class: Size,
+  count: Positive,
+  is_urgent: Bool = false,
+  life: Size = 0,
+) -> Reservation {
+  @open(class, count, life, is_urgent) else panic("there's a vacant entry")
 }
 
 test "an ended reservation isn't mistaken for the next one in its entry" {
@@ -27,19 +33,15 @@ test "each class's queue is in order of age, whichever entries it's in" {
   }
 }
 
-fn Reservations.add_urgent(edit self, class: Size, count: Positive, life: Size = 0) -> Reservation {
-  @open(class, count, life, is_urgent: true) else panic("there's a vacant entry")
-}
-
 test "urgency reaches to the end of a class's newest urgent reservation that's still open" {
   var reservations = Reservations.new(5)
   gone = reservations.add(0, 1000)
-  _ = reservations.add_urgent(0, 2)
+  _ = reservations.add(0, 2, is_urgent: true)
   _ = reservations.add(0, 10)
   _ = reservations.cancel(gone)
-  newest = reservations.add_urgent(0, 3)
+  newest = reservations.add(0, 3, is_urgent: true)
   _ = reservations.add(0, 50)
-  _ = reservations.add_urgent(1, 100)
+  _ = reservations.add(1, 100, is_urgent: true)
   expect reservations.has_urgent_past(0, 14) and not reservations.has_urgent_past(0, 15)
   expect not reservations.has_urgent_past(2, 0)
 
@@ -47,37 +49,36 @@ test "urgency reaches to the end of a class's newest urgent reservation that's s
   expect reservations.has_urgent_past(0, 1) and not reservations.has_urgent_past(0, 2)
 }
 
-test "the oldest reservation past some slots is found, whichever entry it's in" {
+test "the first past some slots is the oldest urgent one or else the oldest, in any entry" {
+  has_urgent = each(false, true)
   var reservations = Reservations.new(5)
   reservations.last_serial = each(0, u64.max_value() - 6)
   gone = reservations.add(0, 1000)
-  first = reservations.add_urgent(0, 2)
-  _ = reservations.add_urgent(1, 100)
+  first = reservations.add(0, 2, is_urgent: has_urgent)
+  _ = reservations.add(1, 100, is_urgent: true)
   second = reservations.add(0, 10)
   _ = reservations.cancel(gone)
-  third = reservations.add_urgent(0, 3)
+  third = reservations.add(0, 3, is_urgent: has_urgent)
   last = reservations.add(0, 1)
-  for (slots, oldest) in [
+  middle = if has_urgent { third } else { second }
+  for (slots, expected) in [
     (0, first),
     (1, first),
-    (2, second),
-    (11, second),
+    (2, middle),
+    (11, middle),
     (12, third),
+    (14, third),
     (15, last),
   ] {
-    expect reservations.oldest_past(0, slots, only_urgent: false) == oldest.serial
-  }
-
-  for (slots, oldest) in [(1, first), (2, third), (14, third)] {
-    expect reservations.oldest_past(0, slots, only_urgent: true) == oldest.serial
+    expect reservations.first_past(0, slots).serial == expected.serial
   }
 }
 
 test "an urgent reservation is counted until it's used up, cancelled or expired" {
   var reservations = Reservations.new(4)
-  used = reservations.add_urgent(0, 2)
-  cancelled = reservations.add_urgent(0, 2)
-  _ = reservations.add_urgent(0, 2, life: 1)
+  used = reservations.add(0, 2, is_urgent: true)
+  cancelled = reservations.add(0, 2, is_urgent: true)
+  _ = reservations.add(0, 2, is_urgent: true, life: 1)
   _ = reservations.cancel(reservations.add(0, 2))
   for count in [3, 2] {
     reservations.use_slot(used)

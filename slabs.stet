@@ -8,7 +8,7 @@ import ./account { Account, too_many_refusals }
 import ./class_index { ClassIndex }
 import ./config
 import ./errors
-import ./ledger { Ledger, Plan, calls_for_transfer, calls_for_urgent_transfer }
+import ./ledger { Ledger, Plan, Snapshot }
 import ./reservations { Booking, out_of_reservation_serials }
 import ./store { Backlog, Store, out_of_serials }
 import ./transfer
@@ -303,9 +303,10 @@ pub fn Allocator.readiness(self, reservation: Reservation) -> Readiness? {
       and every page in 0..@settings.page_count { @store.pages.state_of(page) != :uncut }
   }
 
-  // The waiting that calls for an urgent transfer is just what's reported here.
-  claim (@ledger.urgent_need(reservation) is not none)
-    == (@is_urgent(reservation) and result is some(slots) and slots.waiting > 0)
+  // The waiting that puts a reservation in line for pages is just what's reported here.
+  claim if result is some(slots) and @booking(reservation) is some(booking) {
+    (slots.waiting > 0) == @ledger.snapshot().waits(booking)
+  }
 
   @ledger.readiness(reservation)
 }
@@ -391,19 +392,20 @@ pub fn Allocator.step(edit self, now: MonotonicTime) -> Step {
 
   // A transfer begins whenever one is called for, and is reported until it has finished.
   claim if old @in_progress is none {
+    state = @snapshot_for_step(old self, now)
     (result.progress is not :idle)
-      == (calls_for_transfer(due, @settings.headroom_percent)
-        or calls_for_urgent_transfer(due, @ledger.reservations))
+      == (state.calls_for_transfer() or state.calls_for_urgent_transfer())
   }
 
   claim if old @in_progress is none and result.progress.transfer() is some(report) {
+    state = @snapshot_for_step(old self, now)
     reasons = Plan { donor: report.donor, recipient: report.recipient, is_urgent: report.is_urgent }
-    reasons.is_justified(due, @ledger.reservations, @settings.headroom_percent)
+    reasons.is_justified(state)
   }
 
   // Whatever the policy is, refusals alone can't pile up pages in a class that isn't using them.
   claim if old @in_progress is none and result.progress.transfer() is some(report) {
-    due[report.recipient.class].is_waiting() or due[report.recipient.class].has_used_its_pages()
+    due[report.recipient.class].is_overbooked() or due[report.recipient.class].has_used_its_pages()
   }
 
   // The only reservations that count toward a transfer are those that are still open.
@@ -414,7 +416,7 @@ pub fn Allocator.step(edit self, now: MonotonicTime) -> Step {
 
   // No class is left to refuse messages, or to wait, while another has a page to spare.
   claim if result.progress is :idle
-      and due.any(account => account.is_turning_messages_away() or account.is_waiting()) {
+      and due.any(account => account.is_turning_messages_away() or account.is_overbooked()) {
     not due.any(account => account.is_comfortable(@settings.headroom_percent))
   }
 
@@ -422,14 +424,21 @@ pub fn Allocator.step(edit self, now: MonotonicTime) -> Step {
   claim if old @in_progress is none
       and result.progress.transfer() is some(report)
       and report.is_urgent {
+    state = @snapshot_for_step(old self, now)
     any reservation: Reservation {
-      (old @ledger).urgent_need(reservation) == report.recipient.class and @is_urgent(reservation)
+      @booking(reservation) is some(booking)
+        and booking.class == report.recipient.class
+        and booking.is_urgent
+        and state.waits(booking)
     }
   }
 
   // No urgent reservation is left to wait while a class that may lose a page has one's worth free.
   claim if result.progress is :idle and @ledger.accounts.any(account => account.has_page_free()) {
-    every reservation: Reservation { @ledger.urgent_need(reservation) is none }
+    state = @snapshot_for_step(old self, now)
+    every booking in @ledger.reservations.entries {
+      not (booking.is_urgent and state.waits(booking))
+    }
   }
 
   claim if old @in_progress is some(earlier) {
@@ -462,6 +471,7 @@ pub fn Allocator.step(edit self, now: MonotonicTime) -> Step {
   }
 
   @keep_time(now)
+  proof reservations.every_booking_has_a_reservation(@ledger.reservations)
   if @in_progress is none { @begin_transfer() }
 
   // Only those two could shorten a cooling period or take a page. The rest can only give one.
@@ -507,9 +517,9 @@ pub fn Allocator.step(edit self, now: MonotonicTime) -> Step {
 fn Allocator.begin_transfer(edit self) {
   proved require @in_progress is none
   spec before = old @ledger.accounts
+  spec state = (old @ledger).snapshot()
   claim (@in_progress is not none)
-    == (calls_for_transfer(before, @settings.headroom_percent)
-      or calls_for_urgent_transfer(before, @ledger.reservations))
+    == (state.calls_for_transfer() or state.calls_for_urgent_transfer())
   claim every time: MonotonicTime { @keeps_cooling(old self, time) }
   claim @store.arena.written == old @store.arena.written
   claim if @in_progress is some(report) {
@@ -523,24 +533,24 @@ fn Allocator.begin_transfer(edit self) {
 
   claim if @in_progress is some(report) {
     recipient = before[report.recipient.class]
-    (recipient.is_waiting() or recipient.has_used_its_pages())
+    (recipient.is_overbooked() or recipient.has_used_its_pages())
       and report.recipient.ready_slots + report.recipient.waiting_slots
         == @ledger.reservations.unused_in(report.recipient.class)
   }
 
   claim if @in_progress is some(report) and report.is_urgent {
-    any reservation: Reservation {
-      (old @ledger).urgent_need(reservation) == report.recipient.class
+    any booking in @ledger.reservations.entries {
+      booking.class == report.recipient.class and booking.is_urgent and state.waits(booking)
     }
   }
 
   claim if @in_progress is none and @ledger.accounts.any(account => account.has_page_free()) {
-    every reservation: Reservation { @ledger.urgent_need(reservation) is none }
+    every booking in @ledger.reservations.entries {
+      not (booking.is_urgent and state.waits(booking))
+    }
   }
 
-  claim if @ledger.plan is some(plan) {
-    plan.is_justified(before, @ledger.reservations, @settings.headroom_percent)
-  }
+  claim if @ledger.plan is some(plan) { plan.is_justified(state) }
 
   claim every class, account in @ledger.accounts {
     account.has_counted_transfer(

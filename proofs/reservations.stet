@@ -31,7 +31,7 @@ pub proof fn every_booking_has_a_reservation(queues: Reservations) {
 
 // A class's queue splits at any serial into the slots before it, the slots of the one reservation
 // that may have it, and the slots after it.
-pub proof fn every_slot_has_a_place(queues: Reservations, class: Int, serial: Int) {
+proof fn every_slot_has_a_place(queues: Reservations, class: Int, serial: Int) {
   claim every booking in queues.entries {
     if booking.unused_in(class) > 0 {
       end = queues.unused_before(class, booking.serial) + booking.unused
@@ -48,7 +48,7 @@ pub proof fn every_slot_has_a_place(queues: Reservations, class: Int, serial: In
 }
 
 // Some reservation has a class's last slot.
-proof fn newest_is_last(queues: Reservations, class: Int) {
+pub proof fn newest_is_last(queues: Reservations, class: Int) {
   claim queues.unused_in(class) == 0 or any booking in queues.entries {
     booking.unused_in(class) > 0
       and queues.unused_before(class, booking.serial) + booking.unused >= queues.unused_in(class)

@@ -27,14 +27,15 @@ pub spec fn Account.is_described_by(self, figures: Figures) -> Bool {
 pub spec fn Account.is_starving(self) -> Bool {
   recent = @history + [@current]
   slots = @ordinary_slots()
-  @is_waiting()
+  @is_overbooked()
     or (recent.any(window => window.refusals > 0)
       and (@is_full() or recent.any(window => window.demand > slots))
       and recent.any(window => slots < max(2 * window.peak_messages, @slots_per_page)))
 }
 
-// Its pages can't hold both its messages and all that's reserved.
-pub spec fn Account.is_waiting(self) -> Bool { @messages + @reserved > @pages * @slots_per_page }
+// Its pages can't hold both its messages and all that's reserved. That's so exactly if one of its
+// reservations waits, as `overbooked_classes_wait` proves.
+pub spec fn Account.is_overbooked(self) -> Bool { @messages + @reserved > @pages * @slots_per_page }
 
 // The slots that hold a message, or that an ordinary one could take.
 pub spec fn Account.ordinary_slots(self) -> Int {

@@ -70,6 +70,11 @@ spec fn Allocator.accounts_at(self, now: MonotonicTime) -> List<Account> {
   }
 }
 
+// What a step chose from, if it began as `before` and ended as this.
+spec fn Allocator.snapshot_for_step(self, before: Allocator, now: MonotonicTime) -> Snapshot {
+  Snapshot { ..@ledger.snapshot(), accounts: before.accounts_at(now) }
+}
+
 // Reservations only age, or expire, when a window ends.
 spec fn Allocator.has_aged_reservations(self, before: Allocator, now: MonotonicTime) -> Bool {
   if before.is_window_over(now) {

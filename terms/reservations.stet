@@ -36,41 +36,9 @@ pub spec fn Reservations.unused_before(self, class: Int, serial: Int) -> Int {
   @entries.sum(booking => if booking.serial < serial { booking.unused_in(class) } else { 0 })
 }
 
-// The booking is in the class, and has a waiting slot if the class has this many empty ones.
-pub spec fn Reservations.waits(
-  self,
-  booking: Booking,
-  class: Int,
-  empty_slots: Int,
-  only_urgent: Bool,
-) -> Bool {
-  booking.unused_in(class) > 0
-    and (booking.is_urgent or not only_urgent)
-    and @unused_before(class, booking.serial) + booking.unused > empty_slots
-}
-
-// The serial of the oldest such booking, or 0 if there's none.
-pub spec fn Reservations.oldest_serial(
-  self,
-  class: Int,
-  empty_slots: Int,
-  only_urgent: Bool,
-) -> Int {
-  claim if 0 <= empty_slots < @unused_in(class)
-      and (not only_urgent or @waits_urgently(class, empty_slots)) {
-    any booking in @entries {
-      @waits(booking, class, empty_slots, only_urgent) and booking.serial == result
-    }
-  }
-
-  proof newest_is_last(self, class)
-
-  waiting = @entries.filter(booking => @waits(booking, class, empty_slots, only_urgent))
-  waiting.min_by(booking => booking.serial)?.serial else 0
-}
-
-pub spec fn Reservations.waits_urgently(self, class: Int, empty_slots: Int) -> Bool {
-  any booking in @entries { @waits(booking, class, empty_slots, only_urgent: true) }
+// The booking is open, and has a slot that isn't among the first `slots` of its class's queue.
+pub spec fn Reservations.reaches_past(self, booking: Booking, slots: Int) -> Bool {
+  booking.unused > 0 and @unused_before(booking.class, booking.serial) + booking.unused > slots
 }
 
 spec fn Booking.is_urgent_in(self, class: Int) -> Bool { @is_urgent and @unused_in(class) > 0 }

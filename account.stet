@@ -243,9 +243,6 @@ fn Account.recent_demand(self) -> Demand {
 }
 
 pub fn Account.close_window(edit self) {
-  claim @history == (old @history)[1..] + [old @current]
-  claim @current == Window { refusals: 0, peak_messages: @messages, demand: 0 }
-  claim @cooling_windows == max(old @cooling_windows - 1, 0)
   claim identical(self, (old self).in_next_window(expired_slots: 0))
 
   if @cooling_windows > 0 { @cooling_windows -= 1 }

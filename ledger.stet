@@ -6,8 +6,8 @@ import ./account { Account, Figures, too_many_refusals }
 import ./config { Config, Positive, max_slot_numbers, every_slot_has_a_number }
 import ./errors { ReserveError, ReservedPutError }
 import ./reservations {
-  Booking, Reservation, Reservations, newest_is_last, out_of_reservation_serials,
-  queues_are_in_order,
+  Booking, Reservation, Reservations, every_booking_has_a_reservation, newest_is_last,
+  out_of_reservation_serials, queues_are_in_order,
 }
 
 pub type Ledger {
@@ -278,34 +278,8 @@ pub fn Ledger.begin_transfer(edit self) -> Plan? {
   spec before = old @accounts
   claim never panics
   claim @plan == result
-  spec state = (old self).snapshot()
-  claim (result is not none) == (state.calls_for_transfer() or state.calls_for_urgent_transfer())
-
-  claim if result is some(plan) {
-    plan.donor == (old self).figures(plan.donor.class)
-      and plan.recipient == (old self).figures(plan.recipient.class)
-      and before[plan.donor.class].has_page_free()
-      and (plan.is_urgent or before[plan.donor.class].is_comfortable(@headroom_percent))
-      and (plan.recipient.waiting_slots > 0 or is_short_of_its_demand(plan.recipient))
-      and plan.donor.class != plan.recipient.class
-  }
-
-  claim if result is some(plan) { plan.is_justified(state) }
-
-  claim if result is some(plan) {
-    before[plan.recipient.class].is_overbooked()
-      or before[plan.recipient.class].has_used_its_pages()
-  }
-
-  // No transfer begins to another class while the reservation that's first in line waits.
-  claim if result is some(plan) and state.first_in_line() is some(first) {
-    first.class == plan.recipient.class
-  }
-
-  claim if result is some(plan) and plan.is_urgent { state.first_in_line()?.is_urgent == true }
-  claim if result is none and @accounts.any(account => account.has_page_free()) {
-    every booking in @reservations.entries { not (booking.is_urgent and state.waits(booking)) }
-  }
+  claim follows_policy(result, (old self).snapshot())
+  claim keeps_promises(result, (old self).snapshot())
 
   // The donor loses one page, and no other class is touched.
   claim @accounts.size == before.size and every class, account in @accounts {
@@ -322,6 +296,7 @@ pub fn Ledger.begin_transfer(edit self) -> Plan? {
   }
 
   proof overbooked_classes_wait(self)
+  proof every_booking_has_a_reservation(@reservations)
   plan = @ordinary_plan() else try @urgent_plan()
   @plan = plan
   @accounts[plan.donor.class].donate_page()

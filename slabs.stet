@@ -8,7 +8,7 @@ import ./account { Account, too_many_refusals }
 import ./class_index { ClassIndex }
 import ./config
 import ./errors
-import ./ledger { Ledger, Plan, Snapshot }
+import ./ledger { Ledger, Plan, Snapshot, follows_policy, keeps_promises }
 import ./reservations { Booking, out_of_reservation_serials }
 import ./store { Backlog, Store, out_of_serials }
 import ./transfer
@@ -390,57 +390,19 @@ pub fn Allocator.step(edit self, now: MonotonicTime) -> Step {
   // So no number of steps can hurry a class's cooling.
   claim every time: MonotonicTime { now > time or @keeps_cooling(old self, time) }
 
-  // A transfer begins whenever one is called for, and is reported until it has finished.
+  // With no transfer under way, it chooses whether to begin one, and which. terms/policy.stet has
+  // the policy, and the promises that hold whatever the policy is.
   claim if old @in_progress is none {
     state = @snapshot_for_step(old self, now)
-    (result.progress is not :idle)
-      == (state.calls_for_transfer() or state.calls_for_urgent_transfer())
+    follows_policy(result.progress.plan(), state) and keeps_promises(result.progress.plan(), state)
   }
 
+  // A new transfer takes one of its donor's emptiest pages.
   claim if old @in_progress is none and result.progress.transfer() is some(report) {
-    state = @snapshot_for_step(old self, now)
-    reasons = Plan { donor: report.donor, recipient: report.recipient, is_urgent: report.is_urgent }
-    reasons.is_justified(state)
+    (old self).is_donor_page(report)
   }
 
-  // Whatever the policy is, refusals alone can't pile up pages in a class that isn't using them.
-  claim if old @in_progress is none and result.progress.transfer() is some(report) {
-    due[report.recipient.class].is_overbooked() or due[report.recipient.class].has_used_its_pages()
-  }
-
-  // The only reservations that count toward a transfer are those that are still open.
-  claim if old @in_progress is none and result.progress.transfer() is some(report) {
-    report.recipient.ready_slots + report.recipient.waiting_slots
-      == @ledger.reservations.unused_in(report.recipient.class)
-  }
-
-  // No class is left to refuse messages, or to wait, while another has a page to spare.
-  claim if result.progress is :idle
-      and due.any(account => account.is_turning_messages_away() or account.is_overbooked()) {
-    not due.any(account => account.is_comfortable(@settings.headroom_percent))
-  }
-
-  // An urgent transfer only begins for an urgent reservation that was waiting, and hasn't expired.
-  claim if old @in_progress is none
-      and result.progress.transfer() is some(report)
-      and report.is_urgent {
-    state = @snapshot_for_step(old self, now)
-    any reservation: Reservation {
-      @booking(reservation) is some(booking)
-        and booking.class == report.recipient.class
-        and booking.is_urgent
-        and state.waits(booking)
-    }
-  }
-
-  // No urgent reservation is left to wait while a class that may lose a page has one's worth free.
-  claim if result.progress is :idle and @ledger.accounts.any(account => account.has_page_free()) {
-    state = @snapshot_for_step(old self, now)
-    every booking in @ledger.reservations.entries {
-      not (booking.is_urgent and state.waits(booking))
-    }
-  }
-
+  // A transfer is reported until it has finished.
   claim if old @in_progress is some(earlier) {
     result.progress.transfer() is some(report) and report.continues(earlier)
   }
@@ -460,10 +422,6 @@ pub fn Allocator.step(edit self, now: MonotonicTime) -> Step {
     result.bytes_copied == 0
   }
 
-  claim if old @in_progress is none and result.progress.transfer() is some(report) {
-    (old self).is_donor_page(report)
-  }
-
   // A step that doesn't finish the transfer brings its end nearer.
   claim if result.progress is :moving(report) {
     before = if old @in_progress is none { @step_limit(report) } else { (old self).steps_left() }
@@ -471,7 +429,6 @@ pub fn Allocator.step(edit self, now: MonotonicTime) -> Step {
   }
 
   @keep_time(now)
-  proof reservations.every_booking_has_a_reservation(@ledger.reservations)
   if @in_progress is none { @begin_transfer() }
 
   // Only those two could shorten a cooling period or take a page. The rest can only give one.
@@ -516,11 +473,24 @@ pub fn Allocator.step(edit self, now: MonotonicTime) -> Step {
 
 fn Allocator.begin_transfer(edit self) {
   proved require @in_progress is none
-  spec before = old @ledger.accounts
-  spec state = (old @ledger).snapshot()
-  claim (@in_progress is not none)
-    == (state.calls_for_transfer() or state.calls_for_urgent_transfer())
+
+  // It passes on the ledger's choice.
+  claim follows_policy(@ledger.plan, (old @ledger).snapshot())
+  claim keeps_promises(@ledger.plan, (old @ledger).snapshot())
+
+  // The donor loses one page, and no other class is touched.
+  claim every class, account in @ledger.accounts {
+    account.has_counted_transfer(
+      (old @ledger).accounts[class],
+      has_donated: @in_progress?.donor.class == class,
+      has_received: false,
+      cooling_windows: @settings.cooling_windows,
+    )
+  }
+
   claim every time: MonotonicTime { @keeps_cooling(old self, time) }
+
+  // It picks the page, and leaves all the work of emptying it.
   claim @store.arena.written == old @store.arena.written
   claim if @in_progress is some(report) {
     (old self).is_donor_page(report)
@@ -529,36 +499,6 @@ fn Allocator.begin_transfer(edit self) {
       and report.bytes_copied == 0
       and @store.backlog().slots == report.donor.slots_per_page
       and @store.backlog().bytes <= @settings.page_size
-  }
-
-  claim if @in_progress is some(report) {
-    recipient = before[report.recipient.class]
-    (recipient.is_overbooked() or recipient.has_used_its_pages())
-      and report.recipient.ready_slots + report.recipient.waiting_slots
-        == @ledger.reservations.unused_in(report.recipient.class)
-  }
-
-  claim if @in_progress is some(report) and report.is_urgent {
-    any booking in @ledger.reservations.entries {
-      booking.class == report.recipient.class and booking.is_urgent and state.waits(booking)
-    }
-  }
-
-  claim if @in_progress is none and @ledger.accounts.any(account => account.has_page_free()) {
-    every booking in @ledger.reservations.entries {
-      not (booking.is_urgent and state.waits(booking))
-    }
-  }
-
-  claim if @ledger.plan is some(plan) { plan.is_justified(state) }
-
-  claim every class, account in @ledger.accounts {
-    account.has_counted_transfer(
-      before[class],
-      has_donated: @in_progress?.donor.class == class,
-      has_received: false,
-      cooling_windows: @settings.cooling_windows,
-    )
   }
 
   plan = @ledger.begin_transfer() else return

@@ -137,3 +137,8 @@ spec fn Progress.transfer(self) -> Transfer? {
     :moving(report) | :finished(report) => report
   }
 }
+
+spec fn Progress.plan(self) -> Plan? {
+  report = try @transfer()
+  Plan { donor: report.donor, recipient: report.recipient, is_urgent: report.is_urgent }
+}

@@ -20,7 +20,7 @@ pub spec fn Snapshot.waits(self, booking: Booking) -> Bool {
 }
 
 // The oldest urgent reservation that waits, or else the oldest that waits.
-pub spec fn Snapshot.first_in_line(self) -> Booking? {
+spec fn Snapshot.first_in_line(self) -> Booking? {
   opaque
 
   claim if result is some(first) { @reservations.entries.has(first) and @waits(first) }
@@ -35,17 +35,24 @@ pub spec fn Snapshot.first_in_line(self) -> Booking? {
   urgent.min_by(booking => booking.serial) else waiting.min_by(booking => booking.serial)
 }
 
-pub spec fn Snapshot.calls_for_transfer(self) -> Bool {
+// The choice is just the one that README.md's rules make. None means that no transfer begins.
+pub spec fn follows_policy(choice: Plan?, state: Snapshot) -> Bool {
+  opaque
+  is_called_for = state.calls_for_transfer() or state.calls_for_urgent_transfer()
+  if choice is some(plan) { is_called_for and plan.is_justified(state) } else { not is_called_for }
+}
+
+spec fn Snapshot.calls_for_transfer(self) -> Bool {
   @accounts.any(account => account.is_starving())
     and @accounts.any(account => account.is_comfortable(@headroom_percent))
 }
 
-pub spec fn Snapshot.calls_for_urgent_transfer(self) -> Bool {
+spec fn Snapshot.calls_for_urgent_transfer(self) -> Bool {
   @first_in_line()?.is_urgent == true and @accounts.any(account => account.has_page_free())
 }
 
 // The plan is between the two classes that the policy picks, and it has their true figures.
-pub spec fn Plan.is_justified(self, state: Snapshot) -> Bool {
+spec fn Plan.is_justified(self, state: Snapshot) -> Bool {
   opaque
   accounts = state.accounts
   has_right_recipient = if state.first_in_line() is some(first) {
@@ -66,11 +73,6 @@ pub spec fn Plan.is_justified(self, state: Snapshot) -> Bool {
     and has_right_donor
     and accounts[@recipient.class].is_described_by(@recipient)
     and accounts[@donor.class].is_described_by(@donor)
-}
-
-// It refused a message recently, and it's full or has fewer slots than its recent demand.
-spec fn is_short_of_its_demand(class: Figures) -> Bool {
-  class.refusals > 0 and (class.free_slots == 0 or class.demand > class.messages + class.free_slots)
 }
 
 spec fn is_neediest(accounts: [Account], class: Size) -> Bool {
@@ -99,4 +101,49 @@ spec fn is_best_urgent_donor(accounts: [Account], class: Size) -> Bool {
 
 spec fn outranks(score: Int, class: Int, other_score: Int, other: Int) -> Bool {
   score > other_score or (score == other_score and class <= other)
+}
+
+// What a caller is promised, whatever the policy is. Today's policy implies all of this, but it's
+// claimed separately so that a change to the policy can't break a promise unnoticed.
+pub spec fn keeps_promises(choice: Plan?, state: Snapshot) -> Bool {
+  if choice is some(plan) {
+    plan.is_safe_for_donor(state) and plan.is_needed(state) and plan.is_in_turn(state)
+  } else {
+    state.may_be_idle()
+  }
+}
+
+// The donor isn't cooling, and keeps its guarantee and room for its messages and ready slots.
+spec fn Plan.is_safe_for_donor(self, state: Snapshot) -> Bool {
+  donor = state.accounts.get(@donor.class) else return false
+  donor.has_page_free() and @donor.class != @recipient.class
+}
+
+// Refusals alone can't pile up pages in a class that isn't using them, and the only reservations
+// that count are those that are still open.
+spec fn Plan.is_needed(self, state: Snapshot) -> Bool {
+  recipient = state.accounts.get(@recipient.class) else return false
+  (recipient.is_overbooked() or recipient.has_used_its_pages())
+    and @recipient.ready_slots + @recipient.waiting_slots
+      == state.reservations.unused_in(@recipient.class)
+}
+
+// No transfer begins to another class while the reservation that's first in line waits, and an
+// urgent one only begins for an urgent reservation that waits.
+spec fn Plan.is_in_turn(self, state: Snapshot) -> Bool {
+  first = state.first_in_line() else return not @is_urgent
+  first.class == @recipient.class
+    and if @is_urgent {
+      first.is_urgent and any open: Reservation { state.reservations.booking(open) == first }
+    }
+}
+
+// No class is left to refuse messages, or to wait, while another has a page to spare. Nor is an
+// urgent reservation left to wait while a class that may lose a page has one's worth free.
+spec fn Snapshot.may_be_idle(self) -> Bool {
+  has_need = @accounts.any(account => account.is_turning_messages_away() or account.is_overbooked())
+  has_spare_page = @accounts.any(account => account.is_comfortable(@headroom_percent))
+  has_urgent_need = @reservations.entries.any(booking => booking.is_urgent and @waits(booking))
+  has_free_page = @accounts.any(account => account.has_page_free())
+  not (has_need and has_spare_page) and not (has_urgent_need and has_free_page)
 }

@@ -74,6 +74,8 @@ spec fn Call.stores_through(self, reservation: Reservation) -> Bool {
 
 spec fn Call.is_urgent(self) -> Bool { self is :reserve(batch) and batch.is_urgent }
 
+// Messages and their handles
+
 // Stores a message in either way.
 fn put(edit relay: Allocator, message: [u8], through: Reservation?) -> Handle {
   if through is some(reservation) {
@@ -125,6 +127,8 @@ pub fn put_twice(
 
   put(edit relay, second, through.1) != earlier
 }
+
+// Reservations
 
 // Whatever calls come first, a message that fits is stored in a ready slot that they didn't use,
 // unless the reservation has ended. Returns false if it's refused.
@@ -183,6 +187,8 @@ pub fn reserve_twice(edit relay: Allocator, first: Batch, calls: [Call], second:
   reserve(edit relay, second) != earlier
 }
 
+// Urgency
+
 // A program that never reserves urgently never sees an urgent transfer. Returns false if it does.
 pub fn carry_on_without_urgency(settings: Config, calls: [Call]) -> Bool {
   proved require not calls.any(call => call.is_urgent())
@@ -226,9 +232,12 @@ pub fn step_while_urgent(
     or other.free_slots < other.slots_per_page
 }
 
+// Cooling
+
 // For `cooling_windows` times `window` by the caller's clock, no call takes a page from a
-// transfer's recipient, however many steps are made. Returns false if one does.
-pub fn step_then_carry_on(
+// transfer's recipient, however many steps are made. So stepping often can't hurry cooling, which
+// the law by windows doesn't show. Returns false if a call takes one.
+pub fn cool_by_the_clock(
   edit relay: Allocator,
   now: MonotonicTime,
   calls: [Call],
@@ -255,34 +264,9 @@ pub fn step_then_carry_on(
   true
 }
 
-// No traffic can hold a transfer up. This counts the steps from the one that begins it, until one
-// says that it has finished.
-pub fn count_steps_to_finish(
-  edit relay: Allocator,
-  now: MonotonicTime,
-  calls: [Call],
-) -> (Transfer, Int)? {
-  proved require not relay.is_moving()
-  claim if result is some((transfer, steps)) { steps <= relay.step_limit(transfer) }
-
-  :moving(transfer) = relay.step(now).progress else return none
-  var steps = 1
-  for call in calls {
-    invariant relay.is_moving() and 0 <= relay.steps_left() <= relay.step_limit(transfer) - steps
-
-    if call is :step(later) {
-      if relay.step(later).progress is :finished(_) { break }
-      steps += 1
-    } else {
-      make_call(edit relay, call)
-    }
-  }
-
-  (transfer, steps)
-}
-
-// Everything that an allocator can ask of its ledger.
-pub type Event =
+// Everything that an allocator can ask of its ledger. A Call doesn't show whether a step ends a
+// window, but here that's an event of its own, so a law can count the windows.
+pub type LedgerEvent =
   | put(Size)
   | remove(Size)
   | close_window
@@ -293,8 +277,9 @@ pub type Event =
   | cancel(Reservation)
 
 // After a transfer, its recipient loses no page until the rest of that window and `cooling_windows`
-// more have ended, whatever the traffic does.
-pub fn finish_then_carry_on(edit ledger: Ledger, events: [Event]) {
+// more have ended, whatever the traffic does. The law by the clock says nothing once its time is
+// up. This one holds however long the windows take, as they may when steps are far apart.
+pub fn cool_by_windows(edit ledger: Ledger, events: [LedgerEvent]) {
   proved require events.count(event => event is :close_window) <= ledger.cooling_windows
   claim if old ledger.plan is some(plan) {
     ledger.accounts[plan.recipient.class].pages > (old ledger).accounts[plan.recipient.class].pages
@@ -326,6 +311,36 @@ pub fn finish_then_carry_on(edit ledger: Ledger, events: [Event]) {
     }
   }
 }
+
+// How long a transfer takes
+
+// No traffic can hold a transfer up. This counts the steps from the one that begins it, until one
+// says that it has finished.
+pub fn count_steps_to_finish(
+  edit relay: Allocator,
+  now: MonotonicTime,
+  calls: [Call],
+) -> (Transfer, Int)? {
+  proved require not relay.is_moving()
+  claim if result is some((transfer, steps)) { steps <= relay.step_limit(transfer) }
+
+  :moving(transfer) = relay.step(now).progress else return none
+  var steps = 1
+  for call in calls {
+    invariant relay.is_moving() and 0 <= relay.steps_left() <= relay.step_limit(transfer) - steps
+
+    if call is :step(later) {
+      if relay.step(later).progress is :finished(_) { break }
+      steps += 1
+    } else {
+      make_call(edit relay, call)
+    }
+  }
+
+  (transfer, steps)
+}
+
+// Bursts and backlogs
 
 // Offers each of some messages once, and returns how many were stored.
 fn offer(edit account: Account, count: Size) -> Size {

@@ -271,7 +271,7 @@ pub fn Ledger.figures(self, class: Size) -> Figures {
 }
 
 // Takes a page from the most comfortable class, for the reservation that's first in line or else
-// the most starving class. If no class is comfortable, an urgent reservation may still draw a page.
+// the largest shortfall. If no class is comfortable, an urgent reservation may still draw a page.
 pub fn Ledger.begin_transfer(edit self) -> Plan? {
   require @plan is none
 

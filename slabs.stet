@@ -430,9 +430,9 @@ pub fn Allocator.step(edit self, now: MonotonicTime) -> Step {
 
   @keep_time(now)
   if @in_progress is none { @begin_transfer() }
+  spec decided = self
 
   // Only those two could shorten a cooling period or take a page. The rest can only give one.
-  spec decided = self
   prove every time: MonotonicTime { now > time or decided.keeps_cooling(old self, time) }
   edit current = @in_progress else return Step { progress: :idle, bytes_copied: 0 }
   spec backlog = @store.backlog()
@@ -440,7 +440,6 @@ pub fn Allocator.step(edit self, now: MonotonicTime) -> Step {
   current.bytes_copied += work.bytes_copied
   current.messages_moved += work.messages_moved
   if @store.messages_on(current.page) > 0 {
-    proof less_work_takes_fewer_steps(@store.backlog(), backlog, @settings)
     proof less_work_takes_fewer_steps(
       backlog,
       Backlog { ..backlog, bytes: @settings.page_size },
@@ -502,6 +501,9 @@ fn Allocator.begin_transfer(edit self) {
   }
 
   plan = @ledger.begin_transfer() else return
+
+  // Without this step, the claim on the backlog's slots needs a long search.
+  prove plan.donor.slots_per_page == @store.pages.slots_per_page(plan.donor.class)
   page = @store.begin_evacuation(plan.donor.class)
   @in_progress = Transfer {
     page,

@@ -6,8 +6,6 @@ part of ledger
 pub proof fn overbooked_classes_wait(ledger: Ledger) {
   claim every booking in ledger.reservations.entries {
     if ledger.snapshot().waits(booking) { ledger.accounts[booking.class].is_overbooked() }
-  } by {
-    queues_are_in_order(ledger.reservations)
   }
 
   claim every class, account in ledger.accounts {

@@ -1,5 +1,6 @@
 // Outcomes that follow from the rules but may surprise a caller, and that README.md warns of.
 
+import slabs { Config, SizeClass }
 import ./relay {
   Relay, form_class, form_size, life, numbered, photo_class, photo_size, photos, relay_config,
   text_size, texts,
@@ -90,4 +91,54 @@ test "another class's headroom can keep a class from having a page" {
   expect relay.offer(photo_size, 1).is_empty()
   _ = relay.settle()
   expect relay.memory.figures(photos).pages == pages
+}
+
+test "ten steps a second are too few for README.md's batch if memory is half full" {
+  (steps_per_second, ready_in_time) = each((10, 76), (100, 100))
+  var relay = Relay.unused(Config {
+    page_count: 64,
+    classes: [
+      SizeClass { slot_size: 256, guaranteed_pages: 4 },
+      SizeClass { slot_size: 256 << 10 },
+    ],
+  })
+
+  _ = relay.keep_every(2, relay.offer(256, 64 * 4096))
+  relay.wait_until_quiet()
+  batch = relay.memory.reserve(250_000, 100, life)
+  var ready = 0
+  while relay.memory.readiness(batch) is some(slots) {
+    ready = slots.ready
+    relay.now += 1s / steps_per_second
+    _ = relay.memory.step(relay.now)
+  }
+
+  expect ready == ready_in_time
+}
+
+// Switches between photos and texts every 30 seconds, and returns how many of each were refused.
+fn swing(edit relay: Relay) -> [Int; 2] {
+  var refused = [0, 0]
+  for second in 0..300 {
+    (class, size, count) = if second % 60 < 30 {
+      (photos, photo_size, 200)
+    } else {
+      (texts, text_size, 3200)
+    }
+
+    stored = relay.offer(size, count)
+    refused[class] += count - stored.size
+    relay.wait(1)
+    relay.remove_all(stored)
+  }
+
+  refused
+}
+
+test "traffic that swings about as fast as cooling does worse than with a fixed split" {
+  var rebalanced = Relay.new([photo_class]), halves = relay_config([photo_class])
+  for edit class in halves.classes { class.guaranteed_pages = 32 }
+  var fixed = Relay.from_config(halves)
+  (with_moves, without) = (swing(edit rebalanced), swing(edit fixed))
+  expect with_moves[texts] > without[texts] and with_moves[photos] > without[photos]
 }

@@ -21,16 +21,14 @@ None.
 15. An urgent transfer begins only while an urgent reservation of its recipient has a waiting slot, and no class can spare a page by the ordinary rules.
 
 ## Other rules that a user would notice
-- An ordinary message never spills into a larger class, even if its own is full. A message may be empty, and it can't be edited in place.
-- `:too_large` counts as a refusal for no class, and nor does a refused reservation.
-- A refused `put_reserved` adds nothing to a row of refusals, and a stored one doesn't end it. Nor does a removal, or a new page.
-- Whether a reservation is impossible doesn't depend on the messages that are stored, since they may be removed. So one that's accepted may wait for its whole life.
+- A message may be empty, and it can't be edited in place.
+- `:too_large` counts as a refusal for no class.
 - `max_reservations` may be 0, and then no reservation is accepted.
-- A transfer's summary leaves out each ready or waiting count that's 0, even if the class's other count isn't.
-- The first step starts the first window, and a reservation made before it belongs to that window. A long gap between steps is one long window, so history, cooling and reservations' lives only advance while steps are being made. A time that's earlier than the last one ends no window.
-- Cooling starts when the page arrives, and starts again with each further page. Taking an uncut page starts it too.
-- Only an urgent transfer takes a page from a class that needed it lately. Otherwise, if every class is busy, nothing moves, however badly one starves.
-- A transfer that has begun always finishes, even if the traffic changes or another reservation becomes first in line. Meanwhile its page counts for neither class. An urgent one is reported as urgent to the end, even if its reservation ends first.
-- A tie between donors goes to the class with smaller slots.
+- The ceiling only decides whether a transfer begins, so the last page may take a class past it. It takes no page away, and doesn't limit guaranteed or uncut pages, or those that reservations draw.
+- A tie between donors, or between shortfalls, goes to the class with smaller slots.
+- A donor gives up its emptiest page, or one that's within a sixteenth of a page of that.
+- A transfer's summary leaves out the recipient's demand if it's 0, and each ready or waiting count that's 0. An urgent one ends with "; urgent, donor had N free".
+- The first step starts the first window, and a reservation made before it belongs to that window.
+- While a transfer is under way, its page counts for neither class. An urgent one is reported as urgent to the end, even if its reservation ends first.
 - Slots are numbered in 31 bits, so `new` rejects a config whose page count (or 1, if that's 0), times a page's smallest slots rounded up to a power of two, is over 2^31.
 - `new` rejects pages that add up to over 2^56 bytes. Short of that, asking for more memory than the system will reserve ends the program, like any other allocation.

@@ -18,6 +18,18 @@ for name in $suites; do
   stet test "src/$name.tests"
 done
 
+# Each program in README.md prints just what's shown after it.
+readme_block() {
+  awk -v fence="\`\`\`$1" -v wanted="$2" \
+    '/^```/ { inside = ($0 == fence && ++seen == wanted); next } inside' "$package/README.md"
+}
+
+for number in 1 2; do
+  readme_block stet $number > src/main.stet
+  stet run src/main.stet > printed
+  readme_block text $number | diff - printed
+done
+
 # An importer can't make up a handle or a reservation, or alter one.
 expect_refused() {
   printf 'import relay/slabs { %s }\n\npub fn misuse(edit value: %s) { %s }\n' "$1" "$1" "$2" \
